@@ -46,3 +46,11 @@ The top of the stack is on the right.
 | 22 | `jump` | address (2) | | A far jump |
 | 23 | `jump_unless` | address (2) | a → | |
 | 24 | `call` | address (2), count (1) | arguments → a | Moves `count` values to the routine's stack |
+
+## Assembly
+A source file is UTF-8. It begins with `memory` and a size, and then has instructions by their names, with any spacing. `name:` labels the next instruction, and `;` starts a comment. A string may use `\"`, `\\`, `\n`, `\r`, `\t`, and three octal digits as in `\033`.
+
+    memory 100
+    again:
+      text "Hello, "  ask  join  show
+      jump again

@@ -1,12 +1,16 @@
 // The command line. Only this module touches files and the terminal.
 import cli
 import io
+import printf
 import system
 import ./assembly
+import ./machine { Machine }
 import ./program { Loaded }
+import ./quoted
 
 // Recovers whole messages from a Tale program, and rewrites it to show their translations.
 type Command =
+  | run(program: cli.File)              // play a program, with its files kept in memory
   | dump(program: cli.File)             // print the program's instructions
   | assemble(source: cli.File, Output)  // make a program from assembly
 
@@ -45,6 +49,32 @@ fn save_program(out: Path, bytes: [u8], inputs: [Path]) {
   io.save(out, bytes)
 }
 
+fn run(file: cli.File) {
+  loaded = read_program(file)
+  play(loaded.program) catch machine.Fault(fault) {
+    fail refusal(file, "the program {fault.message}")
+  }
+}
+
+// The end of the input ends the game.
+fn play(game: program.Program) {
+  var player = Machine(), keyboard = io.stdin()
+  loop {
+    match player.step(game) else continue {
+      :shows(message) => for line in message.split('\n') {
+        Console.print(printf.replace_control_chars(Text.from_latin1(line).replace("\t", " ")))
+      }
+      :asks => player.answer(typed_in_latin1(keyboard.read_line() else return))
+      :halts => return
+    }
+  }
+}
+
+fn typed_in_latin1(line: [u8]) -> List<u8> {
+  text = line.utf8() else fail Refusal { message: "the input isn't UTF-8" }
+  quoted.to_latin1(text) catch e { fail Refusal { message: "{e}" } }
+}
+
 fn assemble(source: cli.File, out: Path) {
   text = read_text(source)
   parsed = assembly.parse(text) catch e { fail refusal_at(source, e.line, e.message) }
@@ -54,6 +84,7 @@ fn assemble(source: cli.File, out: Path) {
 
 fn perform(command: Command) {
   match command {
+    :run(file) => run(file)
     :dump(file) => io.write_stdout(assembly.dump(read_program(file)))
     :assemble(source, output) => assemble(source, output.out.path())
   }

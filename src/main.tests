@@ -41,3 +41,24 @@ test "assemble doesn't overwrite its source" with scenarios {
     expect read_file("hello.tasm") == hello
   })
 }
+
+test "run plays a program in UTF-8, until the input ends" with scenarios {
+  with_tool(() => {
+    expect run_command("run hello.tale", input: "Iñigo\n")
+      == CommandResult { stdout: "Hello, Iñigo\n" }
+    expect run_command("run hello.tale") == CommandResult {}
+    expect run_command("run hello.tale", input: "€\n")
+      == refused("the machine has no character € (U+20AC)")
+  })
+}
+
+test "run reports a fault, and keeps control codes from the terminal" with scenarios {
+  with_tool(() => {
+    write_file("bad.tasm", `memory 99  text "a\nb\033c"  show  show`)
+    expect run_command("assemble bad.tasm -o bad.tale") == CommandResult {}
+    expect run_command("run bad.tale") == CommandResult {
+      ..refused("bad.tale: the program took a value from an empty stack"),
+      stdout: "a\nb\u{FFFD}c\n",
+    }
+  })
+}

@@ -1,0 +1,153 @@
+// Works out, without running a program, where each value on its stack comes from and where it goes.
+import ./instruction { Instruction }
+import ./machine { stack_size }
+
+pub type Value =
+  | made(Size)                // by the instruction with this index
+  | merged(Size, slot: Size)  // where paths meet at this index, with different values in a slot
+  | argument                  // by whoever called the routine
+
+pub table Flaw | message: Str {
+  runs_off_end | "runs past the end"
+  stack_empty  | "takes more values than its stack has"
+  stack_full   | "needs more room than a stack has"
+  uneven_paths | "is reached with stacks of different sizes"
+}
+
+// The instruction with this index breaks one of the machine's rules.
+pub data Unsound { index: Size, flaw: Flaw }
+
+pub type Flow {
+  // The values that each instruction takes, copies or moves, deepest first. It's none for an
+  // instruction that's never reached.
+  pub readonly operands: List<List<Value>?>,
+  // Each value that goes into a merged one, and that one.
+  pub readonly merges: List<(Value, Value)>,
+  use_counts: Map<Value, Int>,
+}
+
+// Whether more than one place takes the value, through a `dup` or on different paths.
+pub fn Flow.is_shared(self, value: Value) -> Bool {
+  @use_counts.get(value) is some(count) and count > 1
+}
+
+type Tracer {
+  code: [Instruction],
+  is_target: List<Bool>,
+  operands: List<List<Value>?>,
+  // The stack on reaching each target, over all the paths that have been followed.
+  entries: Map<Size, List<Value>> = Map(),
+  // The stack that goes from an instruction to a target.
+  edges: Map<(Size, Size), List<Value>> = Map(),
+  pending: List<Size> = [],
+}
+
+pub fn trace(code: [Instruction]) -> Flow fails Unsound {
+  var tracer = Tracer {
+    code,
+    is_target: List.filled(code.size, false),
+    operands: List.filled(code.size, none),
+  }
+
+  for each in code {
+    if each.target() is some(target) { tracer.is_target[target] = true }
+  }
+
+  // A slot of an entry changes at most once, to `merged`, so this comes to an end. What a walk
+  // records is replaced by the next walk from the same target, and the last one is right.
+  if not code.is_empty() { tracer.arrive(0, []) }
+  while tracer.pending.pop() is some(start) { tracer.walk(start) }
+
+  merges = tracer.merges()
+  var use_counts = Map<Value, Int>()
+  for (value, _) in merges { use_counts.increment(value) }
+  for index, each in code {
+    if each is not :roll(_) and tracer.operands[index] is some(taken) {
+      for value in taken { use_counts.increment(value) }
+    }
+  }
+
+  Flow { operands: tracer.operands, merges, use_counts }
+}
+
+fn Tracer.entry(self, target: Size) -> [Value] {
+  @entries.get(target) else panic("a path has arrived at this target")
+}
+
+// Follows the code from `start` until it stops, jumps away or comes to another target.
+fn Tracer.walk(edit self, start: Size) {
+  var stack = copy @entry(start)
+  for index in start..@code.size {
+    current = @code[index]
+    @operands[index] = apply(current, index, edit stack)
+    match current {
+      :plain(:halt | :ret) => return
+      :jump(target) => return @follow(index, target, stack)
+      :jump_unless(target) => @follow(index, target, stack)
+      :call(target, count) => @arrive(target, List.filled(count, Value.argument))
+      else => {}
+    }
+
+    if @is_target.get(index + 1) == true { return @follow(index, index + 1, stack) }
+  }
+
+  fail Unsound { index: @code.size - 1, flaw: :runs_off_end }
+}
+
+// Changes the stack as the instruction would, and returns its operands.
+fn apply(current: Instruction, index: Size, edit stack: List<Value>) -> List<Value> {
+  (pops, pushes) = match current {
+    :plain(op) => (op.pops, op.pushes)
+    :number(_) | :text(_) | :load(_) => (0, 1)
+    :store(_) | :jump_unless(_) => (1, 0)
+    :roll(depth) => (Int(depth) + 1, Int(depth) + 1)
+    :jump(_) => (0, 0)
+    :call(_, count) => (Int(count), 1)
+  }
+
+  if pops > stack.size { fail Unsound { index, flaw: :stack_empty } }
+  if stack.size - pops + pushes > stack_size { fail Unsound { index, flaw: :stack_full } }
+  taken = stack.split_off(stack.size - pops)
+  match current {
+    :plain(:dup) => stack.grow_by(2, taken[0])
+    :roll(_) => stack.append(taken[1..] + taken[..1])
+    else => stack.grow_by(pushes, :made(index))
+  }
+
+  taken
+}
+
+fn Tracer.follow(edit self, from: Size, target: Size, stack: [Value]) {
+  @edges[(from, target)] = stack
+  @arrive(target, stack)
+}
+
+fn Tracer.arrive(edit self, target: Size, stack: [Value]) {
+  edit known = @entries.get(target) else {
+    @entries[target] = stack
+    @pending.push(target)
+    return
+  }
+
+  if known.size != stack.size { fail Unsound { index: target, flaw: :uneven_paths } }
+  var has_changed = false
+  for slot, value in stack {
+    if known[slot] != value and known[slot] != :merged(target, slot) {
+      known[slot] = :merged(target, slot)
+      has_changed = true
+    }
+  }
+
+  if has_changed { @pending.push(target) }
+}
+
+fn Tracer.merges(self) -> List<(Value, Value)> {
+  var merges = List<(Value, Value)>()
+  for (_, target), stack in @edges {
+    for slot, entered in @entry(target) {
+      if stack[slot] != entered { merges.push((stack[slot], entered)) }
+    }
+  }
+
+  merges
+}

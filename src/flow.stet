@@ -26,6 +26,10 @@ pub type Flow {
   use_counts: Map<Value, Int>,
 }
 
+pub fn Flow.operands_of(self, index: Size) -> [Value] {
+  @operands[index] else panic("this instruction is reached")
+}
+
 // Whether more than one place takes the value, through a `dup` or on different paths.
 pub fn Flow.is_shared(self, value: Value) -> Bool {
   @use_counts.get(value) is some(count) and count > 1

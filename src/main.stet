@@ -4,12 +4,16 @@ import io
 import printf
 import system
 import ./assembly
+import ./flow { Flow }
+import ./listing
 import ./machine { Machine }
+import ./messages
 import ./program { Loaded }
 import ./quoted
 
 // Recovers whole messages from a Tale program, and rewrites it to show their translations.
 type Command =
+  | list(program: cli.File)             // print a catalog of the program's messages
   | run(program: cli.File)              // play a program, with its files kept in memory
   | dump(program: cli.File)             // print the program's instructions
   | assemble(source: cli.File, Output)  // make a program from assembly
@@ -49,6 +53,22 @@ fn save_program(out: Path, bytes: [u8], inputs: [Path]) {
   io.save(out, bytes)
 }
 
+fn trace_values(file: cli.File, loaded: Loaded) -> Flow {
+  flow.trace(loaded.program.code) catch e {
+    fail refusal(file, "the code at {loaded.addresses[e.index].hex(4)} {e.flaw.message}")
+  }
+}
+
+fn list(file: cli.File) {
+  loaded = read_program(file)
+  traced = trace_values(file, loaded)
+  found = messages.find(loaded.program.code, traced)
+  io.write_stdout(listing.write(loaded, traced, found))
+
+  untraced = found.count(message => message.obstacle is not none)
+  io.print_error("Messages: {found.size - untraced} traced, {untraced} left alone.")
+}
+
 fn run(file: cli.File) {
   loaded = read_program(file)
   play(loaded.program) catch machine.Fault(fault) {
@@ -84,6 +104,7 @@ fn assemble(source: cli.File, out: Path) {
 
 fn perform(command: Command) {
   match command {
+    :list(file) => list(file)
     :run(file) => run(file)
     :dump(file) => io.write_stdout(assembly.dump(read_program(file)))
     :assemble(source, output) => assemble(source, output.out.path())

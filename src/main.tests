@@ -62,3 +62,20 @@ test "run reports a fault, and keeps control codes from the terminal" with scena
     }
   })
 }
+
+test "list prints a catalog" with scenarios {
+  with_tool(() => {
+    listed = run_command("list hello.tale")
+    expect listed.stdout.ends_with("msgctxt \"0006\"\nmsgid \"Hello, \{1}\"\nmsgstr \"\"\n")
+    expect listed.exit_code == 0 and listed.stderr == "Messages: 1 traced, 0 left alone.\n"
+  })
+}
+
+test "list refuses a program that breaks the machine's rules" with scenarios {
+  with_tool(() => {
+    write_file("bad.tasm", "memory 9  load 0  join")
+    expect run_command("assemble bad.tasm -o bad.tale") == CommandResult {}
+    expect run_command("list bad.tale")
+      == refused("bad.tale: the code at 0002 takes more values than its stack has")
+  })
+}

@@ -1,0 +1,69 @@
+// Checks a catalog that translators have filled in against the program's messages.
+import scan
+import ./machine { max_string_size }
+import ./messages { Message }
+import ./po
+import ./program { Loaded, Program }
+import ./quoted
+import ./template { Translation }
+
+pub type Translated { pub readonly message: Message, pub readonly translation: Translation }
+  claim @message.obstacle is none and @translation.blank_count == @message.blanks().size
+
+pub data Problem { line: Int, reason: Text }
+
+// This has every entry's problem, so that they can all be mended at once.
+pub data Rejected { problems: List<Problem> }
+
+type Mismatch = no_message | untraced | other_source | repeated | too_long
+
+Mismatch is Shown {
+  fn text(self) -> Text {
+    match self {
+      :no_message => "msgctxt isn't the address of one of the program's messages"
+      :untraced => "this message can't be traced, so it can't be translated"
+      :other_source => "msgid isn't the message that the program has at this address"
+      :repeated => "this message has already been translated"
+      :too_long => "the translation is longer than the machine's longest string"
+    }
+  }
+}
+
+pub fn accept(text: Str, loaded: Loaded, found: [Message]) -> List<Translated> fails Rejected {
+  entries = po.parse(text) catch e {
+    fail Rejected { problems: [Problem { line: e.line, reason: e.message }] }
+  }
+
+  lines = scan.LineIndex.new(text)
+  var waiting = Map<Int, Message?>(), accepted = List<Translated>(), problems = List<Problem>()
+  for message in found { waiting[loaded.addresses[message.index]] = message }
+  for entry in entries {
+    is_header = entry.context is none and entry.source.is_empty()
+    if is_header or entry.is_fuzzy or entry.translation.is_empty() { continue }
+    accepted.push(check(entry, take_message(entry, edit waiting), loaded.program)) catch e {
+      problems.push(Problem { line: lines.line_at(entry.offset), reason: "{e}" })
+    }
+  }
+
+  if not problems.is_empty() { fail Rejected { problems } }
+  accepted
+}
+
+// `waiting` has each message by its address, until an entry takes it.
+fn take_message(entry: po.Entry, edit waiting: Map<Int, Message?>) -> Message {
+  address = entry.context?.parse_digits(16) else fail Mismatch.no_message
+  edit slot = waiting.get(address) else fail Mismatch.no_message
+  slot.take() else fail Mismatch.repeated
+}
+
+fn check(entry: po.Entry, take message: Message, source: Program) -> Translated {
+  if message.obstacle is not none { fail Mismatch.untraced }
+  if entry.source != Text.from_latin1(template.write(message.template(source))) {
+    fail Mismatch.other_source
+  }
+
+  pieces = template.parse(quoted.to_latin1(entry.translation))
+  size = pieces.sum(piece => if piece is :words(words) { words.size } else { 0 })
+  if size > max_string_size { fail Mismatch.too_long }
+  Translated { translation: Translation.of(pieces, message.blanks().size), message }
+}

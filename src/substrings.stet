@@ -61,7 +61,7 @@ pub fn Index.push(edit self, byte: u8) {
 
 // The strings that come by this edge now end at one more place. If its state has longer strings
 // too, which don't, they can't share it any more. Returns the state that the edge then leads to.
-fn Index.split_if_needed(edit self, from: Size, take edge: Edge) -> Size {
+fn Index.split_if_needed(edit self, from: Size, edge: Edge) -> Size {
   size = @states[from].size + 1
   if @states[edge.to].size == size { return edge.to }
 

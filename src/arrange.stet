@@ -1,0 +1,67 @@
+// Writes the code that joins a message in a new order, from values that are already on the stack.
+import ./instruction { Instruction, Span }
+import ./machine { stack_size }
+
+// A slot counts up from the deepest of the message's values.
+pub type Item = text(Span) | value(slot: Size)
+
+// The code replaces the top `value_count` values with the items, joined. It drops any value that
+// no item names.
+pub fn code_for(items: [Item], value_count: Size) -> List<Instruction> {
+  require not items.is_empty(), value_count <= stack_size
+
+  claim after_running(result, singly(range_list(0, value_count))) == [items]
+
+  // The stack has the waiting values, and above them all that's been joined so far.
+  var code = List<Instruction>(), waiting = List.filled_by(value_count, slot => Size(slot))
+  spec start = singly(range_list(0, value_count))
+  for at, item in items {
+    invariant after_running(code, start)
+      == singly(waiting) + if at > 0 { [items[..at]] } else { [] }
+
+    match item {
+      :text(span) => code.push(:text(span))
+      :value(slot) => {
+        position = waiting.find(slot) else panic("each value is named at most once")
+        depth = waiting.size - 1 - position + Int(at > 0)
+        if depth > 0 { code.push(:roll(u8(depth))) }
+        waiting.remove(position)
+      }
+    }
+
+    prove after_running(code, start)
+      == singly(waiting) + (if at > 0 { [items[..at]] } else { [] }) + [[item]]
+    if at > 0 { code.push(:plain(:join)) }
+  }
+
+  while not waiting.is_empty() {
+    invariant after_running(code, start) == singly(waiting) + [items]
+
+    code.push(:roll(1))
+    code.push(:plain(:drop))
+    waiting.pop()
+  }
+
+  code
+}
+
+// In the model of the stack, each string is the list of items that were joined to make it.
+spec fn singly(slots: [Size]) -> [[Item]] { slots.map(slot => [Item.value(slot)]) }
+
+// This is none if the code reaches below the stack, or does anything but arrange strings.
+spec fn after_running(code: [Instruction], stack: [[Item]]) -> [[Item]]? {
+  last = code.last() else return stack
+  after_step(last, try after_running(code[..code.size - 1], stack))
+}
+
+spec fn after_step(step: Instruction, stack: [[Item]]) -> [[Item]]? {
+  top = stack.size - 1
+  match step {
+    :text(span) => stack + [[Item.text(span)]]
+    :roll(depth) if depth <= top =>
+      stack[..top - depth] + stack[top - depth + 1..] + [stack[top - depth]]
+    :plain(:join) if top >= 1 => stack[..top - 1] + [stack[top - 1] + stack[top]]
+    :plain(:drop) if top >= 0 => stack[..top]
+    else => none
+  }
+}

@@ -1,0 +1,158 @@
+// Rewrites a program to show its translations.
+//
+// No calculation is moved. A translated message's scraps and joins are removed, which leaves its
+// blanks waiting on the stack, and new code just before the display call joins them with the new
+// words. So what was one value on the stack may now be none, or several, which is its *width*.
+import ./arrange { Item }
+import ./catalog { Translated }
+import ./flow { Flow, Value }
+import ./instruction { Instruction, Span, max_address }
+import ./machine { stack_size }
+import ./pool { Pool }
+import ./program { Program }
+
+pub type NoRoom =
+  | on_stack(index: Size)  // at this instruction of the original
+  | for_text
+
+pub fn translate(source: Program, traced: Flow, translated: [Translated]) -> Program fails NoRoom {
+  claim if succeeds { result.memory == source.memory }
+
+  widths = widths_of(translated, traced)
+  var text = Pool()
+  moved = text.keep(source.text, kept_spans(source.code, widths))
+  spellings = spell_words(translated, edit text)
+
+  var endings = Map<Size, List<Instruction>>()
+  for each in translated { endings[each.message.index] = ending(each, spellings) }
+
+  plan = Plan { traced, widths, moved, endings }
+  (code, starts) = splice(List.filled_by(source.code.size, at => plan.replace(source.code[at], at)))
+
+  // Blanks now wait on the stack for longer, so it may not hold them.
+  _ = flow.trace(code) catch e {
+    if e.flaw != :stack_full { panic("a rewrite keeps the stack's sizes in step") }
+    fail :on_stack(starts.partition_point(start => start <= e.index) - 1)
+  }
+
+  Program { memory: source.memory, code, text: text.bytes }
+}
+
+// Has an entry for the value of each scrap and join that's removed.
+type Widths { of_removed: Map<Value, Size> }
+
+fn Widths.of(self, value: Value) -> Size { @of_removed.get(value) else 1 }
+
+fn Widths.total(self, values: [Value]) -> Size { values.sum(value => @of(value)) }
+
+fn Widths.is_removed(self, index: Size) -> Bool { @of_removed.has(:made(index)) }
+
+fn widths_of(translated: [Translated], traced: Flow) -> Widths {
+  var widths = Widths { of_removed: Map() }
+  for each in translated {
+    for part in each.message.parts {
+      if part is :scrap(index, _) { widths.of_removed[:made(index)] = 0 }
+    }
+
+    for index in reverse each.message.joins {
+      width = widths.total(traced.operands_of(index))
+      widths.of_removed[:made(index)] = width
+    }
+  }
+
+  widths
+}
+
+fn kept_spans(code: [Instruction], widths: Widths) -> List<Span> {
+  var spans = List<Span>()
+  for index, each in code {
+    if each is :text(span) and not widths.is_removed(index) { spans.push(span) }
+  }
+
+  spans
+}
+
+// The longest words go first, so that shorter ones can be found inside them.
+fn spell_words(translated: [Translated], edit text: Pool) -> Map<List<u8>, List<Span>> {
+  var use_counts = Map<List<u8>, Int>()
+  for each in translated {
+    for piece in each.translation.pieces {
+      if piece is :words(words) { use_counts.increment(words) }
+    }
+  }
+
+  var spellings = Map<List<u8>, List<Span>>()
+  for entry in use_counts.entry_list().sorted_by(entry => -entry.key.size) {
+    spellings[entry.key] = text.spell(entry.key, entry.value)
+
+    // A near miss is worth measuring, but the pool's index would grow huge for a huge catalog.
+    if text.bytes.size > 2 * max_address { fail NoRoom.for_text }
+  }
+
+  spellings
+}
+
+// Returns the code that goes just before a translated message's display call.
+fn ending(translated: Translated, spellings: Map<List<u8>, List<Span>>) -> List<Instruction> {
+  // A shared scrap is on the stack among the blanks. No item names it, so it's dropped.
+  var blank_slots = List<Size>(), value_count: Size = 0
+  for part in translated.message.parts {
+    if part is :blank(_) { blank_slots.push(value_count) }
+    if part is not :scrap(_, _) { value_count += 1 }
+  }
+
+  if value_count > stack_size { fail NoRoom.on_stack(translated.message.index) }
+
+  var items = List<Item>()
+  for piece in translated.translation.pieces {
+    match piece {
+      :blank(number) => items.push(:value(blank_slots[number - 1]))
+      :words(words) => for span in spellings.get(words) else panic("all words are spelled") {
+        items.push(:text(span))
+      }
+    }
+  }
+
+  arrange.code_for(items, value_count)
+}
+
+type Plan {
+  traced: read Flow,
+  widths: Widths,
+  // Where each span of the original text that's still used has gone.
+  moved: Map<Span, Span>,
+  endings: Map<Size, List<Instruction>>,
+}
+
+// Returns the code that takes the place of the original's instruction at this index.
+fn Plan.replace(self, original: Instruction, index: Size) -> List<Instruction> {
+  match original {
+    :text(_) | :plain(:join) if @widths.is_removed(index) => []
+    :text(span) => [:text(@moved.get(span) else panic("all text that isn't removed is kept"))]
+    :roll(_) if @traced.operands[index] is some(values) => {
+      // Each of the values that stand for the deepest one is rolled in turn.
+      (width, passed) = (@widths.of(values[0]), @widths.total(values[1..]))
+      if width + passed > stack_size { fail NoRoom.on_stack(index) }
+      if width == 0 or passed == 0 { return [] }
+      List.filled(width, Instruction.roll(u8(width + passed - 1)))
+    }
+    :plain(:show) if @endings.get(index) is some(before) => before + [original]
+    else => [original]
+  }
+}
+
+// Joins the replacements, and returns the index at which each one starts. A jump or a call then
+// leads to the start of its target's replacement, or if that's empty, to whatever comes next.
+fn splice(replacements: [List<Instruction>]) -> (List<Instruction>, List<Size>) {
+  var code = List<Instruction>(), starts = List<Size>()
+  for replacement in replacements {
+    starts.push(code.size)
+    code.extend(replacement)
+  }
+
+  for edit each in code {
+    if each.target() is some(target) { each = each.with_target(starts[target]) }
+  }
+
+  (code, starts)
+}

@@ -1,0 +1,116 @@
+import ./assembly
+import ./messages
+import ./quoted
+import ./samples
+import ./template
+
+// Gives the messages these translations, in order. An empty one leaves its message as it is.
+fn translated_with(code: Str, translations: [Str]) -> Program {
+  loaded = samples.load(code)
+  traced = flow.trace(loaded.program.code)
+  found = messages.find(loaded.program.code, traced)
+  var entries = ""
+  for position, message in found {
+    entries.add("msgctxt \"{loaded.addresses[message.index].hex(4)}\" ")
+    entries.add("msgid {quoted.quote(template.write(message.template(loaded.program)))} ")
+    entries.add("msgstr \"{translations[position]}\"\n")
+  }
+
+  rewritten = translate(loaded.program, traced, catalog.accept(entries, loaded, found))
+  program.decode(program.encode(rewritten)).program
+}
+
+fn shown(code: Str, translations: [Str], answers: [Str] = []) -> Text {
+  samples.play(translated_with(code, translations), answers).join("|")
+}
+
+test "blanks change places, and are still calculated in the original order" {
+  code = `text "The " ask join text " " join ask join show halt`
+  expect shown(code, [`El {2} {1}`], ["rojo", "coche"]) == "El coche rojo"
+  expect assembly.dump(program.decode(program.encode(translated_with(code, [`{2}{1}`]))))
+    == "memory 65535\n0000: ask\n0001: ask\n0002: roll 1\n0003: join\n0004: show\n0005: halt\n"
+}
+
+test "a message inside another's blank is translated too" {
+  code = `text "Sum " call f 0 join text "!" join show halt  f: text "Adding" show number 4 ret`
+  expect shown(code, [`¡{1} en total!`, "Sumando"]) == "Sumando|¡4 en total!"
+}
+
+test "a roll that moves or passes a message's parts still works" {
+  code = """
+    number 9  text "<" ask join ask join  text ">"  roll 2  number 8  roll 3  roll 3  join
+    show show show halt
+    """
+  expect shown(code, ["", "", ""], ["a", "b"]) == "<ab>|8|9"
+  expect shown(code, [`{2}-{1}`, "", ""], ["a", "b"]) == "b-a|8|9"
+}
+
+test "a jump to a scrap that's removed lands on what follows it" {
+  code = `again: text "Hi " ask join show jump again`
+  expect shown(code, [`{1}, hola`], ["Ana", "Luis"]) == "Ana, hola|Luis, hola"
+}
+
+test "a jump over a message that grows becomes far" {
+  code =
+    `ask text "n" equal jump_unless end  text "x" {blanks} show  end: text "End" show halt`.replace(
+      `{blanks}`,
+      "load 0 join ".repeat(30),
+    )
+  numbered = List.filled_by(30, at => "\{{30 - at}},").join("")
+  expect shown(code, [numbered, "Fin"], ["y"]) == "Fin"
+  expect shown(code, [numbered, "Fin"], ["n"]) == "0,".repeat(30) + "|Fin"
+}
+
+test "text that's compared keeps its bytes there, whether it's pushed again or copied" {
+  expect shown(
+    each(
+      `ask text "lamp" equal show  text "lamp" show halt`,
+      `text "lamp" dup ask equal show  show halt`,
+      `text "lamp" dup ask equal dup show jump_unless no  show halt  no: drop halt`,
+    ),
+    ["", "farol"],
+    ["lamp"],
+  ) == "1|farol"
+}
+
+test "text that names a file keeps its bytes there" {
+  code = """
+    text "Saved " text "game" dup number 7 write_file join show
+    text "game" read_file show halt
+    """
+  expect shown(code, ["Partida guardada", ""]) == "Partida guardada|7"
+}
+
+test "a scrap that two paths show is translated for each" {
+  code = """
+    text "You " ask text "w" equal jump_unless b  text "win" join show halt
+    b: text "lose" join show halt
+    """
+  expect shown(code, ["Ganas", ""], ["w"]) == "Ganas"
+  expect shown(code, ["Ganas", ""], ["l"]) == "You lose"
+}
+
+test "a message that can't be traced is left alone" {
+  code = """
+    text "coin" load 0 jump_unless b text "" jump c  b: text "s"  c: join show
+    text "coin" show halt
+    """
+  expect shown(code, ["", "moneda"]) == "coins|moneda"
+}
+
+test "the original's words are dropped, and a repeated phrase is stored once" {
+  code = `text "The door is locked" show  text "The chest is locked" show halt`
+  expect translated_with(code, ["El portón está cerrado", "El cofre está cerrado"]).text
+    == quoted.to_latin1("El portón está cerradoEl cofre")
+}
+
+fn with_blanks(count: Size) -> Text {
+  code = "text \"x\" {"load 0 join ".repeat(count)} show halt"
+  shown(code, ["y" + List.filled_by(count, at => "\{{at + 1}}").join("")])
+}
+
+test "a translation that would overfill the stack is refused" {
+  expect with_blanks(63) == "y" + "0".repeat(63)
+  expect with_blanks(64) fails NoRoom.on_stack(129)
+  expect with_blanks(300) fails NoRoom.on_stack(601)
+}

@@ -4,18 +4,21 @@ import io
 import printf
 import system
 import ./assembly
+import ./catalog
 import ./flow { Flow }
 import ./listing
 import ./machine { Machine }
 import ./messages
 import ./program { Loaded }
 import ./quoted
+import ./rewrite
 
 // Recovers whole messages from a Tale program, and rewrites it to show their translations.
 type Command =
-  | list(program: cli.File)             // print a catalog of the program's messages
-  | run(program: cli.File)              // play a program, with its files kept in memory
-  | dump(program: cli.File)             // print the program's instructions
+  | list(program: cli.File)  // print a catalog of the program's messages
+  | translate(program: cli.File, catalog: cli.File, Output)  // write a translated program
+  | run(program: cli.File)  // play a program, with its files kept in memory
+  | dump(program: cli.File)  // print the program's instructions
   | assemble(source: cli.File, Output)  // make a program from assembly
 
 data Output {
@@ -35,6 +38,8 @@ fn refusal(file: cli.File, reason: Str) -> Refusal {
 fn refusal_at(file: cli.File, line: Int, reason: Str) -> Refusal {
   Refusal { message: "{file.text()}:{line}: {reason}" }
 }
+
+fn report(refused: Refusal) { Log.line("reword: {system.unquoted_line(refused.message)}") }
 
 fn read_program(file: cli.File) -> Loaded {
   program.decode(io.read(file.path())) catch program.Unreadable(e) { fail refusal(file, "{e}") }
@@ -67,6 +72,34 @@ fn list(file: cli.File) {
 
   untraced = found.count(message => message.obstacle is not none)
   io.print_error("Messages: {found.size - untraced} traced, {untraced} left alone.")
+}
+
+fn translate(file: cli.File, catalog_file: cli.File, out: Path) {
+  loaded = read_program(file)
+  traced = trace_values(file, loaded)
+  found = messages.find(loaded.program.code, traced)
+  text = read_text(catalog_file)
+  translated = catalog.accept(text, loaded, found) catch rejected {
+    for problem in rejected.problems {
+      report(refusal_at(catalog_file, problem.line, problem.reason))
+    }
+
+    fail Refusal { message: "the catalog has mistakes, so nothing was written" }
+  }
+
+  rewritten = rewrite.translate(loaded.program, traced, translated) catch no_room {
+    fail refusal(catalog_file, no_room.describe(loaded.addresses))
+  }
+
+  bytes = program.encode(rewritten) catch e { fail refusal(catalog_file, "{e}") }
+  save_program(out, bytes, inputs: [file.path(), catalog_file.path()])
+
+  traceable = found.count(message => message.obstacle is none)
+  io.print_error(
+    "Messages: {translated.size} translated, {traceable - translated.size} still to do, "
+      + "{found.size - traceable} left alone.\n"
+      + "Memory: {bytes.size - program.header_size} of {rewritten.memory} bytes."
+  )
 }
 
 fn run(file: cli.File) {
@@ -105,6 +138,7 @@ fn assemble(source: cli.File, out: Path) {
 fn perform(command: Command) {
   match command {
     :list(file) => list(file)
+    :translate(file, catalog_file, output) => translate(file, catalog_file, output.out.path())
     :run(file) => run(file)
     :dump(file) => io.write_stdout(assembly.dump(read_program(file)))
     :assemble(source, output) => assemble(source, output.out.path())
@@ -115,7 +149,10 @@ fn main() -> u8 {
   command = cli.read<Command>("reword") catch e { return cli.report(e) }
   perform(command) catch e {
     return match e {
-      Refusal(refused) => io.report(1, "reword: {system.unquoted_line(refused.message)}")
+      Refusal(refused) => {
+        report(refused)
+        1
+      }
       io.Error(reason) => io.report(2, "reword: {reason}")
     }
   }

@@ -1,5 +1,7 @@
 // These tests run the real main on a simulated machine.
-import server/scenarios { CommandResult, read_file, read_file_bytes, run_command, write_file }
+import server/scenarios {
+  CommandResult, check_all_or_nothing, read_file, read_file_bytes, run_command, write_file,
+}
 
 const hello = `memory 40  text "Hello, "  ask  join  show  halt`
 
@@ -77,5 +79,70 @@ test "list refuses a program that breaks the machine's rules" with scenarios {
     expect run_command("assemble bad.tasm -o bad.tale") == CommandResult {}
     expect run_command("list bad.tale")
       == refused("bad.tale: the code at 0002 takes more values than its stack has")
+  })
+}
+
+const translate_hello = "translate hello.tale es.po -o es.tale"
+
+// Fills in the catalog that `list` prints, as a translator would.
+fn write_catalog(translation: Str) {
+  listed = run_command("list hello.tale").stdout
+  write_file("es.po", "\u{FEFF}" + listed.replace(`msgstr ""`, "msgstr \"{translation}\""))
+}
+
+test "a program is listed, translated and run" with scenarios {
+  with_tool(() => {
+    write_catalog(`¡{1}, qué tal!`)
+    expect run_command(translate_hello) == CommandResult {
+      stderr: "Messages: 1 translated, 0 still to do, 0 left alone.\nMemory: 25 of 40 bytes.\n",
+    }
+
+    expect run_command("run es.tale", input: "Ana\n").stdout == "¡Ana, qué tal!\n"
+    expect run_command("list es.tale").stdout.contains(`msgid "¡{1}, qué tal!"`)
+  })
+}
+
+test "a catalog that's still empty changes nothing" with scenarios {
+  with_tool(() => {
+    write_catalog("")
+    expect run_command(translate_hello).stderr.contains("0 translated, 1 still to do")
+    expect read_file_bytes("es.tale") == read_file_bytes("hello.tale")
+  })
+}
+
+test "nothing is written if a translation is wrong or doesn't fit" with scenarios {
+  with_tool(() => {
+    write_file("es.tale", "earlier")
+    write_catalog("Hola")
+    expect run_command(translate_hello) == refused(
+      "es.po:7: the blank \{1} is missing\nreword: the catalog has mistakes, so nothing was written"
+    )
+
+    write_catalog(`{1}, bienvenido de nuevo a esta casa`)
+    expect run_command(translate_hello)
+      == refused("es.po: the program needs 41 bytes, which is 1 more than the machine has")
+    expect read_file("es.tale") == "earlier"
+
+    write_catalog(`{1}, bienvenido de nuevo a mi hogar`)
+    expect run_command(translate_hello).stderr.ends_with("Memory: 40 of 40 bytes.\n")
+  })
+}
+
+test "translate overwrites neither of its inputs" with scenarios {
+  with_tool(() => {
+    write_catalog(`Hola, {1}`)
+    input = each("hello.tale", "es.po")
+    before = read_file_bytes(input)
+    expect run_command("translate hello.tale es.po -o ./{input}")
+      == refused("the output would overwrite an input, so nothing was written")
+    expect read_file_bytes(input) == before
+  })
+}
+
+test "whatever fails, the output is the old file or the whole new one" with scenarios {
+  with_tool(() => {
+    write_catalog(`Hola, {1}`)
+    write_file("es.tale", "earlier")
+    check_all_or_nothing(translate_hello)
   })
 }

@@ -3,7 +3,7 @@ import ./instruction { Damage, Instruction, Span }
 import ./layout
 
 const magic = "TALE"
-const header_size = 10
+pub const header_size = 10
 
 pub data Program { memory: u16, code: List<Instruction>, text: List<u8> }
   where layout.has_valid_targets(code), code.all(each => has_its_text(each, text.size))

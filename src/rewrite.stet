@@ -15,6 +15,14 @@ pub type NoRoom =
   | on_stack(index: Size)  // at this instruction of the original
   | for_text
 
+// `addresses` are the original's.
+pub fn NoRoom.describe(self, addresses: [Size]) -> Text {
+  match self {
+    :on_stack(index) => "at {addresses[index].hex(4)}, more blanks would wait than the stack holds"
+    :for_text => "the text alone needs more than twice the memory that any machine has"
+  }
+}
+
 pub fn translate(source: Program, traced: Flow, translated: [Translated]) -> Program fails NoRoom {
   claim if succeeds { result.memory == source.memory }
 

@@ -11,6 +11,7 @@ pub fn code_for(items: [Item], value_count: Size) -> List<Instruction> {
   require not items.is_empty(), value_count <= stack_size
 
   claim after_running(result, singly(range_list(0, value_count))) == [items]
+  claim every each in result { only_arranges(each) }
 
   // The stack has the waiting values, and above them all that's been joined so far.
   var code = List<Instruction>(), waiting = List.filled_by(value_count, slot => Size(slot))
@@ -43,6 +44,10 @@ pub fn code_for(items: [Item], value_count: Size) -> List<Instruction> {
   }
 
   code
+}
+
+pub spec fn only_arranges(each: Instruction) -> Bool {
+  each is :text(_) | :roll(_) | :plain(:join | :drop)
 }
 
 // In the model of the stack, each string is the list of items that were joined to make it.

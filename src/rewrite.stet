@@ -26,6 +26,10 @@ pub fn NoRoom.describe(self, addresses: [Size]) -> Text {
 pub fn translate(source: Program, traced: Flow, translated: [Translated]) -> Program fails NoRoom {
   claim if succeeds { result.memory == source.memory }
 
+  // No calculation, call, jump, input or output is added, lost or moved past another, and each jump
+  // and call lands between the same two of them.
+  claim if succeeds { outline(result.code) == outline(source.code) }
+
   widths = widths_of(translated, traced)
   var text = Pool()
   moved = text.keep(source.text, kept_spans(source.code, widths))
@@ -35,7 +39,15 @@ pub fn translate(source: Program, traced: Flow, translated: [Translated]) -> Pro
   for each in translated { endings[each.message.index] = ending(each, spellings) }
 
   plan = Plan { traced, widths, moved, endings }
-  (code, starts) = splice(List.filled_by(source.code.size, at => plan.replace(source.code[at], at)))
+  (replaced, starts) = plan.replace_all(source.code)
+  code = repair_targets(replaced, starts)
+  prove every index, start in starts {
+    count_before(start, code) == count_before(index, source.code)
+  }
+
+  prove every each in calculations(source.code) {
+    outlined(retargeted(each, starts), code) == outlined(each, source.code)
+  }
 
   // Blanks now wait on the stack for longer, so it may not hold them.
   _ = flow.trace(code) catch e {
@@ -44,6 +56,28 @@ pub fn translate(source: Program, traced: Flow, translated: [Translated]) -> Pro
   }
 
   Program { memory: source.memory, code, text: text.bytes }
+}
+
+spec fn calculations(code: [Instruction]) -> [Instruction] {
+  code.filter(each => not arrange.only_arranges(each))
+}
+
+// Each calculation without its target, and how many calculations come before that target.
+spec fn outline(code: [Instruction]) -> [(Instruction, Int)] {
+  calculations(code).map(each => outlined(each, code))
+}
+
+spec fn outlined(each: Instruction, code: [Instruction]) -> (Instruction, Int) {
+  match each {
+    :jump(target) => (:jump(0), count_before(target, code))
+    :jump_unless(target) => (:jump_unless(0), count_before(target, code))
+    :call(target, count) => (:call(0, count), count_before(target, code))
+    else => (each, 0)
+  }
+}
+
+spec fn count_before(index: Size, code: [Instruction]) -> Int {
+  calculations(code[..min(index, code.size)]).size
 }
 
 // Has an entry for the value of each scrap and join that's removed.
@@ -102,6 +136,10 @@ fn spell_words(translated: [Translated], edit text: Pool) -> Map<List<u8>, List<
 
 // Returns the code that goes just before a translated message's display call.
 fn ending(translated: Translated, spellings: Map<List<u8>, List<Span>>) -> List<Instruction> {
+  claim if succeeds {
+    every each in result { arrange.only_arranges(each) }
+  }
+
   // A shared scrap is on the stack among the blanks. No item names it, so it's dropped.
   var blank_slots = List<Size>(), value_count: Size = 0
   for part in translated.message.parts {
@@ -131,9 +169,14 @@ type Plan {
   moved: Map<Span, Span>,
   endings: Map<Size, List<Instruction>>,
 }
+  claim every _, code in @endings {
+    every each in code { arrange.only_arranges(each) }
+  }
 
 // Returns the code that takes the place of the original's instruction at this index.
 fn Plan.replace(self, original: Instruction, index: Size) -> List<Instruction> {
+  claim if succeeds { calculations(result) == calculations([original]) }
+
   match original {
     :text(_) | :plain(:join) if @widths.is_removed(index) => []
     :text(span) => [:text(@moved.get(span) else panic("all text that isn't removed is kept"))]
@@ -149,18 +192,56 @@ fn Plan.replace(self, original: Instruction, index: Size) -> List<Instruction> {
   }
 }
 
-// Joins the replacements, and returns the index at which each one starts. A jump or a call then
-// leads to the start of its target's replacement, or if that's empty, to whatever comes next.
-fn splice(replacements: [List<Instruction>]) -> (List<Instruction>, List<Size>) {
-  var code = List<Instruction>(), starts = List<Size>()
-  for replacement in replacements {
-    starts.push(code.size)
-    code.extend(replacement)
+// Returns the new code, and the index in it at which each of the original's replacements starts.
+fn Plan.replace_all(self, original: [Instruction]) -> (List<Instruction>, List<Size>) {
+  claim if succeeds { calculations(result.0) == calculations(original) }
+
+  // Each start comes after just the calculations that its instruction came after.
+  claim if succeeds {
+    result.1.size == original.size and every index, start in result.1 {
+      start <= result.0.size and calculations(result.0[..start]) == calculations(original[..index])
+    }
   }
 
-  for edit each in code {
-    if each.target() is some(target) { each = each.with_target(starts[target]) }
+  var code = List<Instruction>(), starts = List<Size>()
+  for index, each in original {
+    invariant calculations(code) == calculations(original[..index]) and starts.size == index
+    invariant every done, start in starts {
+      start <= code.size and calculations(code[..start]) == calculations(original[..done])
+    }
+
+    starts.push(code.size)
+    code.append(@replace(each, index))
   }
 
   (code, starts)
+}
+
+// A jump or a call now leads to the start of its target's replacement, or if that's empty, to
+// whatever comes next.
+fn repair_targets(replaced: [Instruction], starts: [Size]) -> List<Instruction> {
+  claim result.size == replaced.size
+  claim calculations(result) == calculations(replaced).map(each => retargeted(each, starts))
+  claim every end in 0..=result.size { count_before(end, result) == count_before(end, replaced) }
+
+  var code = List<Instruction>()
+  for at, each in replaced {
+    invariant code.size == at
+    invariant calculations(code)
+      == calculations(replaced[..at]).map(done => retargeted(done, starts))
+    invariant every end in 0..=at { count_before(end, code) == count_before(end, replaced) }
+
+    code.push(if each.target() is some(target) { each.with_target(starts[target]) } else { each })
+  }
+
+  code
+}
+
+spec fn retargeted(each: Instruction, starts: [Size]) -> Instruction {
+  match each {
+    :jump(target) if target < starts.size => :jump(starts[target])
+    :jump_unless(target) if target < starts.size => :jump_unless(starts[target])
+    :call(target, count) if target < starts.size => :call(starts[target], count)
+    else => each
+  }
 }

@@ -146,3 +146,29 @@ test "whatever fails, the output is the old file or the whole new one" with scen
     check_all_or_nothing(translate_hello)
   })
 }
+
+const cellar_source: [u8] = embed "../demo/cellar.tasm"
+const cellar_catalog: [u8] = embed "../demo/es.po"
+
+test "the demo plays in Spanish, with its English commands" with scenarios {
+  with_tool(() => {
+    write_file("cellar.tasm", cellar_source)
+    write_file("es.po", cellar_catalog)
+    expect run_command("assemble cellar.tasm -o cellar.tale") == CommandResult {}
+    expect run_command("translate cellar.tale es.po -o es.tale").stderr
+      == "Messages: 8 translated, 0 still to do, 1 left alone.\nMemory: 480 of 512 bytes.\n"
+
+    played = run_command("run es.tale", input: "Inés\ntake\ntake\nopen\nsave\ncoger\nquit\n")
+    expect played.stdout.lines().filter(line => not line.starts_with("Escribe take")) == [
+      "¿Cómo te llamas?",
+      "Estás en el sótano de Inés.",
+      "Inés tiene 3 monedas de oro en el turno 1.",
+      "Inés tiene 6 monedas de oro en el turno 2.",
+      "La puerta de roble está cerrada con llave por el otro lado.",
+      "La trampilla de hierro está cerrada con llave por el otro lado.",
+      "Partida guardada.",
+      "Inés, no entiendo «coger».",
+      "2 turns",
+    ]
+  })
+}

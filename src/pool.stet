@@ -87,8 +87,8 @@ pub fn Pool.spell(edit self, words: [u8], use_count: Size) -> List<Span> {
       and last.offset + last.size == @bytes.size
       and last.size < max_span_size
 
-    splits = Int(can_grow) + Int(at + found.size < words.size)
-    if found.size > splits * bytes_per_split * use_count {
+    is_at_end = found.offset + found.size == @bytes.size
+    if is_worth_sharing(words[at..], found.size, use_count, can_grow, is_at_end) {
       spans.push(Span { offset: found.offset, size: u8(found.size) })
       at += found.size
     } else {
@@ -106,6 +106,30 @@ pub fn Pool.spell(edit self, words: [u8], use_count: Size) -> List<Span> {
   }
 
   spans
+}
+
+// Whether to share the first `size` bytes of `rest`, which the pool has, or to add a new byte to
+// it. `can_grow` says that the span before them could take that byte, and `is_at_end` that they're
+// the last bytes of the pool.
+fn is_worth_sharing(
+  rest: [u8],
+  size: Size,
+  use_count: Size,
+  can_grow: Bool,
+  is_at_end: Bool,
+) -> Bool {
+  claim if result { size > 0 }
+
+  split_cost = bytes_per_split * use_count
+
+  // A run such as "======" repeats the bytes that were just added. It's cheaper to add more of them
+  // until they take as much room as the spans that repeat them.
+  if can_grow and is_at_end and size < max_span_size {
+    more_of_run = rest[size..].common_prefix(rest).size
+    if size * size < split_cost * more_of_run { return false }
+  }
+
+  size > split_cost * (Int(can_grow) + Int(size < rest.size))
 }
 
 spec fn spells(spans: [Span], text: [u8], words: [u8]) -> Bool {

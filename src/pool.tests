@@ -28,6 +28,11 @@ test "a string that many places show isn't split to save a little" {
   expect pool.spell("123456789b", 2).size == 1
 }
 
+test "a run repeats a part of itself that's long enough to pay" {
+  expect cost(["=".repeat(80)]) == ("=".repeat(16), 5)
+  expect cost(["-=".repeat(12_750)]).1 <= 101
+}
+
 test "a long string takes several spans" {
   var rng = random.new(1), pool = Pool()
   words = List.filled_by(600, _ => u8(rng.below(256)))

@@ -13,3 +13,14 @@
 5. Every display call is listed, and one that can't be traced or has no translation shows what it always did.
 6. A program that's written fits the original machine's memory. If it wouldn't, nothing is written.
 7. The original program and the translators' catalog are never overwritten.
+
+## Other rules that a user would notice
+- Each display call has its own entry, even if another has the same words, since the two may need different translations.
+- Blanks are numbered in the order that the original shows them.
+- A message also can't be traced if it has no words of its own, if no path leads to it, or if some of its words are joined into a string that other code takes too. But such a string is an ordinary blank if it's compared or names a file.
+- An entry is refused if its msgid isn't what the program has at its address, as when the catalog was made for another version.
+- A translation has to be in Latin-1. Combining accents are composed first, and other characters, such as curly quotes, are refused and not replaced.
+- A translated message's blanks all wait on the stack until it's shown. If they'd overfill it, which takes some 60 of them, the catalog is refused with the address.
+- A translation changes a message's length, so one that's near the machine's longest string may pass it as the program runs, which stops the program.
+- `list` and `translate` refuse a program whose reachable code breaks the stack's rules in MACHINE.md.
+- `run` keeps a program's files in memory, and ends when its input does. It shows a tab as a space, and any other control character but a line break as U+FFFD.

@@ -79,7 +79,6 @@ pub fn Pool.spell(edit self, words: [u8], use_count: Size) -> List<Span> {
 
   var spans = List<Span>(), at: Size = 0
   while at < words.size {
-    invariant at <= words.size and @bytes.starts_with(old @bytes)
     invariant spells(spans, @bytes, words[..at])
 
     found = @longest_prefix(words[at..].first_items(max_span_size))

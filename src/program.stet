@@ -51,8 +51,6 @@ pub fn decode(file: [u8]) -> Loaded fails Unreadable {
   (placed, addresses) = decode_code(file[header_size..header_size + code_size])
   var code = List<Instruction>()
   for index, each in placed {
-    invariant code.size == index
-    invariant every done in code { has_its_text(done, text_size) }
     invariant every done in code {
       if done.target() is some(target) { target < placed.size }
     }

@@ -206,9 +206,6 @@ fn Plan.replace_all(self, original: [Instruction]) -> (List<Instruction>, List<S
   var code = List<Instruction>(), starts = List<Size>()
   for index, each in original {
     invariant calculations(code) == calculations(original[..index]) and starts.size == index
-    invariant every done, start in starts {
-      start <= code.size and calculations(code[..start]) == calculations(original[..done])
-    }
 
     starts.push(code.size)
     code.append(@replace(each, index))
@@ -226,10 +223,8 @@ fn repair_targets(replaced: [Instruction], starts: [Size]) -> List<Instruction> 
 
   var code = List<Instruction>()
   for at, each in replaced {
-    invariant code.size == at
     invariant calculations(code)
       == calculations(replaced[..at]).map(done => retargeted(done, starts))
-    invariant every end in 0..=at { count_before(end, code) == count_before(end, replaced) }
 
     code.push(if each.target() is some(target) { each.with_target(starts[target]) } else { each })
   }

@@ -35,3 +35,16 @@ test "traced messages come first, then the others, and then the words that stay"
 
     """
 }
+
+fn note_for(blank: Str) -> Text {
+  listing = listing_of("ask call f 1 halt  f: {blank} text \"!\" join show halt")
+  listing.lines()[1].trim_prefix(`#. {1} is `)
+}
+
+test note_for {
+  ""                                         => "an argument of this routine"
+  "read_file"                                => "what a file holds"
+  "number 1 add"                             => "a number"
+  "ask join dup store 0"                     => "the string that's joined at 0007"
+  "jump_unless a ask jump b  a: load 0  b: " => "one of several values"
+}

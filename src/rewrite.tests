@@ -1,3 +1,4 @@
+import random
 import ./assembly
 import ./messages
 import ./quoted
@@ -114,3 +115,17 @@ test "a translation that would overfill the stack is refused" {
   expect with_blanks(64) fails NoRoom.on_stack(129)
   expect with_blanks(300) fails NoRoom.on_stack(601)
 }
+
+test "text that no machine could hold is refused early" {
+  var rng = random.new(1)
+  long =
+    List.filled_by(3, _ => Text.from_latin1(List.filled_by(50_000, _ => 'a' + u8(rng.below(26)))))
+  expect translated_with(`text "x" dup show dup show show halt`, [
+    long[0],
+    long[1],
+    long[2],
+  ]) fails NoRoom.for_text
+}
+
+expect NoRoom.on_stack(1).describe([0, 0x1A])
+  == "at 001a, more blanks would wait than the stack holds"

@@ -23,6 +23,11 @@ pub table Op | pops: Size | pushes: Size {
 // A part of the program's text. Spans may overlap.
 pub data Span { offset: Size, size: u8 }
 
+// This is none if the span doesn't lie within the text.
+pub spec fn Span.bytes_in(self, text: [u8]) -> [u8]? {
+  if @offset + @size <= text.size { text[@offset..@offset + @size] } else { none }
+}
+
 // In this module, the target of a jump or a call is an address. In a Program it's an index.
 pub type Instruction =
   | plain(Op)

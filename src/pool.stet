@@ -33,6 +33,9 @@ fn Pool.extend(edit self, more: [u8]) {
 
 // Returns where the bytes are, after adding them if they aren't there yet.
 fn Pool.store_whole(edit self, wanted: [u8]) -> Size {
+  claim @bytes.starts_with(old @bytes)
+  claim result + wanted.size <= @bytes.size and @bytes[result..result + wanted.size] == wanted
+
   found = @longest_prefix(wanted)
   if found.size == wanted.size { return found.offset }
   @extend(wanted)
@@ -41,9 +44,14 @@ fn Pool.store_whole(edit self, wanted: [u8]) -> Size {
 
 // A stretch of the original text, and the spans in it.
 type Run { start: Size, end: Size, spans: List<Span> }
+  claim every span in @spans { @start <= span.offset and span.offset + span.size <= @end }
 
 // Spans that overlap are moved together, so that they never take more room than they did.
 fn runs_of(spans: [Span]) -> List<Run> {
+  claim every span in spans {
+    any run in result { run.spans.has(span) }
+  }
+
   var runs = List<Run>()
   for span in spans.sorted_by(span => span.offset) {
     end = span.offset + span.size
@@ -60,15 +68,41 @@ fn runs_of(spans: [Span]) -> List<Run> {
 
 // Copies these spans of the original text, and returns where each one is now.
 pub fn Pool.keep(edit self, original: [u8], spans: [Span]) -> Map<Span, Span> {
+  claim every span in spans { result.has(span) }
+  claim has_moved(result, original, @bytes)
+
   var moved = Map<Span, Span>()
-  for run in runs_of(spans).sorted_by(run => run.start - run.end) {
+  runs = runs_of(spans).sorted_by(run => run.start - run.end)
+  for at, run in runs {
+    invariant has_moved(moved, original, @bytes)
+    invariant every done in runs[..at] {
+      every span in done.spans { moved.has(span) }
+    }
+
+    spec before = @bytes
     offset = @store_whole(original[run.start..run.end])
-    for span in run.spans {
+    proof more_text_moves_nothing(moved, original, before, @bytes)
+    for position, span in run.spans {
+      invariant has_moved(moved, original, @bytes)
+      invariant every done in runs[..at] {
+        every each in done.spans { moved.has(each) }
+      }
+
+      invariant every done in run.spans[..position] { moved.has(done) }
+
       moved[span] = Span { ..span, offset: offset + (span.offset - run.start) }
+      prove moved[span].bytes_in(@bytes) == span.bytes_in(original)
     }
   }
 
   moved
+}
+
+// Whether each span of the original has the same bytes where it now is in the text.
+pub spec fn has_moved(moved: Map<Span, Span>, original: [u8], text: [u8]) -> Bool {
+  every span, now in moved {
+    now.bytes_in(text) is some(bytes) and span.bytes_in(original) == bytes
+  }
 }
 
 // Returns spans that spell the words when they're joined. `use_count` places in the code will
@@ -145,4 +179,14 @@ proof fn more_text_spells_the_same(spans: [Span], text: [u8], words: [u8], more:
 
   last = spans.last() else return
   more_text_spells_the_same(spans[..spans.size - 1], text, words[..words.size - last.size], more)
+}
+
+pub proof fn more_text_moves_nothing(
+  moved: Map<Span, Span>,
+  original: [u8],
+  text: [u8],
+  longer: [u8],
+) {
+  require has_moved(moved, original, text), longer.starts_with(text)
+  claim has_moved(moved, original, longer)
 }

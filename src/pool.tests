@@ -63,6 +63,19 @@ test "kept spans have their original bytes, in no more room" (drawn: List<(u8, u
   expect pool.bytes.size <= original.size
 }
 
+test "kept spans that overlap in a long run have their original bytes" (seed: u64) {
+  var rng = random.new(seed), pool = Pool()
+  original = List.filled_by(2000, _ => u8(rng.below(256)))
+  spans = List.filled_by(40, _ => Span { offset: rng.below(1700), size: u8(rng.below(256)) })
+  moved = pool.keep(original, spans)
+  for span in spans {
+    expect moved.get(span) is some(now)
+      and spelled(pool, [now]) == original[span.offset..span.offset + span.size]
+  }
+
+  expect pool.bytes.size <= original.size
+}
+
 table Phrase | text: Str {
   short      | "no "
   other      | "ya "

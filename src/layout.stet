@@ -35,10 +35,7 @@ fn addresses_with(code: [Instruction], is_far: [Bool]) -> List<Size> {
 pub fn encode(code: [Instruction], starts: [Size]) -> List<u8> {
   require starts.size == code.size + 1, starts[0] == 0
 
-  claim result.size == starts[code.size]
-
-  // Each instruction reads back from its own address, with the address of its target.
-  claim every index in 0..code.size { reads_back(result, code, starts, index) }
+  claim holds_code(result, code, starts)
 
   var bytes = List<u8>()
   for index, each in code {
@@ -58,15 +55,28 @@ pub fn encode(code: [Instruction], starts: [Size]) -> List<u8> {
   bytes
 }
 
+// Whether each instruction reads back from its own address, with the address of its target.
+pub spec fn holds_code(bytes: [u8], code: [Instruction], starts: [Size]) -> Bool {
+  starts.size == code.size + 1
+    and starts[0] == 0
+    and starts[code.size] == bytes.size
+    and every index in 0..code.size { reads_back(bytes, code, starts, index) }
+}
+
 spec fn reads_back(bytes: [u8], code: [Instruction], starts: [Size], index: Int) -> Bool {
   (start, end) = (starts[index], starts[index + 1])
   start < end <= bytes.size and {
     (found, width) = instruction.decode(bytes[start..end], start) catch _ { return false }
-    width == end - start and match code[index] {
-      :jump(target) => target < starts.size and found == :jump(starts[target])
-      :jump_unless(target) => target < starts.size and found == :jump_unless(starts[target])
-      :call(target, count) => target < starts.size and found == :call(starts[target], count)
-      else => found == code[index]
-    }
+    width == end - start and is_placed(found, code[index], starts)
+  }
+}
+
+// Whether `found` is the same instruction, with an address as its target in place of an index.
+pub spec fn is_placed(found: Instruction, each: Instruction, starts: [Size]) -> Bool {
+  match each {
+    :jump(target) => target < starts.size and found == :jump(starts[target])
+    :jump_unless(target) => target < starts.size and found == :jump_unless(starts[target])
+    :call(target, count) => target < starts.size and found == :call(starts[target], count)
+    else => found == each
   }
 }

@@ -38,8 +38,30 @@ fn has_its_text(each: Instruction, text_size: Size) -> Bool {
 
 pub fn Program.text_at(self, span: Span) -> [u8] { @text[span.offset..span.offset + span.size] }
 
+// Whether this is the program's file, as MACHINE.md lays it out, with its code at these addresses.
+spec fn is_file_of(file: [u8], program: Program, starts: [Size]) -> Bool {
+  text_start = file.size - program.text.size
+  text_start >= 10
+    and file[..4] == "TALE".bytes
+    and file.le16(4) == program.memory
+    and file.le16(6) is some(code_size)
+    and code_size == text_start - 10
+    and file.le16(8) is some(text_size)
+    and text_size == program.text.size
+    and code_size + text_size <= program.memory
+    and layout.holds_code(file[10..text_start], program.code, starts)
+    and file[text_start..] == program.text
+}
+
 pub fn decode(file: [u8]) -> Loaded fails Unreadable {
   claim never panics
+
+  // A program's file is never refused, or taken for another program's.
+  claim every program: Program {
+    every starts: List<Size> {
+      if is_file_of(file, program, starts) { succeeds and result.program == program }
+    }
+  }
 
   if file.size < header_size or not file.starts_with(magic) { fail :not_a_program }
   memory = file.load_le16(4)
@@ -55,6 +77,21 @@ pub fn decode(file: [u8]) -> Loaded fails Unreadable {
       if done.target() is some(target) { target < placed.size }
     }
 
+    invariant every program: Program {
+      every starts: List<Size> {
+        if is_file_of(file, program, starts) { code == program.code[..index] }
+      }
+    }
+
+    prove every program: Program {
+      every starts: List<Size> {
+        if is_file_of(file, program, starts) {
+          has_its_text(each, text_size)
+            and with_index_as_target(each, addresses) == program.code[index]
+        }
+      }
+    }
+
     if not has_its_text(each, text_size) { fail :damaged(addresses[index], :stray_text) }
     code.push(
       with_index_as_target(each, addresses) else fail :damaged(addresses[index], :stray_target)
@@ -66,11 +103,33 @@ pub fn decode(file: [u8]) -> Loaded fails Unreadable {
 
 // Returns the instructions, whose targets are still addresses, and the address of each.
 fn decode_code(bytes: [u8]) -> (List<Instruction>, List<Size>) {
-  claim if succeeds { result.0.size == result.1.size }
+  claim if succeeds { result.0.size == result.1.size and rises(result.1) }
+  claim every written: List<Instruction> {
+    every starts: List<Size> {
+      if bytes.size <= 0xFFFF and layout.holds_code(bytes, written, starts) {
+        succeeds
+          and result.1 == starts[..written.size]
+          and every index, each in result.0 { layout.is_placed(each, written[index], starts) }
+      }
+    }
+  }
 
   var code = List<Instruction>(), addresses = List<Size>()
   var address: Size = 0
   while address < bytes.size {
+    invariant code.size == addresses.size and rises(addresses)
+    invariant every done in addresses { done < address }
+    invariant every written: List<Instruction> {
+      every starts: List<Size> {
+        if bytes.size <= 0xFFFF and layout.holds_code(bytes, written, starts) {
+          code.size <= written.size
+            and address == starts[code.size]
+            and addresses == starts[..code.size]
+            and every index, each in code { layout.is_placed(each, written[index], starts) }
+        }
+      }
+    }
+
     (each, width) = instruction.decode(bytes[address..], address) catch damage {
       fail Unreadable.damaged(address, damage)
     }
@@ -83,7 +142,19 @@ fn decode_code(bytes: [u8]) -> (List<Instruction>, List<Size>) {
   (code, addresses)
 }
 
+spec fn rises(addresses: [Size]) -> Bool {
+  every later in 0..addresses.size {
+    every earlier in 0..later { addresses[earlier] < addresses[later] }
+  }
+}
+
 fn with_index_as_target(each: Instruction, addresses: [Size]) -> Instruction? {
+  claim every index in 0..addresses.size {
+    if rises(addresses) and each.target() == addresses[index] { result == each.with_target(index) }
+  }
+
+  claim if each.target() is none { result == each }
+
   target = each.target() else return each
   index = addresses.partition_point(address => address < target)
   if addresses.get(index) == target { each.with_target(index) } else { none }
@@ -94,6 +165,9 @@ pub fn encode(program: Program) -> List<u8> fails TooLarge {
   claim if succeeds {
     result.le16(4) == program.memory and result.ends_with(program.text)
   }
+
+  // The file reads back as the same program.
+  claim if succeeds { decode(result).program == program }
 
   addresses = layout.addresses(program.code)
   code_size = addresses[program.code.size]
@@ -106,5 +180,6 @@ pub fn encode(program: Program) -> List<u8> fails TooLarge {
   file.put_le16(u16(program.text.size))
   file.append(layout.encode(program.code, addresses))
   file.extend(program.text)
+  prove is_file_of(file, program, addresses)
   file
 }

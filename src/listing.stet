@@ -15,22 +15,72 @@ const header = """
   """
 
 pub fn write(loaded: Loaded, traced: Flow, found: [Message]) -> Text {
+  claim every message in found {
+    lists(result, loaded.addresses[message.index], message.obstacle is none)
+  }
+
   var entries = copy header, untraced = ""
-  for message in found {
-    address = loaded.addresses[message.index].hex(4)
-    wording = quoted.quote(template.write(message.template(loaded.program)))
+  for at, message in found {
+    invariant every done in found[..at] {
+      if done.obstacle is none {
+        lists(entries, loaded.addresses[done.index], true)
+      } else {
+        lists(untraced, loaded.addresses[done.index], false)
+      }
+    }
+
     if message.obstacle is some(obstacle) {
-      untraced.add("\n# The message at {address} is left alone, as {obstacle.message}.\n")
-      if not message.parts.is_empty() { untraced.add("#   {wording}\n") }
-      for note in blank_notes(message, loaded) { untraced.add("#   {note}\n") }
+      untraced.add(comment_on(message, obstacle, loaded))
     } else {
-      entries.add("\n")
-      for note in blank_notes(message, loaded) { entries.add("#. {note}\n") }
-      entries.add("msgctxt \"{address}\"\nmsgid {wording}\nmsgstr \"\"\n")
+      entries.add(entry_for(message, loaded))
     }
   }
 
   entries + untraced + kept_words(loaded, traced)
+}
+
+// Whether the catalog has an entry for the message at this address, or if that can't be traced,
+// says that it's left alone.
+pub spec fn lists(catalog: [u8], address: Size, is_traced: Bool) -> Bool {
+  catalog.contains(
+    if is_traced {
+      "msgctxt \"{address.hex(4)}\"\nmsgid "
+    } else {
+      "\n# The message at {address.hex(4)} is left alone"
+    }
+  )
+}
+
+pub spec fn lists_every_display_call(catalog: [u8], loaded: Loaded) -> Bool {
+  every index, each in loaded.program.code {
+    if each == :plain(:show) {
+      loaded.addresses.get(index) is some(address)
+        and (lists(catalog, address, true) or lists(catalog, address, false))
+    }
+  }
+}
+
+fn entry_for(message: Message, loaded: Loaded) -> Text {
+  claim lists(result, loaded.addresses[message.index], true)
+
+  address = loaded.addresses[message.index].hex(4)
+  var entry = "\n"
+  for note in blank_notes(message, loaded) { entry.add("#. {note}\n") }
+  entry + "msgctxt \"{address}\"\nmsgid {wording(message, loaded)}\nmsgstr \"\"\n"
+}
+
+fn comment_on(message: Message, obstacle: messages.Obstacle, loaded: Loaded) -> Text {
+  claim lists(result, loaded.addresses[message.index], false)
+
+  address = loaded.addresses[message.index].hex(4)
+  var details = ""
+  if not message.parts.is_empty() { details.add("#   {wording(message, loaded)}\n") }
+  for note in blank_notes(message, loaded) { details.add("#   {note}\n") }
+  "\n# The message at {address} is left alone, as {obstacle.message}.\n{details}"
+}
+
+fn wording(message: Message, loaded: Loaded) -> Text {
+  quoted.quote(template.write(message.template(loaded.program)))
 }
 
 fn blank_notes(message: Message, loaded: Loaded) -> List<Text> {

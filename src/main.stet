@@ -65,6 +65,15 @@ fn trace_values(file: cli.File, loaded: Loaded) -> Flow {
 }
 
 fn list(file: cli.File) {
+  // Every display call in the file is in the catalog that's printed.
+  claim if succeeds {
+    any io.read(path, _) returned bytes {
+      path == file.path()
+        and io.printed() is some(printed)
+        and listing.lists_every_display_call(printed, program.decode(bytes))
+    }
+  }
+
   loaded = read_program(file)
   traced = trace_values(file, loaded)
   found = messages.find(loaded.program.code, traced)

@@ -13,6 +13,9 @@ import ./program { Loaded }
 import ./quoted
 import ./rewrite
 
+// No file is written but by `save_program`, which spares the inputs.
+claim never uses files except [files.read, save_program]
+
 // Recovers whole messages from a Tale program, and rewrites it to show their translations.
 type Command =
   | list(program: cli.File)  // print a catalog of the program's messages
@@ -49,6 +52,11 @@ fn read_program(file: cli.File) -> Loaded {
 fn read_text(file: cli.File) -> Text { io.read_text(file.path()).trim_prefix("\u{FEFF}") }
 
 fn save_program(out: Path, bytes: [u8], inputs: [Path]) {
+  claim never uses files except [io.is_same_file, io.save]
+  claim before io.save(path, _, _) {
+    every input in inputs { io.is_same_file(path, input) returned false }
+  }
+
   for input in inputs {
     if io.is_same_file(out, input) {
       fail Refusal { message: "the output would overwrite an input, so nothing was written" }
@@ -84,6 +92,23 @@ fn list(file: cli.File) {
 }
 
 fn translate(file: cli.File, catalog_file: cli.File, out: Path) {
+  claim before io.save(path, _, _) {
+    io.is_same_file(path, file.path()) returned false
+      and io.is_same_file(path, catalog_file.path()) returned false
+  }
+
+  // What's saved reads back as the rewritten program, and fits the memory of the one that was read.
+  claim if succeeds { io.save returned _ }
+  claim before io.save(path, bytes, _) {
+    path == out
+      and (any rewrite.translate(_, _, _) returned rewritten {
+        program.decode(bytes).program == rewritten
+      })
+      and any read_program(from) returned original {
+        from == file and bytes.size - program.header_size <= original.program.memory
+      }
+  }
+
   loaded = read_program(file)
   traced = trace_values(file, loaded)
   found = messages.find(loaded.program.code, traced)

@@ -1,4 +1,5 @@
 // Helpers for the other tests.
+import random { Rng }
 import ./assembly
 import ./machine { Machine }
 import ./program { Loaded, Program }
@@ -23,3 +24,5 @@ pub fn play(game: Program, answers: [Str] = []) -> List<Text> {
     }
   }
 }
+
+pub fn pick<T: Copy>(edit rng: Rng, choices: [T]) -> T { choices[rng.below(choices.size)] }

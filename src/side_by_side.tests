@@ -13,11 +13,10 @@ import ./messages
 import ./program { Program }
 import ./quoted
 import ./rewrite
+import ./samples { pick }
 import ./template { Piece }
 
 const original_text = `abab{ lamp } is here`
-
-fn pick<T: Copy>(edit rng: Rng, choices: [T]) -> T { choices[rng.below(choices.size)] }
 
 fn random_text(edit rng: Rng) -> Instruction {
   :text(Span { offset: rng.below(12), size: u8(rng.below(8)) })

@@ -1,46 +1,68 @@
 // Translates random programs, and runs each beside its original.
 //
 // The programs are tangled on purpose: any jump, call, roll or dup that keeps the machine's rules
-// may fall in the middle of a message. Each translation puts its blanks between bars, so the values
-// that it showed can be read back and put in the original's template. That has to give just what
-// the original showed.
+// may fall in the middle of a message. The two have to make the same calculations on the same
+// operands. At a translated message, the values that fill the original's template to give what it
+// shows have to fill the translation to give what the other shows.
 import random { Rng }
 import ./catalog
-import ./flow
-import ./instruction { Instruction, Span }
-import ./machine { Event, Machine }
-import ./messages
+import ./flow { Flow }
+import ./instruction { Instruction, Op, Span }
+import ./machine { Machine }
+import ./messages { Message }
 import ./program { Program }
 import ./quoted
 import ./rewrite
 import ./samples { pick }
 import ./template { Piece }
 
-const original_text = `abab{ lamp } is here`
+const short_text = `abab{ lamp } is here`
+const long_text_size = 1000
 
-fn random_text(edit rng: Rng) -> Instruction {
-  :text(Span { offset: rng.below(12), size: u8(rng.below(8)) })
+// A deep program joins no more parts than this at once, so any translation of it fits the stack.
+const max_parts = 60
+
+// A deep program has no `jump` or `ret`, so the path that falls through it bounds its parts.
+data Shape { is_deep: Bool, has_long_text: Bool }
+
+// What the path that falls through has in one slot of the stack.
+data Slot { is_number: Bool = false, part_count: Int = 1 }
+
+fn random_text(edit rng: Rng, shape: Shape) -> Instruction {
+  (offsets, sizes) = if shape.has_long_text { (long_text_size - 255, 256) } else { (12, 8) }
+  :text(Span { offset: rng.below(offsets), size: u8(rng.below(sizes)) })
 }
 
-// Returns a few instructions that suit a stack of this depth. Their targets are chosen later.
-fn random_steps(edit rng: Rng, depth: Int) -> List<Instruction> {
+// Returns a few instructions that suit this stack. Their targets are chosen later. Variable 2 only
+// holds numbers.
+fn random_steps(edit rng: Rng, stack: [Slot], shape: Shape) -> List<Instruction> {
+  depth = stack.size
+  has_room = if shape.is_deep { stack.sum(slot => slot.part_count) < max_parts } else { depth < 7 }
+  has_number = stack.last()?.is_number == true
   letter_a = Instruction.text(Span { offset: 0, size: 1 })
+  arithmetic = Instruction.plain(pick(edit rng, [Op.add, :subtract, :multiply, :less]))
+  number = Instruction.number(i16(rng.between(-300, 300)))
   loop {
-    (needed, steps): (Int, List<Instruction>) = match rng.below(80) {
-      0..=11 if depth < 7 => (0, [random_text(edit rng)])
-      12..=25 if depth < 7 => (0, [:plain(:ask)])
-      26..=29 if depth < 7 => (0, [:load(u8(rng.below(2)))])
+    (needed, steps): (Int, List<Instruction>) = match rng.below(
+      if shape.is_deep { 120 } else { 88 }
+    ) {
+      0..=11 if has_room => (0, [random_text(edit rng, shape)])
+      12..=25 if has_room => (0, [:plain(:ask)])
+      26..=29 if has_room => (0, [:load(u8(rng.below(2)))])
       30..=53 => (2, [:plain(:join)])
       54..=59 => (3, [:plain(:join), :plain(:join), :plain(:show)])
       60 => (1, [:plain(:show)])
       61..=69 if depth > 0 => (1, [:roll(u8(rng.below(depth)))])
-      70..=71 => (1, [:plain(:dup)])
+      70..=71 if has_room or not shape.is_deep => (1, [:plain(:dup)])
       72 => (1, [pick(edit rng, [Instruction.store(0), :store(1), :plain(:drop)])])
-      73 => (2, [:plain(pick(edit rng, [instruction.Op.equal, :write_file]))])
+      73 => (2, [:plain(pick(edit rng, [Op.equal, :write_file]))])
       74 => (1, [:plain(:read_file)])
       75..=77 => (0, [:plain(:ask), letter_a, :plain(:equal), :jump_unless(0)])
-      78 => (1, [:call(0, u8(rng.below(2)))])
-      79 => (1, [pick(edit rng, [Instruction.jump(0), :plain(:ret)])])
+      78 if has_room or not shape.is_deep => (1, [:call(0, u8(rng.below(min(depth, 2) + 1)))])
+      79 if not shape.is_deep => (1, [pick(edit rng, [Instruction.jump(0), :plain(:ret)])])
+      80..=83 if has_room => (0, [:load(2), number, arithmetic, :plain(:dup), :store(2)])
+      84..=87 if has_number => (1, [number, :roll(u8(rng.below(2))), arithmetic])
+      88..=119 if has_room => (0, [pick(edit rng, [random_text(edit rng, shape), :plain(:ask)])])
       else => continue
     }
 
@@ -48,22 +70,45 @@ fn random_steps(edit rng: Rng, depth: Int) -> List<Instruction> {
   }
 }
 
-fn change_in_depth(step: Instruction) -> Int {
+// How many values an instruction takes from the stack, and how many it leaves there.
+fn pops_and_pushes(step: Instruction) -> (Int, Int) {
   match step {
-    :plain(op) => op.pushes - op.pops
-    :number(_) | :text(_) | :load(_) => 1
-    :store(_) | :jump_unless(_) => -1
-    :roll(_) | :jump(_) => 0
-    :call(_, count) => 1 - Int(count)
+    :plain(op) => (op.pops, op.pushes)
+    :number(_) | :text(_) | :load(_) => (0, 1)
+    :store(_) | :jump_unless(_) => (1, 0)
+    :roll(depth) => (Int(depth) + 1, Int(depth) + 1)
+    :jump(_) => (0, 0)
+    :call(_, count) => (Int(count), 1)
+  }
+}
+
+// Changes a model of the stack, in which anything that the instruction makes is `made`.
+fn apply<T: Plain>(step: Instruction, edit stack: List<T>, made: T) {
+  from made
+
+  (pops, pushes) = pops_and_pushes(step)
+  taken = stack.split_off(stack.size - pops)
+  match step {
+    :plain(:dup) => stack.grow_by(2, taken[0])
+    :roll(_) => stack.append(taken[1..] + taken[..1])
+    else => stack.grow_by(pushes, made)
   }
 }
 
 fn random_program(edit rng: Rng) -> Program {
+  shape = Shape { is_deep: rng.below(4) == 0, has_long_text: rng.below(4) == 0 }
   var code = List<Instruction>(), depths: List<Int> = [0], starts = List<Size>()
+  var stack = List<Slot>()
   for _ in 0..pick(edit rng, [30, 80, 200]) {
     starts.push(code.size)
-    for step in random_steps(edit rng, depths[code.size]) {
-      depths.push(depths[code.size] + change_in_depth(step))
+    for step in random_steps(edit rng, stack, shape) {
+      made = match step {
+        :plain(:join) => Slot { part_count: stack.last_items(2).sum(slot => slot.part_count) }
+        else => Slot { is_number: step is :plain(:add | :subtract | :multiply | :less | :equal) }
+      }
+
+      apply(step, edit stack, made)
+      depths.push(stack.size)
       code.push(step)
     }
   }
@@ -86,109 +131,141 @@ fn random_program(edit rng: Rng) -> Program {
     code[index] = code[index].with_target(target)
   }
 
-  Program { memory: 0xFFFF, code, text: original_text.bytes }
+  var text = copy short_text.bytes
+  if shape.has_long_text { text.append(rng.bytes(long_text_size - text.size)) }
+  Program { memory: 0xFFFF, code, text }
 }
 
-// The blanks in their new order, with words before each and after the last.
-type Rewording { source: List<Piece>, order: List<Size>, words: List<Text> }
-
-fn random_rewording(edit rng: Rng, take source: List<Piece>) -> Rewording {
-  var order = source.filter_map(piece => if piece is :blank(number) { number } else { none })
+// Blanks may come first, last and side by side.
+fn random_translation(edit rng: Rng, blank_count: Size) -> List<Piece> {
+  var order = List.filled_by(blank_count, at => Size(at + 1)), pieces = List<Piece>()
   rng.shuffle(edit order)
   phrases: List<Text> = ["¡", "el farol ", "pesa demasiado para ti", "ñ".repeat(200)]
-  words = List.filled_by(order.size + 1, _ => pick(edit rng, phrases) + pick(edit rng, phrases))
-  Rewording { source, order, words }
-}
+  for at in 0..=blank_count {
+    if blank_count == 0 or rng.below(2) == 0 {
+      pieces.push(:words(quoted.to_latin1(pick(edit rng, phrases) + pick(edit rng, phrases))))
+    }
 
-fn Rewording.entry(self, address: Size) -> Text {
-  var translation = @words[0]
-  for at, number in @order { translation.add("|\{{number}}|{@words[at + 1]}") }
-  source = quoted.quote(template.write(@source))
-  "msgctxt \"{address.hex(4)}\" msgid {source} msgstr \"{translation}\"\n"
-}
-
-// Returns what the original would show for the same values, or none if the words are wrong.
-fn Rewording.undo(self, shown: [u8]) -> List<u8>? {
-  fields = shown.split('|').list()
-  if fields.size != 2 * @order.size + 1 { return none }
-  for at, words in @words {
-    if Text.from_latin1(fields[2 * at]) != words { return none }
+    if at < blank_count { pieces.push(:blank(order[at])) }
   }
 
-  var original = List<u8>()
-  for piece in @source {
-    match piece {
-      :words(words) => original.extend(words)
-      :blank(number) => original.extend(fields[2 * (try @order.find(number)) + 1])
+  pieces
+}
+
+fn is_reordered(pieces: [Piece]) -> Bool {
+  not pieces.filter_map(piece => if piece is :blank(number) { number } else { none }).is_sorted()
+}
+
+fn as_shown(value: machine.Value) -> List<u8> {
+  match value {
+    :number(number) => "{number}".into_bytes()
+    :string(bytes) => bytes
+  }
+}
+
+fn filled_in(pieces: [Piece], values: [List<u8>]) -> List<u8> {
+  pieces.flat_map(piece => match piece {
+    :words(words) => copy words
+    :blank(number) => copy values[number - 1]
+  })
+}
+
+// What has been seen of one call of a routine, as the original runs.
+type Frame {
+  // The operands that each instruction last had.
+  taken: Map<Size, List<machine.Value>> = Map(),
+}
+
+// Returns the values of the blanks that went into a message's display call or one of its joins.
+fn Frame.blanks(self, index: Size, message: Message, traced: Flow) -> List<List<u8>> {
+  var values = List<List<u8>>()
+  for position, operand in traced.operands_of(index) {
+    if operand is :made(maker) and message.joins.has(maker) {
+      values.append(@blanks(maker, message, traced))
+    } else if message.parts.has(:blank(operand)) {
+      values.push(as_shown((@taken.get(index) else panic("it has run"))[position]))
     }
   }
 
-  original
+  values
 }
 
-fn next_event(edit player: Machine, game: Program) -> Event {
-  loop {
-    if player.step(game) is some(event) { return event }
-  }
-}
+fn only_arranges(step: Instruction) -> Bool { step is :text(_) | :roll(_) | :plain(:join | :drop) }
 
 // A translated string's length differs, so it wouldn't reach the machine's limit at the same time.
 fn is_near_a_limit(player: Machine) -> Bool {
-  player.stack.any(value => value is :string(bytes) and bytes.size > 1000)
+  player.stack.any(value => value is :string(bytes) and bytes.size > 10_000)
 }
 
-// Returns how many translated messages with reordered blanks were shown, or none at a difference.
-fn compare(seed: u64) -> Int? {
+// Returns how many translated messages with reordered blanks were shown.
+fn compare(seed: u64) -> Int {
   var rng = random.new(seed)
   loaded = program.decode(program.encode(random_program(edit rng)))
   source = loaded.program
   traced = flow.trace(source.code)
   found = messages.find(source.code, traced)
 
-  var rewordings = Map<Size, Rewording>(), entries = ""
+  var translations = Map<Size, (Message, List<Piece>)>(), entries = ""
   for message in found {
     if message.obstacle is not none or rng.below(5) == 0 { continue }
-    rewording = random_rewording(edit rng, message.template(source))
-    entries.add(rewording.entry(loaded.addresses[message.index]))
-    rewordings[message.index] = rewording
+    pieces = random_translation(edit rng, message.blanks().size)
+    entries.add("msgctxt \"{loaded.addresses[message.index].hex(4)}\" ")
+    entries.add("msgid {quoted.quote(template.write(message.template(source)))} ")
+    entries.add("msgstr {quoted.quote(template.write(pieces))}\n")
+    translations[message.index] = (message, pieces)
   }
 
   rewritten = rewrite.translate(source, traced, catalog.accept(entries, loaded, found))
   translated = program.decode(program.encode(rewritten)).program
 
   // So few steps can't nest calls too deeply.
-  var before = Machine(), after = Machine(), reordered = 0
+  var before = Machine(), after = Machine(), frames: List<Frame> = [Frame {}], reordered = 0
   for _ in 0..250 {
     if is_near_a_limit(before) { break }
     index = before.next
-    expected = before.step(source) else continue
-    actual = next_event(edit after, translated)
-    if before.variables != after.variables or before.files != after.files { return none }
-    if rewordings.get(index) is some(rewording) {
-      :shows(shown) = actual else return none
-      if expected != :shows(try rewording.undo(shown)) { return none }
-      reordered += Int(not rewording.order.is_sorted())
-    } else if actual != expected {
-      return none
+    step = source.code[index]
+    operands = copy before.stack.last_items(pops_and_pushes(step).0)
+    frames[frames.size - 1].taken[index] = operands
+    if only_arranges(step) {
+      _ = before.step(source)
+      continue
     }
 
-    if expected is :halts { break }
-    if expected is :asks {
+    while only_arranges(translated.code[after.next]) { _ = after.step(translated) }
+    expect translated.code[after.next].with_target(0) == step.with_target(0)
+    if translations.get(index) is some((message, pieces)) {
+      values = frames[frames.size - 1].blanks(index, message, traced)
+      expect before.step(source) == :shows(filled_in(message.template(source), values))
+      expect after.step(translated) == :shows(filled_in(pieces, values))
+      reordered += Int(is_reordered(pieces))
+      continue
+    }
+
+    expect after.stack.last_items(operands.size) == operands
+
+    // A jump may bring a string to where the path that falls through has a number.
+    event = before.step(source) catch :not_a_number { break }
+    expect after.step(translated) == event
+    expect before.variables == after.variables and before.files == after.files
+    if event is some(:halts) { break }
+    if event is some(:asks) {
       line = if rng.below(2) == 0 { "a" } else { "<{rng.below(1000)}>" }
       before.answer(line.bytes)
       after.answer(line.bytes)
     }
+
+    if step is :call(_, _) { frames.push(Frame {}) }
+    if step is :plain(:ret) { frames.pop() }
   }
 
   reordered
 }
 
 test "a translated program does what its original does, in other words" (seed: u64) {
-  expect compare(seed) is not none
+  _ = compare(seed)
 }
 
-test "2,000 programs agree, and many of them show reordered blanks" {
-  counts = List.filled_by(2000, seed => compare(u64(seed)))
-  expect not counts.has(none)
-  expect counts.count(count => count != 0) >= 400
+test "3,000 programs agree, and many of them show reordered blanks" {
+  counts = List.filled_by(3000, seed => compare(u64(seed)))
+  expect counts.count(count => count != 0) >= 600
 }

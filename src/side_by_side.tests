@@ -3,7 +3,8 @@
 // The programs are tangled on purpose: any jump, call, roll or dup that keeps the machine's rules
 // may fall in the middle of a message. The two have to make the same calculations on the same
 // operands. At a translated message, the values that fill the original's template to give what it
-// shows have to fill the translation to give what the other shows.
+// shows have to fill the translation to give what the other shows. And each operand has to come
+// from where the tracer said that it would.
 import random { Rng }
 import ./catalog
 import ./flow { Flow }
@@ -172,6 +173,8 @@ fn filled_in(pieces: [Piece], values: [List<u8>]) -> List<u8> {
 
 // What has been seen of one call of a routine, as the original runs.
 type Frame {
+  // Where each value on its stack really came from.
+  origins: List<flow.Value> = [],
   // The operands that each instruction last had.
   taken: Map<Size, List<machine.Value>> = Map(),
 }
@@ -188,6 +191,35 @@ fn Frame.blanks(self, index: Size, message: Message, traced: Flow) -> List<List<
   }
 
   values
+}
+
+// Whether the tracer allows that a value which came from `origin` is the one that it calls `named`.
+fn may_be(origin: flow.Value, named: flow.Value, traced: Flow) -> Bool {
+  // A call brings an argument to a routine's start, and other paths may lead there too.
+  if origin == :argument { return named is not :made(_) }
+
+  var seen = Set<flow.Value>(), pending: List<flow.Value> = [origin]
+  while pending.pop() is some(value) {
+    if value == named { return true }
+    if not seen.add(value) { continue }
+    for (from, merged) in traced.merges {
+      if from == value { pending.push(merged) }
+    }
+  }
+
+  false
+}
+
+// Notes the instruction that the original is about to run, and checks what the tracer says of it.
+fn Frame.watch(edit self, step: Instruction, player: Machine, traced: Flow) {
+  named = traced.operands_of(player.next)
+  expect named.size == pops_and_pushes(step).0 and @origins.size == player.stack.size
+  for position, origin in @origins.last_items(named.size) {
+    expect may_be(origin, named[position], traced)
+  }
+
+  @taken[player.next] = player.stack.last_items(named.size)
+  apply(step, edit @origins, :made(player.next))
 }
 
 fn only_arranges(step: Instruction) -> Bool { step is :text(_) | :roll(_) | :plain(:join | :drop) }
@@ -224,8 +256,7 @@ fn compare(seed: u64) -> Int {
     if is_near_a_limit(before) { break }
     index = before.next
     step = source.code[index]
-    operands = copy before.stack.last_items(pops_and_pushes(step).0)
-    frames[frames.size - 1].taken[index] = operands
+    frames[frames.size - 1].watch(step, before, traced)
     if only_arranges(step) {
       _ = before.step(source)
       continue
@@ -241,7 +272,8 @@ fn compare(seed: u64) -> Int {
       continue
     }
 
-    expect after.stack.last_items(operands.size) == operands
+    (operand_count, _) = pops_and_pushes(step)
+    expect after.stack.last_items(operand_count) == before.stack.last_items(operand_count)
 
     // A jump may bring a string to where the path that falls through has a number.
     event = before.step(source) catch :not_a_number { break }
@@ -254,7 +286,10 @@ fn compare(seed: u64) -> Int {
       after.answer(line.bytes)
     }
 
-    if step is :call(_, _) { frames.push(Frame {}) }
+    if step is :call(_, count) {
+      frames.push(Frame { origins: List.filled(count, flow.Value.argument) })
+    }
+
     if step is :plain(:ret) { frames.pop() }
   }
 

@@ -35,6 +35,28 @@ pub fn Flow.is_shared(self, value: Value) -> Bool {
   @use_counts.get(value) is some(count) and count > 1
 }
 
+// The values that the instruction at this index uses or copies. A roll only moves its operands.
+pub spec fn taken_at(index: Int, code: [Instruction], operands: [List<Value>?]) -> [Value] {
+  if code.get(index) is some(:roll(_)) { return [] }
+  if operands.get(index) is some(some(taken)) { taken } else { [] }
+}
+
+// Whether no other instruction takes the value, and no path merges it with another.
+pub spec fn Flow.only_goes_to(self, code: [Instruction], taker: Int, value: Value) -> Bool {
+  (every merge in @merges { merge.0 != value }) and every index in 0..code.size {
+    if taken_at(index, code, @operands).has(value) { index == taker }
+  }
+}
+
+// Whether each value that goes to more than one place is known to be shared.
+pub spec fn Flow.knows_what_is_shared(self, code: [Instruction]) -> Bool {
+  every index in 0..code.size {
+    every value in taken_at(index, code, @operands) {
+      @is_shared(value) or @only_goes_to(code, index, value)
+    }
+  }
+}
+
 type Tracer {
   code: [Instruction],
   is_target: List<Bool>,
@@ -47,6 +69,8 @@ type Tracer {
 }
 
 pub fn trace(code: [Instruction]) -> Flow fails Unsound {
+  claim if succeeds { result.knows_what_is_shared(code) }
+
   var tracer = Tracer {
     code,
     is_target: List.filled(code.size, false),
@@ -64,14 +88,53 @@ pub fn trace(code: [Instruction]) -> Flow fails Unsound {
 
   merges = tracer.merges()
   var use_counts = Map<Value, Int>()
-  for (value, _) in merges { use_counts.increment(value) }
-  for index, each in code {
-    if each is not :roll(_) and tracer.operands[index] is some(taken) {
-      for value in taken { use_counts.increment(value) }
+  uses = uses_in(code, tracer.operands, merges)
+  for at, used in uses {
+    invariant every value: Value {
+      (use_counts.get(value) else 0) == uses[..at].count(done => done == value)
     }
+
+    use_counts.increment(used)
   }
 
   Flow { operands: tracer.operands, merges, use_counts }
+}
+
+// Returns each value once for each place that it goes.
+fn uses_in(code: [Instruction], operands: [List<Value>?], merges: [(Value, Value)]) -> List<Value> {
+  claim has_uses_before(code.size, result, code, operands, merges)
+
+  var uses = merges.map(merge => merge.0)
+  for index, each in code {
+    invariant every merge in merges { uses.has(merge.0) }
+    invariant has_uses_before(index, uses, code, operands, merges)
+
+    if each is not :roll(_) and operands[index] is some(taken) { uses.extend(taken) }
+  }
+
+  uses
+}
+
+spec fn has_uses_before(
+  end: Int,
+  uses: [Value],
+  code: [Instruction],
+  operands: [List<Value>?],
+  merges: [(Value, Value)],
+) -> Bool {
+  every index in 0..end {
+    every value in taken_at(index, code, operands) {
+      count = uses.count(used => used == value)
+      count >= 1
+        and if count == 1 {
+          (every merge in merges { merge.0 != value }) and every other in 0..end {
+            if taken_at(other, code, operands).has(value) { other == index }
+          }
+        } else {
+          true
+        }
+    }
+  }
 }
 
 fn Tracer.entry(self, target: Size) -> [Value] {

@@ -30,6 +30,11 @@ pub fn Flow.operands_of(self, index: Size) -> [Value] {
   @operands[index] else panic("this instruction is reached")
 }
 
+// An instruction that's never reached has none.
+pub spec fn Flow.operands_at(self, index: Int) -> [Value] {
+  if @operands.get(index) is some(some(values)) { values } else { [] }
+}
+
 // Whether more than one place takes the value, through a `dup` or on different paths.
 pub fn Flow.is_shared(self, value: Value) -> Bool {
   @use_counts.get(value) is some(count) and count > 1

@@ -8,7 +8,8 @@ import ./template { Piece }
 pub type Part =
   // text that the instruction at this index pushes for this message alone
   | scrap(index: Size, Span)
-  | shared_scrap(Span)  // text that other code takes too, so it still has to be pushed
+  // text that other code takes too, so it still has to be pushed
+  | shared_scrap(index: Size, Span)
   | blank(Value)
 
 // Why a message can't be traced.
@@ -37,7 +38,8 @@ pub fn Message.template(self, source: Program) -> List<Piece> {
   var pieces = List<Piece>(), blank_count: Size = 0
   for part in @parts {
     match part {
-      :scrap(_, span) | :shared_scrap(span) => template.add_words(edit pieces, source.text_at(span))
+      :scrap(_, span) | :shared_scrap(_, span) =>
+        template.add_words(edit pieces, source.text_at(span))
       :blank(_) => {
         blank_count += 1
         pieces.push(:blank(blank_count))
@@ -48,6 +50,63 @@ pub fn Message.template(self, source: Program) -> List<Piece> {
   pieces
 }
 
+pub spec fn Part.value(self) -> Value {
+  match self {
+    :scrap(index, _) | :shared_scrap(index, _) => :made(index)
+    :blank(value) => value
+  }
+}
+
+// Whether it's text or a join that only one place takes, so a message that has it may remove it.
+pub spec fn is_removable(value: Value, code: [Instruction], traced: Flow) -> Bool {
+  value is :made(maker)
+    and code.get(maker) is some(:text(_) | :plain(:join))
+    and not traced.is_shared(value)
+}
+
+spec fn Part.is_right(self, code: [Instruction], traced: Flow) -> Bool {
+  match self {
+    :scrap(index, span) => code.get(index) == :text(span) and not traced.is_shared(:made(index))
+    :shared_scrap(index, span) => code.get(index) == :text(span) and traced.is_shared(:made(index))
+    :blank(value) => not is_removable(value, code, traced)
+      and not (value is :made(maker) and code.get(maker) is some(:text(_)))
+  }
+}
+
+// Puts the operands of each of these joins, in turn, in place of its value.
+pub spec fn unjoined(values: [Value], joins: [Size], traced: Flow) -> [Value] {
+  last = joins.last() else return values
+  before = unjoined(values, joins[..joins.size - 1], traced)
+  at = before.find(:made(last)) else return before
+  before[..at] + traced.operands_at(last) + before[at + 1..]
+}
+
+// Whether the display call shows just these parts, in this order, put together by these joins.
+pub spec fn Message.is_traced_in(self, code: [Instruction], traced: Flow) -> Bool {
+  code.get(@index) == :plain(:show)
+    and @parts.map(part => part.value()) == unjoined(traced.operands_at(@index), @joins, traced)
+    and (every part in @parts { part.is_right(code, traced) })
+    and (every index in @joins {
+      code.get(index) == :plain(:join) and not traced.is_shared(:made(index))
+    })
+    and (every part in @parts { is_taken(part.value(), @index, @joins, traced) })
+    and (every index in @joins { is_taken(:made(index), @index, @joins, traced) })
+    and (every value in traced.operands_at(@index) { is_among(value, @parts, @joins) })
+    and every at, index in @joins {
+      every value in traced.operands_at(index) { is_among(value, @parts, @joins[at + 1..]) }
+    }
+}
+
+// Whether the display call or one of these joins takes the value.
+pub spec fn is_taken(value: Value, display_call: Size, joins: [Size], traced: Flow) -> Bool {
+  traced.operands_at(display_call).has(value)
+    or any index in joins { traced.operands_at(index).has(value) }
+}
+
+pub spec fn is_among(value: Value, parts: [Part], joins: [Size]) -> Bool {
+  (any part in parts { part.value() == value }) or (value is :made(index) and joins.has(index))
+}
+
 // Returns a Message for each display call, in the order of the code.
 pub fn find(code: [Instruction], traced: Flow) -> List<Message> {
   // No display call is left out.
@@ -55,6 +114,10 @@ pub fn find(code: [Instruction], traced: Flow) -> List<Message> {
     if each == :plain(:show) {
       any message in result { message.index == index }
     }
+  }
+
+  claim every message in result {
+    message.obstacle == :never_reached or message.is_traced_in(code, traced)
   }
 
   hidden = hidden_words(code, traced)
@@ -67,12 +130,34 @@ pub fn find(code: [Instruction], traced: Flow) -> List<Message> {
 }
 
 fn message_at(index: Size, code: [Instruction], traced: Flow, hidden: Set<Value>) -> Message {
+  require code[index] == :plain(:show)
   claim result.index == index
+  claim result.obstacle == :never_reached or result.is_traced_in(code, traced)
 
   // A chain of joins can be thousands long, so this keeps its own stack.
-  var pending = copy traced.operands[index] else return Message { index, obstacle: :never_reached }
-  var parts = List<Part>(), joins = List<Size>()
+  operands = traced.operands[index] else return Message { index, obstacle: :never_reached }
+  var pending = operands.reversed(), parts = List<Part>(), joins = List<Size>()
   while pending.pop() is some(value) {
+    invariant parts.map(part => part.value()) + pending.reversed()
+      == unjoined(traced.operands_at(index), joins, traced)
+    invariant every part in parts { part.is_right(code, traced) }
+    invariant every join in joins {
+      code.get(join) == :plain(:join) and not traced.is_shared(:made(join))
+    }
+
+    invariant every part in parts { is_taken(part.value(), index, joins, traced) }
+    invariant every join in joins { is_taken(:made(join), index, joins, traced) }
+    invariant every next in pending { is_taken(next, index, joins, traced) }
+    invariant every shown in traced.operands_at(index) {
+      pending.has(shown) or is_among(shown, parts, joins)
+    }
+
+    invariant every at, join in joins {
+      every operand in traced.operands_at(join) {
+        pending.has(operand) or is_among(operand, parts, joins[at + 1..])
+      }
+    }
+
     :made(maker) = value else {
       parts.push(:blank(value))
       continue
@@ -80,7 +165,8 @@ fn message_at(index: Size, code: [Instruction], traced: Flow, hidden: Set<Value>
 
     is_shared = traced.is_shared(value)
     match code[maker] {
-      :text(span) => parts.push(if is_shared { :shared_scrap(span) } else { :scrap(maker, span) })
+      :text(span) =>
+        parts.push(if is_shared { :shared_scrap(maker, span) } else { :scrap(maker, span) })
       :plain(:join) if not is_shared => {
         joins.push(maker)
         pending.append(traced.operands_of(maker).reversed())
@@ -96,7 +182,7 @@ fn obstacle_in(parts: [Part], hidden: Set<Value>) -> Obstacle? {
   var has_words = false
   for part in parts {
     match part {
-      :scrap(_, span) | :shared_scrap(span) => has_words = has_words or span.size > 0
+      :scrap(_, span) | :shared_scrap(_, span) => has_words = has_words or span.size > 0
       :blank(value) => if hidden.has(value) {
         return if value is :merged(_, _) { :chosen_words } else { :shared_join }
       }

@@ -107,6 +107,27 @@ pub spec fn is_among(value: Value, parts: [Part], joins: [Size]) -> Bool {
   (any part in parts { part.value() == value }) or (value is :made(index) and joins.has(index))
 }
 
+// Whether it's only left alone for a reason that NOTES.md gives.
+spec fn Message.has_fair_obstacle(self, code: [Instruction], traced: Flow) -> Bool {
+  match @obstacle {
+    none => any part in @parts { part.has_words() }
+    some(:never_reached) => traced.operands.get(@index) is some(none)
+    some(:no_words) => every part in @parts { not part.has_words() }
+    some(:chosen_words | :shared_join) => any part in @parts {
+      part is :blank(value) and is_joined_or_merged(value, code, traced)
+    }
+  }
+}
+
+spec fn Part.has_words(self) -> Bool {
+  self is :scrap(_, span) | :shared_scrap(_, span) and span.size > 0
+}
+
+spec fn is_joined_or_merged(value: Value, code: [Instruction], traced: Flow) -> Bool {
+  (value is :made(maker) and code.get(maker) == :plain(:join))
+    or any merge in traced.merges { merge.1 == value }
+}
+
 // Returns a Message for each display call, in the order of the code.
 pub fn find(code: [Instruction], traced: Flow) -> List<Message> {
   // No display call is left out.
@@ -120,6 +141,8 @@ pub fn find(code: [Instruction], traced: Flow) -> List<Message> {
     message.obstacle == :never_reached or message.is_traced_in(code, traced)
   }
 
+  claim every message in result { message.has_fair_obstacle(code, traced) }
+
   hidden = hidden_words(code, traced)
   var messages = List<Message>()
   for index, each in code {
@@ -131,7 +154,8 @@ pub fn find(code: [Instruction], traced: Flow) -> List<Message> {
 
 fn message_at(index: Size, code: [Instruction], traced: Flow, hidden: Set<Value>) -> Message {
   require code[index] == :plain(:show)
-  claim result.index == index
+  proved require every value in hidden { may_hold_words(value, code, traced) }
+  claim result.index == index and result.has_fair_obstacle(code, traced)
   claim result.obstacle == :never_reached or result.is_traced_in(code, traced)
 
   // A chain of joins can be thousands long, so this keeps its own stack.
@@ -179,8 +203,19 @@ fn message_at(index: Size, code: [Instruction], traced: Flow, hidden: Set<Value>
 }
 
 fn obstacle_in(parts: [Part], hidden: Set<Value>) -> Obstacle? {
+  claim match result {
+    none => any part in parts { part.has_words() }
+    some(:never_reached) => false
+    some(:no_words) => every part in parts { not part.has_words() }
+    some(:chosen_words | :shared_join) => any part in parts {
+      part is :blank(value) and hidden.has(value)
+    }
+  }
+
   var has_words = false
-  for part in parts {
+  for at, part in parts {
+    invariant has_words == any done in parts[..at] { done.has_words() }
+
     match part {
       :scrap(_, span) | :shared_scrap(_, span) => has_words = has_words or span.size > 0
       :blank(value) => if hidden.has(value) {
@@ -195,22 +230,51 @@ fn obstacle_in(parts: [Part], hidden: Set<Value>) -> Obstacle? {
 // Returns the values that would hide words from the translator if they were blanks. A value that's
 // compared or names a file isn't among them, since it's right to show that as it is.
 fn hidden_words(code: [Instruction], traced: Flow) -> Set<Value> {
+  claim every value in result { may_hold_words(value, code, traced) }
+
   var goes_into = Map<Value, List<Value>>(), pending = List<Value>()
-  for (value, merged) in traced.merges { goes_into.get_or_insert(value, []).push(merged) }
+  for (value, merged) in traced.merges {
+    invariant every _, larger in goes_into {
+      every next in larger { may_hold_words(next, code, traced) }
+    }
+
+    goes_into.get_or_insert(value, []).push(merged)
+  }
+
   for index, each in code {
+    invariant every _, larger in goes_into {
+      every next in larger { may_hold_words(next, code, traced) }
+    }
+
+    invariant every next in pending { may_hold_words(next, code, traced) }
+
     operands = traced.operands[index] else continue
     if each is :text(span) and span.size > 0 { pending.push(:made(index)) }
     if each == :plain(:join) {
-      for value in operands { goes_into.get_or_insert(value, []).push(:made(index)) }
+      for value in operands {
+        invariant every _, larger in goes_into {
+          every next in larger { may_hold_words(next, code, traced) }
+        }
+
+        goes_into.get_or_insert(value, []).push(:made(index))
+      }
     }
   }
 
   var has_words = Set<Value>()
   while pending.pop() is some(value) {
+    invariant every next in pending { may_hold_words(next, code, traced) }
+    invariant every seen in has_words { may_hold_words(seen, code, traced) }
+
     if has_words.add(value) and goes_into.get(value) is some(larger) { pending.extend(larger) }
   }
 
   has_words.difference(keys(code, traced))
+}
+
+spec fn may_hold_words(value: Value, code: [Instruction], traced: Flow) -> Bool {
+  (value is :made(maker) and code.get(maker) is some(:text(_)))
+    or is_joined_or_merged(value, code, traced)
 }
 
 // Returns the values that are compared, or that name a file.

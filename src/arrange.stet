@@ -51,10 +51,10 @@ pub spec fn only_arranges(each: Instruction) -> Bool {
 }
 
 // In the model of the stack, each string is the list of items that were joined to make it.
-spec fn singly(slots: [Size]) -> [[Item]] { slots.map(slot => [Item.value(slot)]) }
+pub spec fn singly(slots: [Size]) -> [[Item]] { slots.map(slot => [Item.value(slot)]) }
 
 // This is none if the code reaches below the stack, or does anything but arrange strings.
-spec fn after_running(code: [Instruction], stack: [[Item]]) -> [[Item]]? {
+pub spec fn after_running(code: [Instruction], stack: [[Item]]) -> [[Item]]? {
   last = code.last() else return stack
   after_step(last, try after_running(code[..code.size - 1], stack))
 }

@@ -165,7 +165,7 @@ fn is_worth_sharing(
   size > split_cost * (Int(can_grow) + Int(size < rest.size))
 }
 
-spec fn spells(spans: [Span], text: [u8], words: [u8]) -> Bool {
+pub spec fn spells(spans: [Span], text: [u8], words: [u8]) -> Bool {
   last = spans.last() else return words.is_empty()
   last.size <= words.size
     and last.offset + last.size <= text.size
@@ -173,7 +173,7 @@ spec fn spells(spans: [Span], text: [u8], words: [u8]) -> Bool {
     and spells(spans[..spans.size - 1], text, words[..words.size - last.size])
 }
 
-proof fn more_text_spells_the_same(spans: [Span], text: [u8], words: [u8], more: [u8]) {
+pub proof fn more_text_spells_the_same(spans: [Span], text: [u8], words: [u8], more: [u8]) {
   require spells(spans, text, words)
   claim spells(spans, text + more, words)
 

@@ -8,6 +8,8 @@ import ./catalog { Translated }
 import ./flow { Flow, Value }
 import ./instruction { Instruction, Span, max_address }
 import ./machine { stack_size }
+import ./meaning
+import ./messages { Part }
 import ./pool { Pool }
 import ./program { Program }
 
@@ -36,7 +38,9 @@ pub fn translate(source: Program, traced: Flow, translated: [Translated]) -> Pro
   spellings = spell_words(translated, edit text)
 
   var endings = Map<Size, List<Instruction>>()
-  for each in translated { endings[each.message.index] = ending(each, spellings) }
+  for each in translated {
+    endings[each.message.index] = ending(each, spellings, proof_only(text.bytes))
+  }
 
   plan = Plan { traced, widths, moved, endings }
   (replaced, starts) = plan.replace_all(source.code)
@@ -116,6 +120,9 @@ fn kept_spans(code: [Instruction], widths: Widths) -> List<Span> {
 
 // The longest words go first, so that shorter ones can be found inside them.
 fn spell_words(translated: [Translated], edit text: Pool) -> Map<List<u8>, List<Span>> {
+  claim text.bytes.starts_with(old text.bytes)
+  claim if succeeds { are_spelled(result, text.bytes) }
+
   var use_counts = Map<List<u8>, Int>()
   for each in translated {
     for piece in each.translation.pieces {
@@ -125,7 +132,15 @@ fn spell_words(translated: [Translated], edit text: Pool) -> Map<List<u8>, List<
 
   var spellings = Map<List<u8>, List<Span>>()
   for entry in use_counts.entry_list().sorted_by(entry => -entry.key.size) {
-    spellings[entry.key] = text.spell(entry.key, entry.value)
+    invariant text.bytes.starts_with(old text.bytes) and are_spelled(spellings, text.bytes)
+
+    spec before = text.bytes
+    spelled = text.spell(entry.key, entry.value)
+    prove every words, spans in spellings { pool.spells(spans, text.bytes, words) } by {
+      pool.more_text_spells_the_same(spans, before, words, text.bytes[before.size..])
+    }
+
+    spellings[entry.key] = spelled
 
     // A near miss is worth measuring, but the pool's index would grow huge for a huge catalog.
     if text.bytes.size > 2 * max_address { fail NoRoom.for_text }
@@ -134,15 +149,30 @@ fn spell_words(translated: [Translated], edit text: Pool) -> Map<List<u8>, List<
   spellings
 }
 
+spec fn are_spelled(spellings: Map<List<u8>, List<Span>>, text: [u8]) -> Bool {
+  every words, spans in spellings { pool.spells(spans, text, words) }
+}
+
 // Returns the code that goes just before a translated message's display call.
-fn ending(translated: Translated, spellings: Map<List<u8>, List<Span>>) -> List<Instruction> {
+fn ending(
+  translated: Translated,
+  spellings: Map<List<u8>, List<Span>>,
+  text: ProofOnly<List<u8>>,
+) -> List<Instruction> {
+  proved require are_spelled(spellings, text)
+  claim fails == (meaning.waiting(translated.message.parts).size > stack_size)
+  claim if succeeds { meaning.joins_translation(result, translated, text) }
   claim if succeeds {
     every each in result { arrange.only_arranges(each) }
   }
 
   // A shared scrap is on the stack among the blanks. No item names it, so it's dropped.
   var blank_slots = List<Size>(), value_count: Size = 0
-  for part in translated.message.parts {
+  for at, part in translated.message.parts {
+    spec waiting = meaning.waiting(translated.message.parts[..at])
+
+    invariant value_count == waiting.size and are_blank_slots(blank_slots, waiting)
+
     if part is :blank(_) { blank_slots.push(value_count) }
     if part is not :scrap(_, _) { value_count += 1 }
   }
@@ -150,16 +180,39 @@ fn ending(translated: Translated, spellings: Map<List<u8>, List<Span>>) -> List<
   if value_count > stack_size { fail NoRoom.on_stack(translated.message.index) }
 
   var items = List<Item>()
-  for piece in translated.translation.pieces {
+  spec stack = meaning.waiting(translated.message.parts)
+  for at, piece in translated.translation.pieces {
+    invariant items.flat_map(item => meaning.marks_of_item(item, stack, text))
+      == translated.translation.pieces[..at].flat_map(done => meaning.marks_of_piece(done))
+
     match piece {
       :blank(number) => items.push(:value(blank_slots[number - 1]))
-      :words(words) => for span in spellings.get(words) else panic("all words are spelled") {
-        items.push(:text(span))
+      :words(words) => {
+        spans = spellings.get(words) else panic("all words are spelled")
+        proof spans_have_the_marks(spans, words, stack, text)
+        items.append(spans.map(span => Item.text(span)))
       }
     }
   }
 
   arrange.code_for(items, value_count)
+}
+
+spec fn are_blank_slots(slots: [Size], stack: [Part]) -> Bool {
+  slots.size == stack.count(part => part is :blank(_)) and every at, slot in slots {
+    stack.get(slot) is some(:blank(_)) and stack[..slot].count(part => part is :blank(_)) == at
+  }
+}
+
+proof fn spans_have_the_marks(spans: [Span], words: [u8], stack: [Part], text: [u8]) {
+  require pool.spells(spans, text, words)
+  claim spans
+      .map(span => Item.text(span))
+      .flat_map(item => meaning.marks_of_item(item, stack, text))
+    == meaning.characters(words)
+
+  last = spans.last() else return
+  spans_have_the_marks(spans[..spans.size - 1], words[..words.size - last.size], stack, text)
 }
 
 type Plan {

@@ -1,0 +1,41 @@
+// What it means for rewritten code to be right. Only claims use this module.
+import ./arrange { Item }
+import ./catalog { Translated }
+import ./instruction { Instruction }
+import ./messages { Part }
+import ./template { Piece }
+
+// A message is spelled out one character or blank at a time. Blanks are numbered from 1.
+pub spec type Mark = character(u8) | blank(Int) | stray
+
+pub spec fn characters(words: [u8]) -> [Mark] { words.map(byte => Mark.character(byte)) }
+
+pub spec fn marks_of_piece(piece: Piece) -> [Mark] {
+  match piece {
+    :words(words) => characters(words)
+    :blank(number) => [Mark.blank(number)]
+  }
+}
+
+// The parts that are still pushed once their message is translated, and wait for its display call.
+pub spec fn waiting(parts: [Part]) -> [Part] { parts.filter(part => part is not :scrap(_, _)) }
+
+// `stack` has the part that's in each slot.
+pub spec fn marks_of_item(item: Item, stack: [Part], text: [u8]) -> [Mark] {
+  match item {
+    :text(span) if span.bytes_in(text) is some(words) => characters(words)
+    :value(slot) if stack.get(slot) is some(:blank(_)) => [
+      Mark.blank(stack[..slot].count(part => part is :blank(_)) + 1),
+    ]
+    else => [Mark.stray]
+  }
+}
+
+// Whether the code turns a message's waiting parts into one string, which has the translator's
+// words, and each blank's own value where the translator put its number.
+pub spec fn joins_translation(code: [Instruction], translated: Translated, text: [u8]) -> Bool {
+  stack = waiting(translated.message.parts)
+  arrange.after_running(code, arrange.singly(range_list(0, stack.size))) is some([items])
+    and items.flat_map(item => marks_of_item(item, stack, text))
+      == translated.translation.pieces.flat_map(piece => marks_of_piece(piece))
+}

@@ -46,6 +46,30 @@ pub fn code_for(items: [Item], value_count: Size) -> List<Instruction> {
   code
 }
 
+// The code moves `width` values, in their order, past the `passed` values that are above them.
+pub fn code_to_roll(width: Size, passed: Size) -> List<Instruction> {
+  require width + passed <= stack_size
+
+  claim rolls(result, width, passed)
+  claim every each in result { only_arranges(each) }
+
+  if width == 0 or passed == 0 { return [] }
+  proof each_roll_moves_one(width, width + passed)
+  List.filled(width, Instruction.roll(u8(width + passed - 1)))
+}
+
+pub spec fn rolls(code: [Instruction], width: Int, passed: Int) -> Bool {
+  stack = singly(range_list(0, width + passed))
+  0 <= width <= stack.size and after_running(code, stack) == stack[width..] + stack[..width]
+}
+
+proof fn each_roll_moves_one(count: Size, depth: Size) {
+  require count < depth <= stack_size
+  claim rolls(List.filled(count, Instruction.roll(u8(depth - 1))), count, depth - count)
+
+  if count > 0 { each_roll_moves_one(count - 1, depth) }
+}
+
 pub spec fn only_arranges(each: Instruction) -> Bool {
   each is :text(_) | :roll(_) | :plain(:join | :drop)
 }

@@ -230,15 +230,18 @@ type Plan {
 fn Plan.replace(self, original: Instruction, index: Size) -> List<Instruction> {
   claim if succeeds { calculations(result) == calculations([original]) }
 
+  // It only refuses a roll whose values wouldn't fit on the stack.
+  claim if fails {
+    original is :roll(_) and @traced.operands_at(index).sum(value => @widths.of(value)) > stack_size
+  }
+
   match original {
     :text(_) | :plain(:join) if @widths.is_removed(index) => []
     :text(span) => [:text(@moved.get(span) else panic("all text that isn't removed is kept"))]
     :roll(_) if @traced.operands[index] is some(values) => {
-      // Each of the values that stand for the deepest one is rolled in turn.
       (width, passed) = (@widths.of(values[0]), @widths.total(values[1..]))
       if width + passed > stack_size { fail NoRoom.on_stack(index) }
-      if width == 0 or passed == 0 { return [] }
-      List.filled(width, Instruction.roll(u8(width + passed - 1)))
+      arrange.code_to_roll(width, passed)
     }
     :plain(:show) if @endings.get(index) is some(before) => before + [original]
     else => [original]

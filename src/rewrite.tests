@@ -116,6 +116,18 @@ test "a translation that would overfill the stack is refused" {
   expect with_blanks(300) fails NoRoom.on_stack(601)
 }
 
+// Two messages of this many blanks change places on the stack.
+fn with_roll_of(first: Size, second: Size) -> Text {
+  code = "text \"x\" {"load 0 join ".repeat(first)} text \"y\" {"number 1 join ".repeat(second)}"
+  translations = [first, second].map(count => List.filled_by(count, at => "\{{at + 1}}").join(""))
+  shown("{code} roll 1 show show halt", [translations[0], translations[1]])
+}
+
+test "a roll may move as many blanks as the stack holds, and no more" {
+  expect with_roll_of(40, 24) == "0".repeat(40) + "|" + "1".repeat(24)
+  expect with_roll_of(40, 25) fails NoRoom.on_stack(132)
+}
+
 test "text that no machine could hold is refused early" {
   var rng = random.new(1)
   long =

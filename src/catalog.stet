@@ -30,14 +30,32 @@ Mismatch is Shown {
 }
 
 pub fn accept(text: Str, loaded: Loaded, found: [Message]) -> List<Translated> fails Rejected {
+  claim if succeeds {
+    every each in result { found.has(each.message) }
+  }
+
+  claim if succeeds { has_no_message_twice(result) }
+
   entries = po.parse(text) catch e {
     fail Rejected { problems: [Problem { line: e.line, reason: e.message }] }
   }
 
   lines = scan.LineIndex.new(text)
   var waiting = Map<Int, Message?>(), accepted = List<Translated>(), problems = List<Problem>()
-  for message in found { waiting[loaded.addresses[message.index]] = message }
+  for message in found {
+    invariant are_waiting(waiting, found, loaded)
+
+    waiting[loaded.addresses[message.index]] = message
+  }
+
   for entry in entries {
+    invariant are_waiting(waiting, found, loaded) and has_no_message_twice(accepted)
+    invariant every each in accepted {
+      found.has(each.message)
+        and loaded.addresses.get(each.message.index) is some(address)
+        and waiting.get(address) is some(none)
+    }
+
     is_header = entry.context is none and entry.source.is_empty()
     if is_header or entry.is_fuzzy or entry.translation.is_empty() { continue }
     accepted.push(check(entry, take_message(entry, edit waiting), loaded.program)) catch e {
@@ -47,6 +65,22 @@ pub fn accept(text: Str, loaded: Loaded, found: [Message]) -> List<Translated> f
 
   if not problems.is_empty() { fail Rejected { problems } }
   accepted
+}
+
+pub spec fn has_no_message_twice(translated: [Translated]) -> Bool {
+  every later in 0..translated.size {
+    every earlier in 0..later {
+      translated[earlier].message.index != translated[later].message.index
+    }
+  }
+}
+
+spec fn are_waiting(waiting: Map<Int, Message?>, found: [Message], loaded: Loaded) -> Bool {
+  every address, slot in waiting {
+    if slot is some(message) {
+      found.has(message) and loaded.addresses.get(message.index) is some(own) and own == address
+    }
+  }
 }
 
 // `waiting` has each message by its address, until an entry takes it.

@@ -1,9 +1,31 @@
 // What it means for rewritten code to be right. Only claims use this module.
 import ./arrange { Item }
 import ./catalog { Translated }
+import ./flow { Flow, Value }
 import ./instruction { Instruction }
 import ./messages { Part }
 import ./template { Piece }
+
+// Says which values are on the rewritten program's stack in place of each of the original's. One
+// that isn't removed stands for itself.
+pub spec data StandIns { of_removed: SpecMap<Value, Values> }
+
+pub spec data Values { list: List<Value> }
+
+pub spec fn StandIns.is_removed(self, value: Value) -> Bool { @of_removed.has(value) }
+
+pub spec fn StandIns.of(self, value: Value) -> [Value] {
+  if @of_removed.get(value) is some(values) { values.list } else { [value] }
+}
+
+pub spec fn StandIns.of_all(self, values: [Value]) -> [Value] {
+  values.flat_map(value => @of(value))
+}
+
+// The values that the instruction at this index joins, if it's a join.
+pub spec fn joined_at(index: Size, code: [Instruction], traced: Flow) -> [Value] {
+  if code.get(index) == :plain(:join) { traced.operands_at(index) } else { [] }
+}
 
 // A message is spelled out one character or blank at a time. Blanks are numbered from 1.
 pub spec type Mark = character(u8) | blank(Int) | stray

@@ -12,6 +12,7 @@ import ./meaning
 import ./messages { Part }
 import ./pool { Pool }
 import ./program { Program }
+import ./widths { Widths, after_translating }
 
 pub type NoRoom =
   | on_stack(index: Size)  // at this instruction of the original
@@ -26,13 +27,14 @@ pub fn NoRoom.describe(self, addresses: [Size]) -> Text {
 }
 
 pub fn translate(source: Program, traced: Flow, translated: [Translated]) -> Program fails NoRoom {
+  proved require every each in translated { each.message.is_traced_in(source.code, traced) }
   claim if succeeds { result.memory == source.memory }
 
   // No calculation, call, jump, input or output is added, lost or moved past another, and each jump
   // and call lands between the same two of them.
   claim if succeeds { outline(result.code) == outline(source.code) }
 
-  widths = widths_of(translated, traced)
+  widths = after_translating(translated, source.code, traced)
   var text = Pool()
   moved = text.keep(source.text, kept_spans(source.code, widths))
   spellings = spell_words(translated, edit text)
@@ -82,31 +84,6 @@ spec fn outlined(each: Instruction, code: [Instruction]) -> (Instruction, Int) {
 
 spec fn count_before(index: Size, code: [Instruction]) -> Int {
   calculations(code[..min(index, code.size)]).size
-}
-
-// Has an entry for the value of each scrap and join that's removed.
-type Widths { of_removed: Map<Value, Size> }
-
-fn Widths.of(self, value: Value) -> Size { @of_removed.get(value) else 1 }
-
-fn Widths.total(self, values: [Value]) -> Size { values.sum(value => @of(value)) }
-
-fn Widths.is_removed(self, index: Size) -> Bool { @of_removed.has(:made(index)) }
-
-fn widths_of(translated: [Translated], traced: Flow) -> Widths {
-  var widths = Widths { of_removed: Map() }
-  for each in translated {
-    for part in each.message.parts {
-      if part is :scrap(index, _) { widths.of_removed[:made(index)] = 0 }
-    }
-
-    for index in reverse each.message.joins {
-      width = widths.total(traced.operands_of(index))
-      widths.of_removed[:made(index)] = width
-    }
-  }
-
-  widths
 }
 
 fn kept_spans(code: [Instruction], widths: Widths) -> List<Span> {

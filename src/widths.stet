@@ -1,0 +1,175 @@
+// A translated message's scraps and joins are removed, which leaves its blanks waiting on the
+// stack. So what was one value there may now be none, or several, which is its *width*.
+import ./catalog { Translated }
+import ./flow { Flow, Value }
+import ./instruction { Instruction }
+import ./meaning { StandIns }
+import ./messages { Message }
+
+// Has an entry for the value of each scrap and join that's removed.
+pub type Widths {
+  of_removed: Map<Value, Size> = Map(),
+  pub readonly stand_ins: ProofOnly<StandIns> = proof_only(StandIns { of_removed: SpecMap() }),
+}
+  claim every value: Value {
+    @of_removed.has(value) == @stand_ins.is_removed(value)
+      and (@of_removed.get(value) else 1) == @stand_ins.of(value).size
+  }
+
+pub fn Widths.of(self, value: Value) -> Size {
+  claim result == @stand_ins.of(value).size
+
+  @of_removed.get(value) else 1
+}
+
+pub fn Widths.total(self, values: [Value]) -> Size {
+  claim result == @stand_ins.of_all(values).size
+
+  var total: Size = 0
+  for at, value in values {
+    invariant total == @stand_ins.of_all(values[..at]).size
+
+    total += @of(value)
+  }
+
+  total
+}
+
+pub fn Widths.is_removed(self, index: Size) -> Bool {
+  claim result == @stand_ins.is_removed(:made(index))
+
+  @of_removed.has(:made(index))
+}
+
+pub fn after_translating(translated: [Translated], code: [Instruction], traced: Flow) -> Widths {
+  proved require every each in translated { each.message.is_traced_in(code, traced) }
+  claim add_up(result.stand_ins, code, traced)
+  claim every value: Value {
+    result.stand_ins.is_removed(value) == any each in translated { removes(each.message, value) }
+  }
+
+  var widths = Widths {}
+  for at, each in translated {
+    invariant add_up(widths.stand_ins, code, traced)
+    invariant every value: Value {
+      widths.stand_ins.is_removed(value)
+        == any done in translated[..at] { removes(done.message, value) }
+    }
+
+    widths.remove_all(each.message, code, traced)
+  }
+
+  widths
+}
+
+fn Widths.remove_all(edit self, message: Message, code: [Instruction], traced: Flow) {
+  proved require message.is_traced_in(code, traced), add_up(@stand_ins, code, traced)
+  claim add_up(@stand_ins, code, traced)
+  claim every value: Value {
+    @stand_ins.is_removed(value) == ((old @stand_ins).is_removed(value) or removes(message, value))
+  }
+
+  for at, part in message.parts {
+    invariant add_up(@stand_ins, code, traced)
+    invariant every value: Value {
+      @stand_ins.is_removed(value)
+        == ((old @stand_ins).is_removed(value) or has_scrap(message.parts[..at], value))
+    }
+
+    if part is :scrap(index, _) { @remove(index, [], code, traced) }
+  }
+
+  for at, index in reverse message.joins {
+    invariant add_up(@stand_ins, code, traced)
+    invariant every value: Value {
+      @stand_ins.is_removed(value)
+        == ((old @stand_ins).is_removed(value)
+          or has_scrap(message.parts, value)
+          or (value is :made(maker) and message.joins[at..].has(maker)))
+    }
+
+    @remove(index, traced.operands_of(index), code, traced)
+  }
+}
+
+// Notes that the instruction at this index is removed, so that its operands stand in for its value.
+fn Widths.remove(edit self, index: Size, operands: [Value], code: [Instruction], traced: Flow) {
+  proved require add_up(@stand_ins, code, traced), messages.is_removable(:made(index), code, traced)
+  proved require operands == meaning.joined_at(index, code, traced),
+    are_settled(operands, @stand_ins, code, traced)
+  claim add_up(@stand_ins, code, traced)
+  claim every value: Value {
+    @stand_ins.is_removed(value) == ((old @stand_ins).is_removed(value) or value == :made(index))
+  }
+
+  width = @total(operands)
+  @of_removed[:made(index)] = width
+  @stand_ins = proof_only(after_removing(index, operands, @stand_ins))
+  proof removing_keeps_the_sums(index, old @stand_ins, code, traced)
+}
+
+spec fn after_removing(index: Size, operands: [Value], before: StandIns) -> StandIns {
+  StandIns {
+    of_removed: before.of_removed.with_entry(:made(index), meaning.Values {
+      list: before.of_all(operands),
+    }),
+  }
+}
+
+proof fn removing_keeps_the_sums(index: Size, before: StandIns, code: [Instruction], traced: Flow) {
+  require add_up(before, code, traced), messages.is_removable(:made(index), code, traced)
+  require are_settled(meaning.joined_at(index, code, traced), before, code, traced)
+  claim add_up(after_removing(index, meaning.joined_at(index, code, traced), before), code, traced)
+
+  after = after_removing(index, meaning.joined_at(index, code, traced), before)
+  prove every value: Value {
+    if before.is_removed(value) or not messages.is_removable(value, code, traced) {
+      after.of(value) == before.of(value)
+    }
+  }
+
+  prove every join: Size {
+    if after.is_removed(:made(join)) {
+      after.of_all(meaning.joined_at(join, code, traced))
+        == before.of_all(meaning.joined_at(join, code, traced))
+    }
+  } by {
+    same_for_all(meaning.joined_at(join, code, traced), before, after)
+  }
+}
+
+proof fn same_for_all(values: [Value], before: StandIns, after: StandIns) {
+  require every value in values { after.of(value) == before.of(value) }
+  claim after.of_all(values) == before.of_all(values)
+}
+
+spec fn has_scrap(parts: [messages.Part], value: Value) -> Bool {
+  any part in parts { part is :scrap(index, _) and value == :made(index) }
+}
+
+pub spec fn removes(message: Message, value: Value) -> Bool {
+  has_scrap(message.parts, value) or (value is :made(index) and message.joins.has(index))
+}
+
+// Whether none of them could be removed later, which would change what stands in for it.
+spec fn are_settled(
+  values: [Value],
+  stand_ins: StandIns,
+  code: [Instruction],
+  traced: Flow,
+) -> Bool {
+  every value in values {
+    stand_ins.is_removed(value) or not messages.is_removable(value, code, traced)
+  }
+}
+
+pub spec fn add_up(stand_ins: StandIns, code: [Instruction], traced: Flow) -> Bool {
+  every value: Value {
+    if stand_ins.is_removed(value) {
+      messages.is_removable(value, code, traced)
+        and value is :made(index)
+        and are_settled(meaning.joined_at(index, code, traced), stand_ins, code, traced)
+        and stand_ins.of(value) == stand_ins.of_all(meaning.joined_at(index, code, traced))
+    }
+  }
+}

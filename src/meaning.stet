@@ -3,7 +3,7 @@ import ./arrange { Item }
 import ./catalog { Translated }
 import ./flow { Flow, Value }
 import ./instruction { Instruction }
-import ./messages { Part }
+import ./messages { Message, Part }
 import ./template { Piece }
 
 // Says which values are on the rewritten program's stack in place of each of the original's. One
@@ -27,6 +27,28 @@ pub spec fn joined_at(index: Size, code: [Instruction], traced: Flow) -> [Value]
   if code.get(index) == :plain(:join) { traced.operands_at(index) } else { [] }
 }
 
+pub spec fn is_translated(index: Int, translated: [Translated]) -> Bool {
+  any each in translated { each.message.index == index }
+}
+
+// Whether a value that's removed only goes to a join that's removed, or a translated display call.
+// So nothing that's compared, names a file, is stored or is shown by another message is removed.
+pub spec fn leaves_the_rest(
+  stand_ins: StandIns,
+  translated: [Translated],
+  code: [Instruction],
+  traced: Flow,
+) -> Bool {
+  (every merge in traced.merges { not stand_ins.is_removed(merge.0) })
+    and every index in 0..code.size {
+      stand_ins.is_removed(:made(index))
+        or is_translated(index, translated)
+        or every value in flow.taken_at(index, code, traced.operands) {
+          not stand_ins.is_removed(value)
+        }
+    }
+}
+
 // A message is spelled out one character or blank at a time. Blanks are numbered from 1.
 pub spec type Mark = character(u8) | blank(Int) | stray
 
@@ -41,6 +63,12 @@ pub spec fn marks_of_piece(piece: Piece) -> [Mark] {
 
 // The parts that are still pushed once their message is translated, and wait for its display call.
 pub spec fn waiting(parts: [Part]) -> [Part] { parts.filter(part => part is not :scrap(_, _)) }
+
+// Whether those parts are just what's on the stack in place of the string that it used to show.
+pub spec fn has_its_parts_waiting(message: Message, stand_ins: StandIns, traced: Flow) -> Bool {
+  stand_ins.of_all(traced.operands_at(message.index))
+    == waiting(message.parts).map(part => part.value())
+}
 
 // `stack` has the part that's in each slot.
 pub spec fn marks_of_item(item: Item, stack: [Part], text: [u8]) -> [Mark] {

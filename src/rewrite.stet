@@ -27,6 +27,7 @@ pub fn NoRoom.describe(self, addresses: [Size]) -> Text {
 }
 
 pub fn translate(source: Program, traced: Flow, translated: [Translated]) -> Program fails NoRoom {
+  proved require traced.knows_what_is_shared(source.code)
   proved require every each in translated { each.message.is_traced_in(source.code, traced) }
   claim if succeeds { result.memory == source.memory }
 

@@ -1,5 +1,7 @@
 // A translated message's scraps and joins are removed, which leaves its blanks waiting on the
 // stack. So what was one value there may now be none, or several, which is its *width*.
+part proofs/widths
+
 import ./catalog { Translated }
 import ./flow { Flow, Value }
 import ./instruction { Instruction }
@@ -42,11 +44,18 @@ pub fn Widths.is_removed(self, index: Size) -> Bool {
 }
 
 pub fn after_translating(translated: [Translated], code: [Instruction], traced: Flow) -> Widths {
+  proved require traced.knows_what_is_shared(code)
   proved require every each in translated { each.message.is_traced_in(code, traced) }
   claim add_up(result.stand_ins, code, traced)
   claim every value: Value {
     result.stand_ins.is_removed(value) == any each in translated { removes(each.message, value) }
   }
+
+  claim every each in translated {
+    meaning.has_its_parts_waiting(each.message, result.stand_ins, traced)
+  }
+
+  claim meaning.leaves_the_rest(result.stand_ins, translated, code, traced)
 
   var widths = Widths {}
   for at, each in translated {
@@ -57,6 +66,23 @@ pub fn after_translating(translated: [Translated], code: [Instruction], traced: 
     }
 
     widths.remove_all(each.message, code, traced)
+  }
+
+  prove every each in translated {
+    meaning.has_its_parts_waiting(each.message, widths.stand_ins, traced)
+  } by {
+    parts_are_waiting(each.message, widths.stand_ins, code, traced)
+  }
+
+  prove every value: Value {
+    if widths.stand_ins.is_removed(value) {
+      only_serves_a_translation(value, widths.stand_ins, translated, code, traced)
+    }
+  } by {
+    if translated.first_where(each => removes(each.message, value)) is some(each) {
+      prove messages.is_taken(value, each.message.index, each.message.joins, traced)
+      taken_once(value, each.message, code, traced)
+    }
   }
 
   widths
@@ -108,46 +134,11 @@ fn Widths.remove(edit self, index: Size, operands: [Value], code: [Instruction],
   proof removing_keeps_the_sums(index, old @stand_ins, code, traced)
 }
 
-spec fn after_removing(index: Size, operands: [Value], before: StandIns) -> StandIns {
-  StandIns {
-    of_removed: before.of_removed.with_entry(:made(index), meaning.Values {
-      list: before.of_all(operands),
-    }),
-  }
-}
-
-proof fn removing_keeps_the_sums(index: Size, before: StandIns, code: [Instruction], traced: Flow) {
-  require add_up(before, code, traced), messages.is_removable(:made(index), code, traced)
-  require are_settled(meaning.joined_at(index, code, traced), before, code, traced)
-  claim add_up(after_removing(index, meaning.joined_at(index, code, traced), before), code, traced)
-
-  after = after_removing(index, meaning.joined_at(index, code, traced), before)
-  prove every value: Value {
-    if before.is_removed(value) or not messages.is_removable(value, code, traced) {
-      after.of(value) == before.of(value)
-    }
-  }
-
-  prove every join: Size {
-    if after.is_removed(:made(join)) {
-      after.of_all(meaning.joined_at(join, code, traced))
-        == before.of_all(meaning.joined_at(join, code, traced))
-    }
-  } by {
-    same_for_all(meaning.joined_at(join, code, traced), before, after)
-  }
-}
-
-proof fn same_for_all(values: [Value], before: StandIns, after: StandIns) {
-  require every value in values { after.of(value) == before.of(value) }
-  claim after.of_all(values) == before.of_all(values)
-}
-
 spec fn has_scrap(parts: [messages.Part], value: Value) -> Bool {
   any part in parts { part is :scrap(index, _) and value == :made(index) }
 }
 
-pub spec fn removes(message: Message, value: Value) -> Bool {
+spec fn removes(message: Message, value: Value) -> Bool {
   has_scrap(message.parts, value) or (value is :made(index) and message.joins.has(index))
 }
 
@@ -163,6 +154,8 @@ spec fn are_settled(
   }
 }
 
+// Whether only text and joins are removed, and what stands in for a join is what does for its
+// operands.
 pub spec fn add_up(stand_ins: StandIns, code: [Instruction], traced: Flow) -> Bool {
   every value: Value {
     if stand_ins.is_removed(value) {

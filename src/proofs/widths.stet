@@ -1,0 +1,125 @@
+// The lemmas behind the claims on widths.
+part of widths
+
+spec fn after_removing(index: Size, operands: [Value], before: StandIns) -> StandIns {
+  StandIns {
+    of_removed: before.of_removed.with_entry(:made(index), meaning.Values {
+      list: before.of_all(operands),
+    }),
+  }
+}
+
+proof fn removing_keeps_the_sums(index: Size, before: StandIns, code: [Instruction], traced: Flow) {
+  require add_up(before, code, traced), messages.is_removable(:made(index), code, traced)
+  require are_settled(meaning.joined_at(index, code, traced), before, code, traced)
+  claim add_up(after_removing(index, meaning.joined_at(index, code, traced), before), code, traced)
+
+  after = after_removing(index, meaning.joined_at(index, code, traced), before)
+  prove every value: Value {
+    if before.is_removed(value) or not messages.is_removable(value, code, traced) {
+      after.of(value) == before.of(value)
+    }
+  }
+
+  prove every join: Size {
+    if after.is_removed(:made(join)) {
+      after.of_all(meaning.joined_at(join, code, traced))
+        == before.of_all(meaning.joined_at(join, code, traced))
+    }
+  } by {
+    same_for_all(meaning.joined_at(join, code, traced), before, after)
+  }
+}
+
+proof fn same_for_all(values: [Value], before: StandIns, after: StandIns) {
+  require every value in values { after.of(value) == before.of(value) }
+  claim after.of_all(values) == before.of_all(values)
+}
+
+spec fn only_serves_a_translation(
+  value: Value,
+  stand_ins: StandIns,
+  translated: [Translated],
+  code: [Instruction],
+  traced: Flow,
+) -> Bool {
+  (every merge in traced.merges { merge.0 != value }) and every index in 0..code.size {
+    if flow.taken_at(index, code, traced.operands).has(value) {
+      stand_ins.is_removed(:made(index)) or meaning.is_translated(index, translated)
+    }
+  }
+}
+
+proof fn taken_once(value: Value, message: Message, code: [Instruction], traced: Flow) {
+  require traced.knows_what_is_shared(code),
+    message.is_traced_in(code, traced),
+    removes(message, value)
+  claim every merge in traced.merges { merge.0 != value }
+  claim every index in 0..code.size {
+    if flow.taken_at(index, code, traced.operands).has(value) {
+      index == message.index or message.joins.has(index)
+    }
+  }
+
+  prove not traced.is_shared(value)
+    and messages.is_taken(value, message.index, message.joins, traced)
+
+  taker =
+    message.joins.first_where(index => traced.operands_at(index).has(value)) else message.index
+  prove flow.taken_at(taker, code, traced.operands).has(value)
+  prove traced.only_goes_to(code, taker, value)
+}
+
+proof fn parts_are_waiting(
+  message: Message,
+  stand_ins: StandIns,
+  code: [Instruction],
+  traced: Flow,
+) {
+  require message.is_traced_in(code, traced), add_up(stand_ins, code, traced)
+  require every value: Value {
+    if removes(message, value) { stand_ins.is_removed(value) }
+  }
+
+  claim meaning.has_its_parts_waiting(message, stand_ins, traced)
+
+  unjoining_changes_nothing(
+    traced.operands_at(message.index),
+    message.joins,
+    stand_ins,
+    code,
+    traced,
+  )
+  only_scraps_vanish(message.parts, stand_ins)
+}
+
+proof fn unjoining_changes_nothing(
+  values: [Value],
+  joins: [Size],
+  stand_ins: StandIns,
+  code: [Instruction],
+  traced: Flow,
+) {
+  require every index in joins {
+    stand_ins.of(:made(index)) == stand_ins.of_all(traced.operands_at(index))
+  }
+
+  claim stand_ins.of_all(messages.unjoined(values, joins, traced)) == stand_ins.of_all(values)
+
+  last = joins.last() else return
+  unjoining_changes_nothing(values, joins[..joins.size - 1], stand_ins, code, traced)
+  before = messages.unjoined(values, joins[..joins.size - 1], traced)
+  at = before.find(:made(last)) else return
+  prove before == before[..at] + [Value.made(last)] + before[at + 1..]
+}
+
+proof fn only_scraps_vanish(parts: [messages.Part], stand_ins: StandIns) {
+  require every part in parts {
+    stand_ins.of(part.value()) == if part is :scrap(_, _) { [] } else { [part.value()] }
+  }
+
+  claim stand_ins.of_all(parts.map(part => part.value()))
+    == meaning.waiting(parts).map(part => part.value())
+
+  if not parts.is_empty() { only_scraps_vanish(parts[..parts.size - 1], stand_ins) }
+}

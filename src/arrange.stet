@@ -59,8 +59,9 @@ pub fn code_to_roll(width: Size, passed: Size) -> List<Instruction> {
 }
 
 pub spec fn rolls(code: [Instruction], width: Int, passed: Int) -> Bool {
+  if width < 0 or passed < 0 or width + passed > stack_size { return false }
   stack = singly(range_list(0, width + passed))
-  0 <= width <= stack.size and after_running(code, stack) == stack[width..] + stack[..width]
+  after_running(code, stack) == stack[width..] + stack[..width]
 }
 
 proof fn each_roll_moves_one(count: Size, depth: Size) {

@@ -225,7 +225,8 @@ fn check_program(seed: u64) {
   }
 
   rewritten = rewrite.translate(loaded.program, traced, catalog.accept(filled_in, loaded, found))
-  expect samples.play(program.decode(program.encode(rewritten)).program, answers) == expected
+  expect samples.play(program.decode(program.encode(rewritten.program)).program, answers)
+    == expected
 }
 
 test "drawn messages are listed as they were drawn, and shown as they're translated" (seed: u64) {

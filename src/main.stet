@@ -102,7 +102,7 @@ fn translate(file: cli.File, catalog_file: cli.File, out: Path) {
   claim before io.save(path, bytes, _) {
     path == out
       and (any rewrite.translate(_, _, _) returned rewritten {
-        program.decode(bytes).program == rewritten
+        program.decode(bytes).program == rewritten.program
       })
       and any read_program(from) returned original {
         from == file and bytes.size - program.header_size <= original.program.memory
@@ -125,14 +125,14 @@ fn translate(file: cli.File, catalog_file: cli.File, out: Path) {
     fail refusal(catalog_file, no_room.describe(loaded.addresses))
   }
 
-  bytes = program.encode(rewritten) catch e { fail refusal(catalog_file, "{e}") }
+  bytes = program.encode(rewritten.program) catch e { fail refusal(catalog_file, "{e}") }
   save_program(out, bytes, inputs: [file.path(), catalog_file.path()])
 
   traceable = found.count(message => message.obstacle is none)
   io.print_error(
     "Messages: {translated.size} translated, {traceable - translated.size} still to do, "
       + "{found.size - traceable} left alone.\n"
-      + "Memory: {bytes.size - program.header_size} of {rewritten.memory} bytes."
+      + "Memory: {bytes.size - program.header_size} of {rewritten.program.memory} bytes."
   )
 }
 

@@ -2,9 +2,119 @@
 import ./arrange { Item }
 import ./catalog { Translated }
 import ./flow { Flow, Value }
-import ./instruction { Instruction }
+import ./instruction { Instruction, Span }
+import ./machine { stack_size }
 import ./messages { Message, Part }
+import ./program { Program }
 import ./template { Piece }
+
+// The code that took the place of the original's instruction at an index runs from the start with
+// that index to the next.
+pub spec data Changes { starts: List<Size>, stand_ins: StandIns }
+
+pub spec fn Changes.at(self, index: Int, rewritten: Program) -> [Instruction] {
+  if not 0 <= index < @starts.size - 1 { return [] }
+  (start, end) = (@starts[index], @starts[index + 1])
+  if start <= end <= rewritten.code.size { rewritten.code[start..end] } else { [] }
+}
+
+// Whether the message's parts are waiting at its display call, and are joined there as translated.
+pub spec fn Changes.show_translation(
+  self,
+  translated: Translated,
+  traced: Flow,
+  rewritten: Program,
+) -> Bool {
+  code = @at(translated.message.index, rewritten)
+  has_its_parts_waiting(translated.message, @stand_ins, traced)
+    and code.last() == :plain(:show)
+    and joins_translation(code[..code.size - 1], translated, rewritten.text)
+}
+
+// Whether the new code has nothing but the replacements, and all that aren't translated display
+// calls do what their instructions did.
+pub spec fn Changes.keep_the_rest(
+  self,
+  source: Program,
+  traced: Flow,
+  translated: [Translated],
+  rewritten: Program,
+) -> Bool {
+  divide(@starts, rewritten.code, source.code.size)
+    and leaves_the_rest(@stand_ins, translated, source.code, traced)
+    and every index in 0..source.code.size {
+      @keep_instruction(index, source, traced, translated, rewritten)
+    }
+}
+
+pub spec fn Changes.keep_instruction(
+  self,
+  index: Size,
+  source: Program,
+  traced: Flow,
+  translated: [Translated],
+  rewritten: Program,
+) -> Bool {
+  original = source.code.get(index) else return false
+  code = @at(index, rewritten)
+  if @stand_ins.is_removed(:made(index)) {
+    // Its operands stay on the stack, and are all that stands in for its value.
+    return original is :text(_) | :plain(:join)
+      and code.is_empty()
+      and @stand_ins.of(:made(index)) == @stand_ins.of_all(joined_at(index, source.code, traced))
+  }
+
+  match original {
+    :text(span) => pushes_the_same(code, span, source, rewritten)
+    :roll(_) if traced.operands.get(index) is some(some(values)) =>
+      rolls_stand_ins(code, values, @stand_ins)
+    else => is_translated(index, translated) or code == [retargeted(original, @starts)]
+  }
+}
+
+// Whether the starts divide all of the code into this many stretches.
+pub spec fn divide(starts: [Size], code: [Instruction], count: Int) -> Bool {
+  starts.size == count + 1
+    and starts.first() == 0
+    and starts.last() is some(last)
+    and last == code.size
+    and every index in 0..count { starts[index] <= starts[index + 1] <= code.size }
+}
+
+// Whether the code pushes the bytes that this span of the original's text has.
+pub spec fn pushes_the_same(
+  code: [Instruction],
+  span: Span,
+  source: Program,
+  rewritten: Program,
+) -> Bool {
+  code is [:text(now)]
+    and now.bytes_in(rewritten.text) is some(bytes)
+    and span.bytes_in(source.text) == bytes
+}
+
+// Whether the code moves what stands in for the first value past what stands in for the others.
+pub spec fn rolls_stand_ins(code: [Instruction], values: [Value], stand_ins: StandIns) -> Bool {
+  first = values.first() else return false
+  (width, passed) = (stand_ins.of(first).size, stand_ins.of_all(values[1..]).size)
+  width + passed <= stack_size and arrange.rolls(code, width, passed)
+}
+
+pub spec fn retargeted(each: Instruction, starts: [Size]) -> Instruction {
+  match each {
+    :jump(target) if target < starts.size => :jump(starts[target])
+    :jump_unless(target) if target < starts.size => :jump_unless(starts[target])
+    :call(target, count) if target < starts.size => :call(starts[target], count)
+    else => each
+  }
+}
+
+// Whether a comparison or a file's instruction takes the value.
+pub spec fn is_key(value: Value, code: [Instruction], traced: Flow) -> Bool {
+  any index, each in code {
+    each is :plain(:equal | :read_file | :write_file) and traced.operands_at(index).has(value)
+  }
+}
 
 // Says which values are on the rewritten program's stack in place of each of the original's. One
 // that isn't removed stands for itself.

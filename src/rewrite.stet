@@ -2,17 +2,19 @@
 //
 // No calculation is moved. A translated message's scraps and joins are removed, which leaves its
 // blanks waiting on the stack, and new code just before the display call joins them with the new
-// words. So what was one value on the stack may now be none, or several, which is its *width*.
+// words. meaning.stet says what it takes for that to be right.
+part proofs/rewrite
+
 import ./arrange { Item }
 import ./catalog { Translated }
 import ./flow { Flow, Value }
 import ./instruction { Instruction, Span, max_address }
 import ./machine { stack_size }
-import ./meaning
+import ./meaning { Changes, retargeted }
 import ./messages { Part }
 import ./pool { Pool }
 import ./program { Program }
-import ./widths { Widths, after_translating }
+import ./widths { Widths, add_up, after_translating }
 
 pub type NoRoom =
   | on_stack(index: Size)  // at this instruction of the original
@@ -26,35 +28,53 @@ pub fn NoRoom.describe(self, addresses: [Size]) -> Text {
   }
 }
 
-pub fn translate(source: Program, traced: Flow, translated: [Translated]) -> Program fails NoRoom {
-  proved require traced.knows_what_is_shared(source.code)
+// `changes` lets claims say what took the place of each of the original's instructions.
+pub data Rewritten { program: Program, changes: ProofOnly<Changes> }
+
+pub fn translate(source: Program, traced: Flow, translated: [Translated]) -> Rewritten
+    fails NoRoom {
+  proved require traced.knows_what_is_shared(source.code), catalog.has_no_message_twice(translated)
   proved require every each in translated { each.message.is_traced_in(source.code, traced) }
-  claim if succeeds { result.memory == source.memory }
+  claim if succeeds { result.program.memory == source.memory }
 
   // No calculation, call, jump, input or output is added, lost or moved past another, and each jump
   // and call lands between the same two of them.
-  claim if succeeds { outline(result.code) == outline(source.code) }
+  claim if succeeds { outline(result.program.code) == outline(source.code) }
+
+  // Text that's compared, or names a file, is still pushed there with its original bytes.
+  claim if succeeds {
+    every index, each in source.code {
+      if each is :text(span) and meaning.is_key(:made(index), source.code, traced) {
+        replacement = result.changes.at(index, result.program)
+        meaning.pushes_the_same(replacement, span, source, result.program)
+      }
+    }
+  }
+
+  // A translated message shows the translator's words, with its own value in each blank.
+  claim if succeeds {
+    every each in translated {
+      result.changes.show_translation(each, traced, result.program)
+    }
+  }
+
+  // Every other instruction does what it did, to the same values.
+  claim if succeeds {
+    result.changes.keep_the_rest(source, traced, translated, result.program)
+  }
 
   widths = after_translating(translated, source.code, traced)
   var text = Pool()
   moved = text.keep(source.text, kept_spans(source.code, widths))
+  spec kept = text.bytes
   spellings = spell_words(translated, edit text)
+  proof pool.more_text_moves_nothing(moved, source.text, kept, text.bytes)
 
-  var endings = Map<Size, List<Instruction>>()
-  for each in translated {
-    endings[each.message.index] = ending(each, spellings, proof_only(text.bytes))
-  }
-
+  endings = endings_of(translated, spellings, proof_only(text.bytes))
   plan = Plan { traced, widths, moved, endings }
   (replaced, starts) = plan.replace_all(source.code)
   code = repair_targets(replaced, starts)
-  prove every index, start in starts {
-    count_before(start, code) == count_before(index, source.code)
-  }
-
-  prove every each in calculations(source.code) {
-    outlined(retargeted(each, starts), code) == outlined(each, source.code)
-  }
+  proof outline_is_kept(source.code, replaced, starts, code)
 
   // Blanks now wait on the stack for longer, so it may not hold them.
   _ = flow.trace(code) catch e {
@@ -62,7 +82,11 @@ pub fn translate(source: Program, traced: Flow, translated: [Translated]) -> Pro
     fail :on_stack(starts.partition_point(start => start <= e.index) - 1)
   }
 
-  Program { memory: source.memory, code, text: text.bytes }
+  program = Program { memory: source.memory, code, text: text.bytes }
+  spec changes = Changes { starts, stand_ins: plan.widths.stand_ins }
+  proof plan_is_faithful(plan, translated, source, replaced, starts, program)
+  proof keys_keep_their_bytes(changes, source, traced, translated, program)
+  Rewritten { program, changes: proof_only(changes) }
 }
 
 spec fn calculations(code: [Instruction]) -> [Instruction] {
@@ -127,8 +151,23 @@ fn spell_words(translated: [Translated], edit text: Pool) -> Map<List<u8>, List<
   spellings
 }
 
-spec fn are_spelled(spellings: Map<List<u8>, List<Span>>, text: [u8]) -> Bool {
-  every words, spans in spellings { pool.spells(spans, text, words) }
+// Returns each translated message's ending, by the index of its display call.
+fn endings_of(
+  translated: [Translated],
+  spellings: Map<List<u8>, List<Span>>,
+  text: ProofOnly<List<u8>>,
+) -> Map<Size, List<Instruction>> {
+  proved require are_spelled(spellings, text), catalog.has_no_message_twice(translated)
+  claim if succeeds { are_endings(result, translated, text) }
+
+  var endings = Map<Size, List<Instruction>>()
+  for at, each in translated {
+    invariant are_endings(endings, translated[..at], text)
+
+    endings[each.message.index] = ending(each, spellings, text)
+  }
+
+  endings
 }
 
 // Returns the code that goes just before a translated message's display call.
@@ -176,23 +215,6 @@ fn ending(
   arrange.code_for(items, value_count)
 }
 
-spec fn are_blank_slots(slots: [Size], stack: [Part]) -> Bool {
-  slots.size == stack.count(part => part is :blank(_)) and every at, slot in slots {
-    stack.get(slot) is some(:blank(_)) and stack[..slot].count(part => part is :blank(_)) == at
-  }
-}
-
-proof fn spans_have_the_marks(spans: [Span], words: [u8], stack: [Part], text: [u8]) {
-  require pool.spells(spans, text, words)
-  claim spans
-      .map(span => Item.text(span))
-      .flat_map(item => meaning.marks_of_item(item, stack, text))
-    == meaning.characters(words)
-
-  last = spans.last() else return
-  spans_have_the_marks(spans[..spans.size - 1], words[..words.size - last.size], stack, text)
-}
-
 type Plan {
   traced: read Flow,
   widths: Widths,
@@ -207,6 +229,7 @@ type Plan {
 // Returns the code that takes the place of the original's instruction at this index.
 fn Plan.replace(self, original: Instruction, index: Size) -> List<Instruction> {
   claim if succeeds { calculations(result) == calculations([original]) }
+  claim if succeeds { @replaces(original, index, result) }
 
   // It only refuses a roll whose values wouldn't fit on the stack.
   claim if fails {
@@ -226,23 +249,27 @@ fn Plan.replace(self, original: Instruction, index: Size) -> List<Instruction> {
   }
 }
 
-// Returns the new code, and the index in it at which each of the original's replacements starts.
+// Returns the new code, and the index in it at which each of the original's replacements starts,
+// followed by its size.
 fn Plan.replace_all(self, original: [Instruction]) -> (List<Instruction>, List<Size>) {
   claim if succeeds { calculations(result.0) == calculations(original) }
 
   // Each start comes after just the calculations that its instruction came after.
   claim if succeeds {
-    result.1.size == original.size and every index, start in result.1 {
+    result.1.size == original.size + 1 and every index, start in result.1 {
       start <= result.0.size and calculations(result.0[..start]) == calculations(original[..index])
     }
   }
 
-  var code = List<Instruction>(), starts = List<Size>()
-  for index, each in original {
-    invariant calculations(code) == calculations(original[..index]) and starts.size == index
+  claim if succeeds { @replaces_all(original, result.0, result.1) }
 
-    starts.push(code.size)
+  var code = List<Instruction>(), starts: List<Size> = [0]
+  for index, each in original {
+    invariant calculations(code) == calculations(original[..index]) and starts.size == index + 1
+    invariant @replaces_all(original[..index], code, starts)
+
     code.append(@replace(each, index))
+    starts.push(code.size)
   }
 
   (code, starts)
@@ -251,7 +278,7 @@ fn Plan.replace_all(self, original: [Instruction]) -> (List<Instruction>, List<S
 // A jump or a call now leads to the start of its target's replacement, or if that's empty, to
 // whatever comes next.
 fn repair_targets(replaced: [Instruction], starts: [Size]) -> List<Instruction> {
-  claim result.size == replaced.size
+  claim result == replaced.map(each => retargeted(each, starts))
   claim calculations(result) == calculations(replaced).map(each => retargeted(each, starts))
   claim every end in 0..=result.size { count_before(end, result) == count_before(end, replaced) }
 
@@ -264,13 +291,4 @@ fn repair_targets(replaced: [Instruction], starts: [Size]) -> List<Instruction> 
   }
 
   code
-}
-
-spec fn retargeted(each: Instruction, starts: [Size]) -> Instruction {
-  match each {
-    :jump(target) if target < starts.size => :jump(starts[target])
-    :jump_unless(target) if target < starts.size => :jump_unless(starts[target])
-    :call(target, count) if target < starts.size => :call(starts[target], count)
-    else => each
-  }
 }

@@ -18,7 +18,7 @@ fn translated_with(code: Str, translations: [Str]) -> Program {
   }
 
   rewritten = translate(loaded.program, traced, catalog.accept(entries, loaded, found))
-  program.decode(program.encode(rewritten)).program
+  program.decode(program.encode(rewritten.program)).program
 }
 
 fn shown(code: Str, translations: [Str], answers: [Str] = []) -> Text {

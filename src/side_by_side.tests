@@ -248,7 +248,7 @@ fn compare(seed: u64) -> Int {
   }
 
   rewritten = rewrite.translate(source, traced, catalog.accept(entries, loaded, found))
-  translated = program.decode(program.encode(rewritten)).program
+  translated = program.decode(program.encode(rewritten.program)).program
 
   // So few steps can't nest calls too deeply.
   var before = Machine(), after = Machine(), frames: List<Frame> = [Frame {}], reordered = 0

@@ -1,0 +1,163 @@
+// The terms and lemmas behind the claims on a rewrite.
+part of rewrite
+
+spec fn are_spelled(spellings: Map<List<u8>, List<Span>>, text: [u8]) -> Bool {
+  every words, spans in spellings { pool.spells(spans, text, words) }
+}
+
+spec fn are_endings(
+  endings: Map<Size, List<Instruction>>,
+  translated: [Translated],
+  text: [u8],
+) -> Bool {
+  (every each in translated {
+    endings.get(each.message.index) is some(code) and meaning.joins_translation(code, each, text)
+  })
+    and every index, code in endings {
+      meaning.is_translated(index, translated)
+        and every each in code { arrange.only_arranges(each) }
+    }
+}
+
+spec fn are_blank_slots(slots: [Size], stack: [Part]) -> Bool {
+  slots.size == stack.count(part => part is :blank(_)) and every at, slot in slots {
+    stack.get(slot) is some(:blank(_)) and stack[..slot].count(part => part is :blank(_)) == at
+  }
+}
+
+proof fn spans_have_the_marks(spans: [Span], words: [u8], stack: [Part], text: [u8]) {
+  require pool.spells(spans, text, words)
+  claim spans
+      .map(span => Item.text(span))
+      .flat_map(item => meaning.marks_of_item(item, stack, text))
+    == meaning.characters(words)
+
+  last = spans.last() else return
+  spans_have_the_marks(spans[..spans.size - 1], words[..words.size - last.size], stack, text)
+}
+
+// Whether the plan allows this code in place of the original's instruction.
+spec fn Plan.replaces(self, original: Instruction, index: Size, code: [Instruction]) -> Bool {
+  match original {
+    :text(_) | :plain(:join) if @widths.stand_ins.is_removed(:made(index)) => code.is_empty()
+    :text(span) => @moved.get(span) is some(now) and code == [Instruction.text(now)]
+    :roll(_) if @traced.operands.get(index) is some(some(values)) => {
+      meaning.rolls_stand_ins(code, values, @widths.stand_ins)
+        and every each in code { arrange.only_arranges(each) }
+    }
+    :plain(:show) if @endings.get(index) is some(before) => code == before + [original]
+    else => code == [original]
+  }
+}
+
+spec fn Plan.replaces_all(
+  self,
+  original: [Instruction],
+  code: [Instruction],
+  starts: [Size],
+) -> Bool {
+  meaning.divide(starts, code, original.size) and every index, each in original {
+    @replaces(each, index, code[starts[index]..starts[index + 1]])
+  }
+}
+
+proof fn outline_is_kept(
+  original: [Instruction],
+  replaced: [Instruction],
+  starts: [Size],
+  code: [Instruction],
+) {
+  require calculations(replaced) == calculations(original), starts.size == original.size + 1
+  require every index, start in starts {
+    start <= replaced.size and calculations(replaced[..start]) == calculations(original[..index])
+  }
+
+  require calculations(code) == calculations(replaced).map(each => retargeted(each, starts))
+  require code.size == replaced.size,
+    every end in 0..=code.size { count_before(end, code) == count_before(end, replaced) }
+  require every each in original {
+    if each.target() is some(target) { target < original.size }
+  }
+
+  claim outline(code) == outline(original)
+
+  prove every index, start in starts { count_before(start, code) == count_before(index, original) }
+  prove every each in calculations(original) {
+    outlined(retargeted(each, starts), code) == outlined(each, original)
+  } by {
+    if each.target() is some(target) {
+      prove target < original.size
+      prove count_before(starts[target], code) == count_before(target, original)
+    }
+  }
+}
+
+proof fn plan_is_faithful(
+  plan: Plan,
+  translated: [Translated],
+  source: Program,
+  replaced: [Instruction],
+  starts: [Size],
+  rewritten: Program,
+) {
+  spec changes = Changes { starts, stand_ins: plan.widths.stand_ins }
+
+  require plan.replaces_all(source.code, replaced, starts)
+  require rewritten.code == replaced.map(each => retargeted(each, starts))
+  require pool.has_moved(plan.moved, source.text, rewritten.text)
+  require are_endings(plan.endings, translated, rewritten.text)
+  require add_up(changes.stand_ins, source.code, plan.traced)
+  require every each in translated {
+    source.code.get(each.message.index) == :plain(:show)
+      and meaning.has_its_parts_waiting(each.message, changes.stand_ins, plan.traced)
+  }
+
+  claim every index in 0..source.code.size {
+    changes.keep_instruction(index, source, plan.traced, translated, rewritten)
+  }
+
+  claim every each in translated { changes.show_translation(each, plan.traced, rewritten) }
+
+  prove every index, each in source.code {
+    changes.keep_instruction(index, source, plan.traced, translated, rewritten)
+  } by {
+    planned = replaced[starts[index]..starts[index + 1]]
+    prove plan.replaces(each, index, planned)
+    prove changes.at(index, rewritten) == planned.map(step => retargeted(step, starts))
+    prove if each.target() is none { changes.at(index, rewritten) == planned }
+  }
+
+  prove every each in translated { changes.show_translation(each, plan.traced, rewritten) } by {
+    index = each.message.index
+    planned = replaced[starts[index]..starts[index + 1]]
+    prove plan.replaces(source.code[index], index, planned)
+    prove changes.at(index, rewritten) == planned.map(step => retargeted(step, starts))
+    prove changes.at(index, rewritten) == planned
+    prove plan.endings.get(index) == planned[..planned.size - 1]
+  }
+}
+
+proof fn keys_keep_their_bytes(
+  changes: Changes,
+  source: Program,
+  traced: Flow,
+  translated: [Translated],
+  rewritten: Program,
+) {
+  require changes.keep_the_rest(source, traced, translated, rewritten)
+  require every each in translated { source.code.get(each.message.index) == :plain(:show) }
+  claim every index, each in source.code {
+    if each is :text(span) and meaning.is_key(:made(index), source.code, traced) {
+      meaning.pushes_the_same(changes.at(index, rewritten), span, source, rewritten)
+    }
+  }
+
+  prove every index, each in source.code {
+    if each is :plain(:equal | :read_file | :write_file) {
+      every value in traced.operands_at(index) { not changes.stand_ins.is_removed(value) }
+    }
+  } by {
+    prove changes.keep_instruction(index, source, traced, translated, rewritten)
+    prove flow.taken_at(index, source.code, traced.operands) == traced.operands_at(index)
+  }
+}

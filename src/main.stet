@@ -97,6 +97,12 @@ fn translate(file: cli.File, catalog_file: cli.File, out: Path) {
       and io.is_same_file(path, catalog_file.path()) returned false
   }
 
+  // It rewrites the program that was read, with all that was accepted from the catalog.
+  claim before rewrite.translate(source, _, translated) {
+    (any read_program(from) returned original { from == file and original.program == source })
+      and any catalog.accept(_, _, _) returned accepted { accepted == translated }
+  }
+
   // What's saved reads back as the rewritten program, and fits the memory of the one that was read.
   claim if succeeds { io.save returned _ }
   claim before io.save(path, bytes, _) {

@@ -1,4 +1,4 @@
-// What it means for rewritten code to be right. Only claims use this module.
+// What it means for a template, and for rewritten code, to be right. Only claims use this module.
 import ./arrange { Item }
 import ./catalog { Translated }
 import ./flow { Flow, Value }
@@ -164,10 +164,23 @@ pub spec type Mark = character(u8) | blank(Int) | stray
 
 pub spec fn characters(words: [u8]) -> [Mark] { words.map(byte => Mark.character(byte)) }
 
-pub spec fn marks_of_piece(piece: Piece) -> [Mark] {
-  match piece {
+pub spec fn marks_of_pieces(pieces: [Piece]) -> [Mark] {
+  pieces.flat_map(piece => match piece {
     :words(words) => characters(words)
     :blank(number) => [Mark.blank(number)]
+  })
+}
+
+// What the original shows, with its blanks numbered in that order.
+pub spec fn marks_of_parts(parts: [Part], text: [u8]) -> [Mark] {
+  last = parts.last() else return []
+  marks_of_parts(parts[..parts.size - 1], text) + match last {
+    :scrap(_, span) | :shared_scrap(_, span) => if span.bytes_in(text) is some(words) {
+      characters(words)
+    } else {
+      [Mark.stray]
+    }
+    :blank(_) => [Mark.blank(parts.count(part => part is :blank(_)))]
   }
 }
 
@@ -197,5 +210,5 @@ pub spec fn joins_translation(code: [Instruction], translated: Translated, text:
   stack = waiting(translated.message.parts)
   arrange.after_running(code, arrange.singly(range_list(0, stack.size))) is some([items])
     and items.flat_map(item => marks_of_item(item, stack, text))
-      == translated.translation.pieces.flat_map(piece => marks_of_piece(piece))
+      == marks_of_pieces(translated.translation.pieces)
 }

@@ -1,6 +1,7 @@
 // Traces the joins that lead to each display call.
 import ./flow { Flow, Value }
 import ./instruction { Instruction, Span }
+import ./meaning
 import ./program { Program }
 import ./template { Piece }
 
@@ -35,8 +36,13 @@ pub fn Message.blanks(self) -> List<Value> {
 }
 
 pub fn Message.template(self, source: Program) -> List<Piece> {
+  claim meaning.marks_of_pieces(result) == meaning.marks_of_parts(@parts, source.text)
+
   var pieces = List<Piece>(), blank_count: Size = 0
-  for part in @parts {
+  for at, part in @parts {
+    invariant blank_count == @parts[..at].count(done => done is :blank(_))
+    invariant meaning.marks_of_pieces(pieces) == meaning.marks_of_parts(@parts[..at], source.text)
+
     match part {
       :scrap(_, span) | :shared_scrap(_, span) =>
         template.add_words(edit pieces, source.text_at(span))

@@ -200,7 +200,7 @@ fn ending(
   spec stack = meaning.waiting(translated.message.parts)
   for at, piece in translated.translation.pieces {
     invariant items.flat_map(item => meaning.marks_of_item(item, stack, text))
-      == translated.translation.pieces[..at].flat_map(done => meaning.marks_of_piece(done))
+      == meaning.marks_of_pieces(translated.translation.pieces[..at])
 
     match piece {
       :blank(number) => items.push(:value(blank_slots[number - 1]))

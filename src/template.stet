@@ -1,4 +1,5 @@
 // A whole message, such as "You give {1} to {2}.": words, and blanks that are numbered from 1.
+import ./meaning { characters, marks_of_pieces }
 
 pub type Piece = words(List<u8>) | blank(Size)
 
@@ -58,6 +59,8 @@ pub fn Translation.of(take pieces: List<Piece>, blank_count: Size) -> Translatio
 
 // Keeps the pieces in one form, where words are never empty and never follow other words.
 pub fn add_words(edit pieces: List<Piece>, words: [u8]) {
+  claim marks_of_pieces(pieces) == marks_of_pieces(old pieces) + characters(words)
+
   if words.is_empty() { return }
   if edit pieces.last() is some(:words(before)) {
     before.extend(words)

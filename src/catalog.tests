@@ -48,6 +48,11 @@ test "every entry that doesn't match the program is reported" {
     ]
 }
 
+test "an entry with an address and no msgid isn't taken for the header" {
+  expect problems_in([`msgctxt "0006" msgid "" msgstr "Hola {1}"`])
+    == ["1: msgid isn't the message that the program has at this address"]
+}
+
 fn problem_with(translation: Str) -> Text {
   problems_in([`msgctxt "0006" msgid "Hi {1}" msgstr` + " \"{translation}\""]).join("|")
 }

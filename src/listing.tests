@@ -36,6 +36,27 @@ test "traced messages come first, then the others, and then the words that stay"
     """
 }
 
+test "a message that's left alone is shown with all its parts" {
+  expect listing_of(`text "Hi " ask join dup store 0 text "!" join show halt`) == """
+
+    # The message at 000e is left alone, as some of its words are joined for other code too.
+    #   "\{1}!"
+    #   \{1} is the string that's joined at 0005
+
+    """
+}
+
+test "both sides of a comparison stay, and a file's name, but not what's saved" {
+  expect listing_of(`text "y" text "n" equal  text "GAME" text "Level 1" write_file  halt`) == """
+
+    # These stay as they are wherever they're compared or name a file:
+    #   "y"
+    #   "n"
+    #   "GAME"
+
+    """
+}
+
 fn note_for(blank: Str) -> Text {
   listing = listing_of("ask call f 1 halt  f: {blank} text \"!\" join show halt")
   listing.lines()[1].trim_prefix(`#. {1} is `)

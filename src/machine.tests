@@ -21,9 +21,17 @@ test "a routine has its own stack, and returns only its top value" {
   expect shown(`number 1 call f 0 halt  f: ret`) fails machine.Fault.stack_empty
 }
 
+test "calls nest 256 deep, and no more" {
+  nested =
+    "f: load 0 number 1 subtract dup store 0 jump_unless end  call f 0 ret  end: number 7 ret"
+  expect shown("number 256 store 0 call f 0 show halt {nested}") == "7"
+  expect shown("number 257 store 0 call f 0 show halt {nested}") fails machine.Fault.calls_too_deep
+}
+
 test "a program that breaks the machine's rules is stopped" {
   expect shown(`number 1`) fails machine.Fault.ran_off_end
   expect shown(`number 1 roll 1`) fails machine.Fault.stack_empty
+  expect shown(`number 1 a: call a 2`) fails machine.Fault.stack_empty
   expect shown(`a: number 1 jump a`) fails machine.Fault.stack_full
   expect shown(`a: call a 0`) fails machine.Fault.calls_too_deep
   expect shown(`ask dup add`) fails machine.Fault.not_a_number

@@ -36,6 +36,15 @@ test "a file that can't be used is named" with scenarios {
   })
 }
 
+test "assemble writes nothing if the program doesn't fit" with scenarios {
+  with_tool(() => {
+    write_file("big.tasm", hello.replace("40", "14"))
+    expect run_command("assemble big.tasm -o big.tale")
+      == refused("big.tasm: the program needs 15 bytes, which is 1 more than the machine has")
+    expect read_file_bytes("big.tale") is none
+  })
+}
+
 test "assemble doesn't overwrite its source" with scenarios {
   with_tool(() => {
     expect run_command("assemble hello.tasm -o ./hello.tasm")
@@ -62,6 +71,12 @@ test "run reports a fault, and keeps control codes from the terminal" with scena
       ..refused("bad.tale: the program took a value from an empty stack"),
       stdout: "a\nb\u{FFFD}c\n",
     }
+  })
+}
+
+test "run shows a tab as a space" with scenarios {
+  with_tool(() => {
+    expect run_command("run hello.tale", input: "a\tb\n").stdout == "Hello, a b\n"
   })
 }
 
@@ -125,6 +140,17 @@ test "nothing is written if a translation is wrong or doesn't fit" with scenario
 
     write_catalog(`{1}, bienvenido de nuevo a mi hogar`)
     expect run_command(translate_hello).stderr.ends_with("Memory: 40 of 40 bytes.\n")
+  })
+}
+
+test "nothing is written if the blanks would overfill the stack" with scenarios {
+  with_tool(() => {
+    write_file("hello.tasm", "memory 999  text \"x\" {"ask join ".repeat(65)} show halt")
+    expect run_command("assemble hello.tasm -o hello.tale") == CommandResult {}
+    write_catalog(List.filled_by(65, at => "\{{at + 1}}").join(""))
+    expect run_command(translate_hello)
+      == refused("es.po: at 0086, more blanks would wait than the stack holds")
+    expect read_file_bytes("es.tale") is none
   })
 }
 

@@ -166,6 +166,9 @@ pub fn encode(program: Program) -> List<u8> fails TooLarge {
     result.le16(4) == program.memory and result.ends_with(program.text)
   }
 
+  claim fails
+    == (layout.addresses(program.code)[program.code.size] + program.text.size > program.memory)
+
   // The file reads back as the same program.
   claim if succeeds { decode(result).program == program }
 

@@ -31,6 +31,17 @@ test "a program may fill the memory, and no more" {
   expect encode(Program { ..program, memory: 8 }) fails TooLarge { needed: 9, memory: 8 }
 }
 
+test "code or text may fill the largest memory" {
+  code_size = each(1, 0xFFFF)
+  code = List.filled(code_size, Instruction.plain(:halt))
+  program = Program { memory: 0xFFFF, code, text: List.filled(0xFFFF - code_size, u8('a')) }
+  expect decode(encode(program)).program == program
+  expect encode(Program { ..program, code: code + [:plain(:halt)] }) fails TooLarge {
+    needed: 0x10000,
+    ..,
+  }
+}
+
 // Each instruction is repeated, so that some jumps have far to go.
 test "decoding undoes encoding" (runs: List<(Instruction, u8)>) {
   drawn = runs.first_items(60).flat_map(((each, count)) => List.filled(count % 40, each))

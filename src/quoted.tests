@@ -5,6 +5,8 @@ fn unquote(text: Str) -> Text {
 
 expect quote([0xBF, 'S', 0xED, '"', '\n', 0x1B, '1']) == `"¿Sí\"\n\0331"`
 
+expect unquote(`"\r\n\t\\"`) == "\r\n\t\\"
+
 test "any bytes read back the same" (bytes: List<u8>) {
   expect to_latin1(unquote(quote(bytes))) == bytes
 }

@@ -128,6 +128,18 @@ test "a roll may move as many blanks as the stack holds, and no more" {
   expect with_roll_of(40, 25) fails NoRoom.on_stack(132)
 }
 
+test "a translation may have nearly as much text as the largest memory" {
+  var rng = random.new(1)
+  long = Text.from_latin1(List.filled_by(64_000, _ => 'a' + u8(rng.below(26))))
+  expect shown(`text "x" show halt`, [long]) == long
+}
+
+test "words that several messages show aren't split to save a little" {
+  code = `text "x" show  text "y" show  text "z" show halt`
+  expect translated_with(code, ["123456789ab", "123456789c", "123456789c"]).text
+    == "123456789ab123456789c".bytes
+}
+
 test "text that no machine could hold is refused early" {
   var rng = random.new(1)
   long =

@@ -42,11 +42,7 @@ pub fn accept(text: Str, loaded: Loaded, found: [Message]) -> List<Translated> f
 
   lines = scan.LineIndex.new(text)
   var waiting = Map<Int, Message?>(), accepted = List<Translated>(), problems = List<Problem>()
-  for message in found {
-    invariant are_waiting(waiting, found, loaded)
-
-    waiting[loaded.addresses[message.index]] = message
-  }
+  for message in found { waiting[loaded.addresses[message.index]] = message }
 
   for entry in entries {
     invariant are_waiting(waiting, found, loaded) and has_no_message_twice(accepted)

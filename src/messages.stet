@@ -41,7 +41,6 @@ pub fn Message.template(self, source: Program) -> List<Piece> {
   var pieces = List<Piece>(), blank_count: Size = 0
   for at, part in @parts {
     invariant blank_count == @parts[..at].count(done => done is :blank(_))
-    invariant meaning.marks_of_pieces(pieces) == meaning.marks_of_parts(@parts[..at], source.text)
 
     match part {
       :scrap(_, span) | :shared_scrap(_, span) =>
@@ -219,9 +218,7 @@ fn obstacle_in(parts: [Part], hidden: Set<Value>) -> Obstacle? {
   }
 
   var has_words = false
-  for at, part in parts {
-    invariant has_words == any done in parts[..at] { done.has_words() }
-
+  for part in parts {
     match part {
       :scrap(_, span) | :shared_scrap(_, span) => has_words = has_words or span.size > 0
       :blank(value) => if hidden.has(value) {

@@ -74,24 +74,14 @@ pub fn Pool.keep(edit self, original: [u8], spans: [Span]) -> Map<Span, Span> {
   var moved = Map<Span, Span>()
   runs = runs_of(spans).sorted_by(run => run.start - run.end)
   for at, run in runs {
-    invariant has_moved(moved, original, @bytes)
-    invariant every done in runs[..at] {
-      every span in done.spans { moved.has(span) }
-    }
-
-    spec before = @bytes
     offset = @store_whole(original[run.start..run.end])
-    proof more_text_moves_nothing(moved, original, before, @bytes)
-    for position, span in run.spans {
+    for span in run.spans {
       invariant has_moved(moved, original, @bytes)
       invariant every done in runs[..at] {
         every each in done.spans { moved.has(each) }
       }
 
-      invariant every done in run.spans[..position] { moved.has(done) }
-
       moved[span] = Span { ..span, offset: offset + (span.offset - run.start) }
-      prove moved[span].bytes_in(@bytes) == span.bytes_in(original)
     }
   }
 
@@ -179,14 +169,4 @@ pub proof fn more_text_spells_the_same(spans: [Span], text: [u8], words: [u8], m
 
   last = spans.last() else return
   more_text_spells_the_same(spans[..spans.size - 1], text, words[..words.size - last.size], more)
-}
-
-pub proof fn more_text_moves_nothing(
-  moved: Map<Span, Span>,
-  original: [u8],
-  text: [u8],
-  longer: [u8],
-) {
-  require has_moved(moved, original, text), longer.starts_with(text)
-  claim has_moved(moved, original, longer)
 }

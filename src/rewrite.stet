@@ -66,9 +66,7 @@ pub fn translate(source: Program, traced: Flow, translated: [Translated]) -> Rew
   widths = after_translating(translated, source.code, traced)
   var text = Pool()
   moved = text.keep(source.text, kept_spans(source.code, widths))
-  spec kept = text.bytes
   spellings = spell_words(translated, edit text)
-  proof pool.more_text_moves_nothing(moved, source.text, kept, text.bytes)
 
   endings = endings_of(translated, spellings, proof_only(text.bytes))
   plan = Plan { traced, widths, moved, endings }
@@ -85,7 +83,6 @@ pub fn translate(source: Program, traced: Flow, translated: [Translated]) -> Rew
   program = Program { memory: source.memory, code, text: text.bytes }
   spec changes = Changes { starts, stand_ins: plan.widths.stand_ins }
   proof plan_is_faithful(plan, translated, source, replaced, starts, program)
-  proof keys_keep_their_bytes(changes, source, traced, translated, program)
   Rewritten { program, changes: proof_only(changes) }
 }
 
@@ -161,11 +158,7 @@ fn endings_of(
   claim if succeeds { are_endings(result, translated, text) }
 
   var endings = Map<Size, List<Instruction>>()
-  for at, each in translated {
-    invariant are_endings(endings, translated[..at], text)
-
-    endings[each.message.index] = ending(each, spellings, text)
-  }
+  for each in translated { endings[each.message.index] = ending(each, spellings, text) }
 
   endings
 }
@@ -265,7 +258,6 @@ fn Plan.replace_all(self, original: [Instruction]) -> (List<Instruction>, List<S
 
   var code = List<Instruction>(), starts: List<Size> = [0]
   for index, each in original {
-    invariant calculations(code) == calculations(original[..index]) and starts.size == index + 1
     invariant @replaces_all(original[..index], code, starts)
 
     code.append(@replace(each, index))

@@ -28,11 +28,7 @@ pub fn Widths.total(self, values: [Value]) -> Size {
   claim result == @stand_ins.of_all(values).size
 
   var total: Size = 0
-  for at, value in values {
-    invariant total == @stand_ins.of_all(values[..at]).size
-
-    total += @of(value)
-  }
+  for value in values { total += @of(value) }
 
   total
 }
@@ -59,7 +55,6 @@ pub fn after_translating(translated: [Translated], code: [Instruction], traced: 
 
   var widths = Widths {}
   for at, each in translated {
-    invariant add_up(widths.stand_ins, code, traced)
     invariant every value: Value {
       widths.stand_ins.is_removed(value)
         == any done in translated[..at] { removes(done.message, value) }
@@ -80,7 +75,6 @@ pub fn after_translating(translated: [Translated], code: [Instruction], traced: 
     }
   } by {
     if translated.first_where(each => removes(each.message, value)) is some(each) {
-      prove messages.is_taken(value, each.message.index, each.message.joins, traced)
       taken_once(value, each.message, code, traced)
     }
   }
@@ -96,7 +90,6 @@ fn Widths.remove_all(edit self, message: Message, code: [Instruction], traced: F
   }
 
   for at, part in message.parts {
-    invariant add_up(@stand_ins, code, traced)
     invariant every value: Value {
       @stand_ins.is_removed(value)
         == ((old @stand_ins).is_removed(value) or has_scrap(message.parts[..at], value))

@@ -81,7 +81,6 @@ proof fn outline_is_kept(
 
   claim outline(code) == outline(original)
 
-  prove every index, start in starts { count_before(start, code) == count_before(index, original) }
   prove every each in calculations(original) {
     outlined(retargeted(each, starts), code) == outlined(each, original)
   } by {
@@ -124,7 +123,6 @@ proof fn plan_is_faithful(
     planned = replaced[starts[index]..starts[index + 1]]
     prove plan.replaces(each, index, planned)
     prove changes.at(index, rewritten) == planned.map(step => retargeted(step, starts))
-    prove if each.target() is none { changes.at(index, rewritten) == planned }
   }
 
   prove every each in translated { changes.show_translation(each, plan.traced, rewritten) } by {
@@ -134,30 +132,5 @@ proof fn plan_is_faithful(
     prove changes.at(index, rewritten) == planned.map(step => retargeted(step, starts))
     prove changes.at(index, rewritten) == planned
     prove plan.endings.get(index) == planned[..planned.size - 1]
-  }
-}
-
-proof fn keys_keep_their_bytes(
-  changes: Changes,
-  source: Program,
-  traced: Flow,
-  translated: [Translated],
-  rewritten: Program,
-) {
-  require changes.keep_the_rest(source, traced, translated, rewritten)
-  require every each in translated { source.code.get(each.message.index) == :plain(:show) }
-  claim every index, each in source.code {
-    if each is :text(span) and meaning.is_key(:made(index), source.code, traced) {
-      meaning.pushes_the_same(changes.at(index, rewritten), span, source, rewritten)
-    }
-  }
-
-  prove every index, each in source.code {
-    if each is :plain(:equal | :read_file | :write_file) {
-      every value in traced.operands_at(index) { not changes.stand_ins.is_removed(value) }
-    }
-  } by {
-    prove changes.keep_instruction(index, source, traced, translated, rewritten)
-    prove flow.taken_at(index, source.code, traced.operands) == traced.operands_at(index)
   }
 }

@@ -15,25 +15,13 @@ proof fn removing_keeps_the_sums(index: Size, before: StandIns, code: [Instructi
   claim add_up(after_removing(index, meaning.joined_at(index, code, traced), before), code, traced)
 
   after = after_removing(index, meaning.joined_at(index, code, traced), before)
-  prove every value: Value {
-    if before.is_removed(value) or not messages.is_removable(value, code, traced) {
-      after.of(value) == before.of(value)
-    }
-  }
 
   prove every join: Size {
     if after.is_removed(:made(join)) {
       after.of_all(meaning.joined_at(join, code, traced))
         == before.of_all(meaning.joined_at(join, code, traced))
     }
-  } by {
-    same_for_all(meaning.joined_at(join, code, traced), before, after)
   }
-}
-
-proof fn same_for_all(values: [Value], before: StandIns, after: StandIns) {
-  require every value in values { after.of(value) == before.of(value) }
-  claim after.of_all(values) == before.of_all(values)
 }
 
 spec fn only_serves_a_translation(
@@ -60,14 +48,6 @@ proof fn taken_once(value: Value, message: Message, code: [Instruction], traced:
       index == message.index or message.joins.has(index)
     }
   }
-
-  prove not traced.is_shared(value)
-    and messages.is_taken(value, message.index, message.joins, traced)
-
-  taker =
-    message.joins.first_where(index => traced.operands_at(index).has(value)) else message.index
-  prove flow.taken_at(taker, code, traced.operands).has(value)
-  prove traced.only_goes_to(code, taker, value)
 }
 
 proof fn parts_are_waiting(

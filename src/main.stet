@@ -45,6 +45,10 @@ fn refusal_at(file: cli.File, line: Int, reason: Str) -> Refusal {
 fn report(refused: Refusal) { Log.line("reword: {system.unquoted_line(refused.message)}") }
 
 fn read_program(file: cli.File) -> Loaded {
+  claim if succeeds {
+    any io.read(path, _) returned bytes { path == file.path() and program.decode(bytes) == result }
+  }
+
   program.decode(io.read(file.path())) catch program.Unreadable(e) { fail refusal(file, "{e}") }
 }
 

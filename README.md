@@ -23,17 +23,29 @@ Use each blank exactly once, and write a brace twice. An entry that's empty or m
 `translate` reports each faulty entry by its line, or how many bytes too large the program would be, and then writes nothing. `run` plays a program, and `dump` prints its instructions. The exit code is 1 if what a file holds is refused, and 2 for a wrong command line or a file that can't be read or written.
 
 ## What's proved
-- An accepted translation has each of its message's blanks exactly once, and no others, and the test of the blanks refuses no translation that does. Reading the catalog's text is only tested.
-- The rewritten code has the original's calculations, calls, jumps, input and output, in the same order, and each jump and call lands between the same two of them. That leaves out `text`, `join`, `roll` and `drop`, so that each calculation still gets the same operands is only tested.
-- The new code before a display call joins the text and the stack slots that it's given in exactly the order that's asked for, and touches nothing below them. Which slot holds which blank is only tested.
-- Each instruction that's written reads back the same from its address, with its target's address. Whether a near jump reaches is checked at run time.
-- A translated program keeps the original's memory size, and isn't encoded unless it fits.
-- The shared text spells each translation's words exactly. Each repeat that the search proposes is checked on every call.
-- The tracer returns a message for every display call, and no file can crash the decoder.
+A claim is about the calls that return, so only the decoder is proved never to crash.
+
+- An accepted translation has each of its message's blanks exactly once, and no others, and the test of the blanks refuses no translation that does. No message is translated twice. Reading the catalog's text is only tested.
+- The rewritten code has the original's calculations, calls, jumps, input and output, in the same order, and each jump and call lands between the same two of them.
+- Every display call in the file is in the catalog that `list` prints, by its address, as an entry or as a message that's left alone. The rest of the catalog's text is only tested.
+- The file that `translate` saves reads back as the rewritten program, and fits the original's memory. Whether a near jump reaches is checked at run time.
+- `translate` only saves once the system has said that the output is neither the program nor the catalog.
+
+The tracer works out which instruction made each operand. These are proved of what it found, and that it's true of every run is only tested:
+
+- A template has just the words that its message joins, in order, with its blanks numbered in that order.
+- At a translated display call, the message's blanks are waiting on the stack. The new code joins the translator's words, byte for byte, with each blank's own value where its number stands, and touches nothing below them. Each repeat that the search for shared text proposes is checked on every call.
+- Text that's compared, or names a file, is still pushed there with its original bytes.
+- The only text and joins that are removed go nowhere but into a translated message. All other text keeps its bytes, a roll moves whatever now stands for its values, and every other instruction stays, apart from its target.
+- A message that's reached, has words of its own, and has no blank that's a joined string or is chosen by a branch, is always traced. That the tracer doesn't take a value for shared or chosen when it isn't is only tested.
+
+The claims on the rewrite are about one instruction at a time, and src/meaning.stet has their terms. No proof runs a whole program.
 
 ## What's only tested
-- That templates are right, that text which is compared or names a file keeps its bytes, and that other messages show what they did. Besides examples, thousands of tangled random programs are translated, run beside their originals and compared at each input and output.
+- That the tracer is right, and that a whole translated program does what its original does. Thousands of tangled random programs are run beside their translations, and compared at the operands of every calculation, input and output. Each operand is also checked against where the tracer said that it would come from.
+- Just which messages are left alone. That's compared with a slow reading of the rules, and with programs that are written from drawn messages, whose templates and values are known beforehand.
+- That a good translation isn't refused for want of room, with drawn messages of up to 62 parts, and examples at the limits of the stack and the memory. The rewritten code is checked against the stack's size on every run.
 - How much room sharing saves. It's a greedy search, so it may miss the smallest result.
-- The catalog's format, the assembler and the emulator, and that `translate` never overwrites an input or leaves half a file.
+- The catalog's format, the assembler and the emulator, that the opcodes are MACHINE.md's, and that `translate` never leaves half a file.
 
-The rewritten code is checked against the stack's size on every run. test/largest.sh takes programs of nearly 64 KB through every command, in well under a second.
+test/largest.sh takes programs of nearly 64 KB through every command, in well under a second.

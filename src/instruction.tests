@@ -16,6 +16,14 @@ test encode {
   :call(0x0102, 3), 0, false                        => [0x24, 2, 1, 3]
 }
 
+// The assembler goes by name, so no other test would notice if two of these changed places.
+test "each instruction without an operand has its opcode from MACHINE.md" {
+  names = "halt ret dup drop add subtract multiply less equal join show ask read_file write_file"
+  for opcode, name in names.split(' ').list() {
+    expect decode([u8(opcode)], 0) is (:plain(op), 1) and op.name == name
+  }
+}
+
 test "a near jump reaches 128 bytes back and 127 on" {
   expect is_near(200, 74) and is_near(200, 329)
   expect not is_near(200, 73) and not is_near(200, 330)

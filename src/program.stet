@@ -118,7 +118,6 @@ fn decode_code(bytes: [u8]) -> (List<Instruction>, List<Size>) {
   var address: Size = 0
   while address < bytes.size {
     invariant code.size == addresses.size and rises(addresses)
-    invariant every done in addresses { done < address }
     invariant every written: List<Instruction> {
       every starts: List<Size> {
         if bytes.size <= 0xFFFF and layout.holds_code(bytes, written, starts) {

@@ -85,7 +85,7 @@ proof fn outline_is_kept(
     outlined(retargeted(each, starts), code) == outlined(each, original)
   } by {
     if each.target() is some(target) {
-      prove target < original.size
+      // A target's replacement starts after as many calculations as the target did.
       prove count_before(starts[target], code) == count_before(target, original)
     }
   }

@@ -51,3 +51,13 @@ test "a message whose words aren't all known can't be traced" {
     == `chosen_words: {1}.`
   expect listed(`text "Hi " ask join dup store 0 text "!" join show halt`) == `shared_join: {1}!`
 }
+
+test "comparing a string doesn't turn its words into a blank" {
+  chosen = `load 0 jump_unless b text "open" jump c  b: text "shut"  c:`
+  expect listed("text \"It's \" {chosen} dup load 1 equal drop join show halt")
+    == `chosen_words: It's {1}`
+  expect listed("text \"It's \" {chosen} dup read_file drop join show halt")
+    == `chosen_words: It's {1}`
+  expect listed(`text "I see " text "the rusty " ask join dup load 1 equal drop join show halt`)
+    == `shared_join: I see {1}`
+}

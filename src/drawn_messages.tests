@@ -20,17 +20,19 @@ const max_parts = 62
 // `value` is what it shows.
 type Part { kind: Kind, value: Text = "" }
 
-table Kind     | is_words: Bool {
-  scrap        | true
-  compared     | true
-  typed        | false
-  counted      | false
-  calculated   | false
-  branched     | false
-  stored       | false
-  file_name    | false
-  chosen_words | false
-  shared_join  | false
+table Kind        | is_words: Bool {
+  scrap           | true
+  compared        | true
+  typed           | false
+  counted         | false
+  calculated      | false
+  branched        | false
+  stored          | false
+  file_name       | false
+  chosen_words    | false
+  shared_join     | false
+  compared_choice | false
+  compared_join   | false
 }
 
 // The parts from `start` to `end` of a message, which have been joined into one value.
@@ -55,7 +57,7 @@ fn random_words(edit rng: Rng) -> Text {
 
 fn random_kind(edit rng: Rng) -> Kind {
   match rng.below(40) {
-    0 => pick(edit rng, [Kind.chosen_words, :shared_join])
+    0 => pick(edit rng, Kind.all[8..])
     1..=15 => :scrap
     else => pick(edit rng, Kind.all[..8])
   }
@@ -71,10 +73,14 @@ fn Writer.push(edit self, kind: Kind) -> Text {
   typed = "<{@answers.size}>"
   (a, b) = ("a{@code.size}", "b{@code.size}")
   if kind is :counted | :calculated { @count += 1 }
-  if kind is :typed | :branched | :file_name | :shared_join { @answers.push(typed) }
+  if kind is :typed | :branched | :file_name | :shared_join | :compared_join {
+    @answers.push(typed)
+  }
+
   if kind is :compared { @answers.push(words) }
 
   text = "text {in_quotes(words)}"
+  choice = "number 0 jump_unless {a} load 0 jump {b}  {a}: text \"s\"  {b}:"
   (code, value): (Text, Text) = match kind {
     :scrap => (text, words)
     :compared => ("{text} dup ask equal jump_unless {a} jump {b}  {a}: halt  {b}:", words)
@@ -84,8 +90,10 @@ fn Writer.push(edit self, kind: Kind) -> Text {
     :branched => ("number 1 jump_unless {a} ask jump {b}  {a}: load 0  {b}:", typed)
     :stored => ("{text} store 1 load 1", words)
     :file_name => (`ask text ".sav" join dup read_file drop`, "{typed}.sav")
-    :chosen_words => ("number 0 jump_unless {a} load 0 jump {b}  {a}: text \"s\"  {b}:", "s")
+    :chosen_words => (choice, "s")
     :shared_join => (`text "the " ask join dup store 1`, "the {typed}")
+    :compared_choice => ("{choice} dup load 1 equal drop", "s")
+    :compared_join => (`text "the " ask join dup load 1 equal drop`, "the {typed}")
   }
 
   @code.add("{code}\n")
@@ -152,8 +160,13 @@ fn random_writer(seed: u64) -> Writer {
 // Why the catalog should say that the message is left alone.
 fn reason_to_leave(parts: [Part]) -> Str? {
   for part in parts {
-    if part.kind == :chosen_words { return "some of its words depend on a branch or a loop." }
-    if part.kind == :shared_join { return "some of its words are joined for other code too." }
+    if part.kind is :chosen_words | :compared_choice {
+      return "some of its words depend on a branch or a loop."
+    }
+
+    if part.kind is :shared_join | :compared_join {
+      return "some of its words are joined for other code too."
+    }
   }
 
   if parts.any(part => part.kind.is_words and part.value != "") { return none }

@@ -133,6 +133,29 @@ spec fn is_joined_or_merged(value: Value, code: [Instruction], traced: Flow) -> 
     or any merge in traced.merges { merge.1 == value }
 }
 
+// Whether any of the program's words go into the value, through this many joins and merges.
+spec fn holds_words(value: Value, steps: Int, code: [Instruction], traced: Flow) -> Bool {
+  if steps <= 0 {
+    return value is :made(maker)
+      and traced.operands.get(maker) is some(some(_))
+      and code.get(maker) is some(:text(span))
+      and span.size > 0
+  }
+
+  (any merge in traced.merges {
+    merge.1 == value and holds_words(merge.0, steps - 1, code, traced)
+  })
+    or (value is :made(maker) and any operand in meaning.joined_at(maker, code, traced) {
+      holds_words(operand, steps - 1, code, traced)
+    })
+}
+
+spec fn is_joined_file_name(value: Value, code: [Instruction], traced: Flow) -> Bool {
+  value is :made(maker) and code.get(maker) == :plain(:join) and any index, each in code {
+    each is :plain(:read_file | :write_file) and traced.operands_at(index).first() == value
+  }
+}
+
 // Returns a Message for each display call, in the order of the code.
 pub fn find(code: [Instruction], traced: Flow) -> List<Message> {
   // No display call is left out.
@@ -147,6 +170,19 @@ pub fn find(code: [Instruction], traced: Flow) -> List<Message> {
   }
 
   claim every message in result { message.has_fair_obstacle(code, traced) }
+
+  // A translated message is never left half in English by words that are inside one of its blanks.
+  claim every message in result {
+    every part in message.parts {
+      every steps: Int {
+        if message.obstacle is none
+            and part is :blank(value)
+            and holds_words(value, steps, code, traced) {
+          is_joined_file_name(value, code, traced)
+        }
+      }
+    }
+  }
 
   hidden = hidden_words(code, traced)
   var messages = List<Message>()

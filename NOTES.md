@@ -17,7 +17,7 @@
 ## Other rules that a user would notice
 - Each display call has its own entry, even if another has the same words, since the two may need different translations.
 - Blanks are numbered in the order that the original shows them.
-- A message also can't be traced if it has no words of its own, if no path leads to it, or if some of its words are joined into a string that other code takes too. But such a string, or one that a branch chooses, is an ordinary blank if it's compared or names a file.
+- A message also can't be traced if it has no words of its own, if no path leads to it, or if some of its words are joined into a string that other code takes too. But such a string is an ordinary blank if it names a file.
 - The catalog's list of words that stay has the text that's compared or names a file directly. Text that gets there by a join, a branch or a variable keeps its bytes too, but isn't in that list.
 - An entry is refused if its msgid isn't what the program has at its address, as when the catalog was made for another version.
 - A translation has to be in Latin-1. Combining accents are composed first, and other characters, such as curly quotes, are refused and not replaced.

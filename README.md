@@ -37,6 +37,7 @@ The tracer works out which instruction made each operand. These are proved of wh
 - At a translated display call, the message's blanks are waiting on the stack. The new code joins the translator's words, byte for byte, with each blank's own value where its number stands, and touches nothing below them. Each repeat that the search for shared text proposes is checked on every call.
 - Text that's compared, or names a file, is still pushed there with its original bytes.
 - The only text and joins that are removed go nowhere but into a translated message. All other text keeps its bytes, a roll moves whatever now stands for its values, and every other instruction stays, apart from its target.
+- No blank of a traced message has any of the program's words joined into it or chosen for it by a branch, unless it's a file's name that's joined. Words that come from a variable, a routine or a file aren't covered.
 - A message that's reached, has words of its own, and has no blank that's a joined string or is chosen by a branch, is always traced. That the tracer doesn't take a value for shared or chosen when it isn't is only tested.
 
 The claims on the rewrite are about one instruction at a time, and src/meaning.stet has their terms. No proof runs a whole program.

@@ -135,19 +135,22 @@ spec fn is_joined_or_merged(value: Value, code: [Instruction], traced: Flow) -> 
 
 // Whether any of the program's words go into the value, through this many joins and merges.
 spec fn holds_words(value: Value, steps: Int, code: [Instruction], traced: Flow) -> Bool {
-  if steps <= 0 {
-    return value is :made(maker)
-      and traced.operands.get(maker) is some(some(_))
-      and code.get(maker) is some(:text(span))
-      and span.size > 0
+  if steps <= 0 { return is_words(value, code, traced) }
+  any smaller: Value {
+    goes_into(smaller, value, code, traced) and holds_words(smaller, steps - 1, code, traced)
   }
+}
 
-  (any merge in traced.merges {
-    merge.1 == value and holds_words(merge.0, steps - 1, code, traced)
-  })
-    or (value is :made(maker) and any operand in meaning.joined_at(maker, code, traced) {
-      holds_words(operand, steps - 1, code, traced)
-    })
+spec fn is_words(value: Value, code: [Instruction], traced: Flow) -> Bool {
+  value is :made(maker)
+    and traced.operands.get(maker) is some(some(_))
+    and code.get(maker) is some(:text(span))
+    and span.size > 0
+}
+
+spec fn goes_into(value: Value, larger: Value, code: [Instruction], traced: Flow) -> Bool {
+  traced.merges.has((value, larger))
+    or (larger is :made(maker) and meaning.joined_at(maker, code, traced).has(value))
 }
 
 spec fn is_joined_file_name(value: Value, code: [Instruction], traced: Flow) -> Bool {
@@ -196,6 +199,12 @@ pub fn find(code: [Instruction], traced: Flow) -> List<Message> {
 fn message_at(index: Size, code: [Instruction], traced: Flow, hidden: Set<Value>) -> Message {
   require code[index] == :plain(:show)
   proved require every value in hidden { may_hold_words(value, code, traced) }
+  claim if result.obstacle is none {
+    every part in result.parts {
+      if part is :blank(value) { not hidden.has(value) }
+    }
+  }
+
   claim result.index == index and result.has_fair_obstacle(code, traced)
   claim result.obstacle == :never_reached or result.is_traced_in(code, traced)
 
@@ -245,7 +254,9 @@ fn message_at(index: Size, code: [Instruction], traced: Flow, hidden: Set<Value>
 
 fn obstacle_in(parts: [Part], hidden: Set<Value>) -> Obstacle? {
   claim match result {
-    none => any part in parts { part.has_words() }
+    none => (any part in parts { part.has_words() }) and every part in parts {
+      if part is :blank(value) { not hidden.has(value) }
+    }
     some(:never_reached) => false
     some(:no_words) => every part in parts { not part.has_words() }
     some(:chosen_words | :shared_join) => any part in parts {
@@ -266,49 +277,179 @@ fn obstacle_in(parts: [Part], hidden: Set<Value>) -> Obstacle? {
   if has_words { none } else { :no_words }
 }
 
-// Returns the values that would hide words from the translator if they were blanks. A value that's
-// compared or names a file isn't among them, since it's right to show that as it is.
+// Returns the values that would hide words from the translator if they were blanks. A file's name
+// that's joined isn't among them, since it's right to show that as it is.
 fn hidden_words(code: [Instruction], traced: Flow) -> Set<Value> {
   claim every value in result { may_hold_words(value, code, traced) }
+  claim has_all_that_hide_words(result, code, traced)
 
-  var goes_into = Map<Value, List<Value>>(), pending = List<Value>()
-  for (value, merged) in traced.merges {
-    invariant every _, larger in goes_into {
-      every next in larger { may_hold_words(next, code, traced) }
+  var hidden = values_with_words(code, traced)
+  spec with_words = hidden
+  for index, each in code {
+    invariant every value in hidden { with_words.has(value) }
+    invariant every value in with_words {
+      hidden.has(value) or is_joined_file_name(value, code, traced)
     }
 
-    goes_into.get_or_insert(value, []).push(merged)
+    if each is :plain(:read_file | :write_file)
+        and traced.operands[index] is some([:made(maker), ..])
+        and code[maker] == :plain(:join) {
+      hidden.swap_remove(:made(maker))
+    }
   }
 
-  for index, each in code {
-    invariant every _, larger in goes_into {
-      every next in larger { may_hold_words(next, code, traced) }
-    }
+  hidden
+}
 
-    invariant every next in pending { may_hold_words(next, code, traced) }
-
-    operands = traced.operands[index] else continue
-    if each is :text(span) and span.size > 0 { pending.push(:made(index)) }
-    if each == :plain(:join) {
-      for value in operands {
-        invariant every _, larger in goes_into {
-          every next in larger { may_hold_words(next, code, traced) }
-        }
-
-        goes_into.get_or_insert(value, []).push(:made(index))
+spec fn has_all_that_hide_words(hidden: Set<Value>, code: [Instruction], traced: Flow) -> Bool {
+  every value: Value {
+    every steps: Int {
+      if holds_words(value, steps, code, traced) {
+        hidden.has(value) or is_joined_file_name(value, code, traced)
       }
     }
   }
+}
 
-  var has_words = Set<Value>()
-  while pending.pop() is some(value) {
-    invariant every next in pending { may_hold_words(next, code, traced) }
-    invariant every seen in has_words { may_hold_words(seen, code, traced) }
-
-    if has_words.add(value) and goes_into.get(value) is some(larger) { pending.extend(larger) }
+// Returns the program's words, and all that they're joined or merged into.
+fn values_with_words(code: [Instruction], traced: Flow) -> Set<Value> {
+  claim every value in result { may_hold_words(value, code, traced) }
+  claim every value: Value {
+    every steps: Int {
+      if holds_words(value, steps, code, traced) { result.has(value) }
+    }
   }
 
-  has_words.difference(keys(code, traced))
+  var pending = List<Value>()
+  for index, each in code {
+    invariant every next in pending { may_hold_words(next, code, traced) }
+    invariant every done in 0..index {
+      if is_words(:made(done), code, traced) { pending.has(:made(done)) }
+    }
+
+    if traced.operands[index] is not none and each is :text(span) and span.size > 0 {
+      pending.push(:made(index))
+    }
+  }
+
+  larger_values = larger_values_of(code, traced)
+  var found = Set<Value>()
+  while pending.pop() is some(value) {
+    invariant every next in pending { may_hold_words(next, code, traced) }
+    invariant every seen in found { may_hold_words(seen, code, traced) }
+    invariant every words: Value {
+      if is_words(words, code, traced) { found.has(words) or pending.has(words) }
+    }
+
+    invariant every seen in found {
+      every larger: Value {
+        if goes_into(seen, larger, code, traced) { found.has(larger) or pending.has(larger) }
+      }
+    }
+
+    if found.add(value) and larger_values.get(value) is some(larger) { pending.extend(larger) }
+  }
+
+  prove every value: Value {
+    every steps: Int {
+      if holds_words(value, steps, code, traced) { found.has(value) }
+    }
+  } by {
+    words_stay_within(found, value, steps, code, traced)
+  }
+
+  found
+}
+
+proof fn words_stay_within(
+  found: Set<Value>,
+  value: Value,
+  steps: Int,
+  code: [Instruction],
+  traced: Flow,
+) {
+  require every words: Value {
+    if is_words(words, code, traced) { found.has(words) }
+  }
+
+  require every seen in found {
+    every larger: Value {
+      if goes_into(seen, larger, code, traced) { found.has(larger) }
+    }
+  }
+
+  claim if holds_words(value, steps, code, traced) { found.has(value) }
+  decreases max(steps, 0)
+
+  if steps > 0 {
+    prove every smaller: Value {
+      if holds_words(smaller, steps - 1, code, traced) { found.has(smaller) }
+    } by {
+      words_stay_within(found, smaller, steps - 1, code, traced)
+    }
+  }
+}
+
+// Returns the values that each value is joined or merged into.
+fn larger_values_of(code: [Instruction], traced: Flow) -> Map<Value, List<Value>> {
+  claim every _, larger in result {
+    every next in larger { may_hold_words(next, code, traced) }
+  }
+
+  claim every value: Value {
+    every larger: Value {
+      if goes_into(value, larger, code, traced) { is_listed(result, value, larger) }
+    }
+  }
+
+  var larger_values = Map<Value, List<Value>>()
+  for at, merge in traced.merges {
+    invariant every _, larger in larger_values {
+      every next in larger { may_hold_words(next, code, traced) }
+    }
+
+    invariant every done in traced.merges[..at] { is_listed(larger_values, done.0, done.1) }
+
+    larger_values.get_or_insert(merge.0, []).push(merge.1)
+  }
+
+  for index, each in code {
+    invariant every _, larger in larger_values {
+      every next in larger { may_hold_words(next, code, traced) }
+    }
+
+    invariant every done in traced.merges { is_listed(larger_values, done.0, done.1) }
+    invariant every done in 0..index {
+      every value in meaning.joined_at(done, code, traced) {
+        is_listed(larger_values, value, :made(done))
+      }
+    }
+
+    if each != :plain(:join) { continue }
+    operands = traced.operands[index] else continue
+    for at, value in operands {
+      invariant every _, larger in larger_values {
+        every next in larger { may_hold_words(next, code, traced) }
+      }
+
+      invariant every done in traced.merges { is_listed(larger_values, done.0, done.1) }
+      invariant every done in 0..index {
+        every operand in meaning.joined_at(done, code, traced) {
+          is_listed(larger_values, operand, :made(done))
+        }
+      }
+
+      invariant every done in operands[..at] { is_listed(larger_values, done, :made(index)) }
+
+      larger_values.get_or_insert(value, []).push(:made(index))
+    }
+  }
+
+  larger_values
+}
+
+spec fn is_listed(larger_values: Map<Value, List<Value>>, value: Value, larger: Value) -> Bool {
+  larger_values.get(value) is some(listed) and listed.has(larger)
 }
 
 spec fn may_hold_words(value: Value, code: [Instruction], traced: Flow) -> Bool {

@@ -24,10 +24,10 @@ fn Model.place_count(self, value: Value) -> Int {
   count
 }
 
-fn Model.is_compared_or_names_a_file(self, value: Value) -> Bool {
+fn Model.is_joined_file_name(self, value: Value) -> Bool {
+  if @maker(value) != :plain(:join) { return false }
   for index, each in @code {
     operands = @traced.operands[index] else continue
-    if each == :plain(:equal) and operands.has(value) { return true }
     if each is :plain(:read_file | :write_file) and operands[0] == value { return true }
   }
 
@@ -63,7 +63,7 @@ fn Model.obstacle(self, index: Size) -> Obstacle? {
   operands = @traced.operands[index] else return :never_reached
   parts = @parts(operands[0])
   for part in parts {
-    if @maker(part) is some(:text(_)) or @is_compared_or_names_a_file(part) { continue }
+    if @maker(part) is some(:text(_)) or @is_joined_file_name(part) { continue }
     var seen = Set<Value>()
     if @holds_words(part, edit seen) {
       return if @maker(part) == :plain(:join) { :shared_join } else { :chosen_words }

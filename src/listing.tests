@@ -69,3 +69,21 @@ test note_for {
   "ask join dup store 0"                     => "the string that's joined at 0007"
   "jump_unless a ask jump b  a: load 0  b: " => "one of several values"
 }
+
+test "words stay however they get to a comparison or a file's name" {
+  expect listing_of(
+    each(
+      `text "take" store 1  ask load 1 equal halt`,
+      `text "take" call is 1 halt  is: ask equal ret`,
+      `call word 0 ask equal halt  word: text "take" ret`,
+      `text "take" ask join read_file halt`,
+      `ask load 0 jump_unless b drop text "take"  b: ask equal halt`,
+      `number 1 text "take" write_file  number 1 read_file ask equal halt`,
+    )
+  ) == """
+
+    # These stay as they are wherever they're compared or name a file:
+    #   "take"
+
+    """
+}

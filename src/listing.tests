@@ -87,3 +87,16 @@ test "words stay however they get to a comparison or a file's name" {
 
     """
 }
+
+test "words that only go near a comparison don't stay" {
+  expect not listing_of(
+    each(
+      `text "Hi" store 0  load 1 ask equal halt`,
+      `text "Hi" ask call f 2 halt  f: ask equal ret`,
+      `text "Hi" call f 1  ask call g 1 halt  f: ret  g: ask equal ret`,
+      `call f 0  call g 0 ask equal halt  f: text "Hi" ret  g: ask ret`,
+      `text "Hi" call f 1 ask equal halt  f: ask ret`,
+      `halt text "Hi" ask equal`,
+    )
+  ).contains("Hi")
+}

@@ -1,0 +1,77 @@
+// Runs tangled programs with a note of the text that each value was made from. The catalog has to
+// list all the text that's really compared, or names a file.
+import random
+import ./flow
+import ./instruction { Instruction }
+import ./listing
+import ./machine { Machine }
+import ./messages
+import ./program { Program }
+import ./quoted
+import ./tangled { pops_and_pushes, random_program }
+
+// Wherever the machine has a value, this has the quoted text that went into it.
+type Shadow {
+  stack: List<Set<Text>> = [],
+  callers: List<List<Set<Text>>> = [],
+  variables: List<Set<Text>> = List.filled(256, Set<Text>()),
+  files: Map<List<u8>, Set<Text>> = Map(),
+  keys: Set<Text> = Set(),
+}
+
+fn file_name(value: machine.Value) -> List<u8> {
+  match value {
+    :number(number) => "{number}".into_bytes()
+    :string(bytes) => bytes
+  }
+}
+
+// Follows the instruction that the player is about to run.
+fn Shadow.step(edit self, step: Instruction, player: Machine, source: Program) {
+  (pops, pushes) = pops_and_pushes(step)
+  operands = player.stack.last_items(pops)
+  taken = @stack.split_off(@stack.size - pops)
+  if step == :plain(:equal) { @keys.add_all(taken[1]) }
+  if step is :plain(:equal | :read_file | :write_file) { @keys.add_all(taken[0]) }
+  match step {
+    :text(span) if span.size > 0 => @stack.push(Set.of([quoted.quote(source.text_at(span))]))
+    :plain(:join) => @stack.push(taken[0].union(taken[1]))
+    :plain(:dup) => @stack.grow_by(2, taken[0])
+    :roll(_) => @stack.append(taken[1..] + taken[..1])
+    :load(variable) => @stack.push(@variables[variable])
+    :store(variable) => @variables[variable] = taken[0]
+    :plain(:read_file) => @stack.push(@files.get(file_name(operands[0])) else Set())
+    :plain(:write_file) => @files[file_name(operands[0])] = taken[1]
+    :call(_, _) => @callers.push(replace(edit @stack, taken))
+    :plain(:ret) => if @callers.pop() is some(caller) { @stack = caller + taken }
+    else => @stack.grow_by(pushes, Set())
+  }
+}
+
+// Returns how many words were compared or named a file.
+fn check_program(seed: u64) -> Int {
+  var rng = random.new(seed)
+  loaded = program.decode(program.encode(random_program(edit rng)))
+  source = loaded.program
+  var player = Machine(), shadow = Shadow {}
+  for _ in 0..250 {
+    shadow.step(source.code[player.next], player, source)
+    event = player.step(source) catch :not_a_number | :string_too_long { break }
+    if event is some(:halts) { break }
+    if event is some(:asks) { player.answer(['a' + u8(rng.below(2))]) }
+  }
+
+  traced = flow.trace(source.code)
+  printed = listing.write(loaded, traced, messages.find(source.code, traced))
+  listed = printed.cut_text("\n# These stay as they are").1 else ""
+  for word in shadow.keys { expect listed.contains("\n#   {word}\n") }
+  shadow.keys.size
+}
+
+test "the catalog lists all text that a run compares, or names a file with" (seed: u64) {
+  _ = check_program(seed)
+}
+
+test "2,000 programs have their words listed, and many have several" {
+  expect List.filled_by(2000, seed => check_program(u64(seed))).count(count => count > 2) >= 400
+}

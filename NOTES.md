@@ -18,7 +18,7 @@
 - Each display call has its own entry, even if another has the same words, since the two may need different translations.
 - Blanks are numbered in the order that the original shows them.
 - A message also can't be traced if it has no words of its own, if no path leads to it, or if some of its words are joined into a string that other code takes too. But such a string is an ordinary blank if it names a file.
-- The catalog's list of words that stay has the text that's compared or names a file directly. Text that gets there by a join, a branch or a variable keeps its bytes too, but isn't in that list.
+- The catalog's list of words that stay has all the text that may reach a comparison or a file's name, even through a join, a branch, a variable, a routine or a file. It can have more than any run compares, as when a variable is used for two things.
 - An entry is refused if its msgid isn't what the program has at its address, as when the catalog was made for another version.
 - A translation has to be in Latin-1. Combining accents are composed first, and other characters, such as curly quotes, are refused and not replaced.
 - A translated message's blanks all wait on the stack until it's shown. If they'd overfill it, which takes some 60 of them, the catalog is refused with the address.

@@ -3,9 +3,9 @@ import ./instruction { Instruction }
 import ./machine { stack_size }
 
 pub type Value =
-  | made(Size)                // by the instruction with this index
-  | merged(Size, slot: Size)  // where paths meet at this index, with different values in a slot
-  | argument                  // by whoever called the routine
+  | made(Size)                  // by the instruction with this index
+  | merged(Size, slot: Size)    // where paths meet at this index, with different values in a slot
+  | argument(Size, slot: Size)  // by whoever called the routine at this index
 
 pub table Flaw | message: Str {
   runs_off_end | "runs past the end"
@@ -156,7 +156,8 @@ fn Tracer.walk(edit self, start: Size) {
       :plain(:halt | :ret) => return
       :jump(target) => return @follow(index, target, stack)
       :jump_unless(target) => @follow(index, target, stack)
-      :call(target, count) => @arrive(target, List.filled(count, Value.argument))
+      :call(target, count) =>
+        @arrive(target, List.filled_by(count, slot => Value.argument(target, slot)))
       else => {}
     }
 

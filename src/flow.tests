@@ -39,7 +39,7 @@ test "a dup shares a value, and so do two paths that each take it" {
 
 test "a routine starts with its arguments, and dead code has no operands" {
   flow = flow_of("ask  call f 1  halt  show  f: ret")
-  expect flow.operands[4] == [:argument] and flow.operands[3] is none
+  expect flow.operands[4] == [:argument(4, 0)] and flow.operands[3] is none
 }
 
 test "code that breaks the machine's rules is refused" {

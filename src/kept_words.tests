@@ -1,8 +1,6 @@
 // Runs tangled programs with a note of the text that each value was made from. The catalog has to
 // list all the text that's really compared, or names a file.
 import random
-import ./flow
-import ./instruction { Instruction }
 import ./listing
 import ./machine { Machine }
 import ./messages
@@ -72,6 +70,6 @@ test "the catalog lists all text that a run compares, or names a file with" (see
   _ = check_program(seed)
 }
 
-test "2,000 programs have their words listed, and many have several" {
-  expect List.filled_by(2000, seed => check_program(u64(seed))).count(count => count > 2) >= 400
+test "3,000 programs have their words listed, and many have several" {
+  expect List.filled_by(3000, seed => check_program(u64(seed))).count(count => count > 2) >= 400
 }

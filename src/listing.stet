@@ -1,6 +1,7 @@
 // Writes the catalog that translators fill in. It's a gettext PO file, so their editors can open
 // it.
 import ./flow { Flow, Value }
+import ./kept_words
 import ./messages { Message }
 import ./program { Loaded }
 import ./quoted
@@ -36,7 +37,7 @@ pub fn write(loaded: Loaded, traced: Flow, found: [Message]) -> Text {
     }
   }
 
-  entries + untraced + kept_words(loaded, traced)
+  entries + untraced + comment_on_kept_words(loaded, traced)
 }
 
 // Whether the catalog has an entry for the message at this address, or if that can't be traced,
@@ -94,7 +95,7 @@ fn blank_notes(message: Message, loaded: Loaded) -> List<Text> {
 
 fn describe(value: Value, loaded: Loaded) -> Text {
   match value {
-    :argument => "an argument of this routine"
+    :argument(_, _) => "an argument of this routine"
     :merged(_, _) => "one of several values"
     :made(index) => match loaded.program.code[index] {
       :load(variable) => "variable {variable}"
@@ -107,15 +108,9 @@ fn describe(value: Value, loaded: Loaded) -> Text {
   }
 }
 
-// A translator needs these, so as not to tell the player to type a word that won't be understood.
-fn kept_words(loaded: Loaded, traced: Flow) -> Text {
-  var words = Set<Text>()
-  for value in messages.keys(loaded.program.code, traced) {
-    if value is :made(index) and loaded.program.code[index] is :text(span) and span.size > 0 {
-      _ = words.add(quoted.quote(loaded.program.text_at(span)))
-    }
-  }
-
+fn comment_on_kept_words(loaded: Loaded, traced: Flow) -> Text {
+  spans = kept_words.find(loaded.program.code, traced)
+  words = Set.of(spans.map(span => quoted.quote(loaded.program.text_at(span))))
   if words.is_empty() { return "" }
   var comment = "\n# These stay as they are wherever they're compared or name a file:\n"
   for word in words { comment.add("#   {word}\n") }

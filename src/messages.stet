@@ -456,15 +456,3 @@ spec fn may_hold_words(value: Value, code: [Instruction], traced: Flow) -> Bool 
   (value is :made(maker) and code.get(maker) is some(:text(_)))
     or is_joined_or_merged(value, code, traced)
 }
-
-// Returns the values that are compared, or that name a file.
-pub fn keys(code: [Instruction], traced: Flow) -> Set<Value> {
-  var found = Set<Value>()
-  for index, each in code {
-    operands = traced.operands[index] else continue
-    if each == :plain(:equal) { found.extend(operands) }
-    if each is :plain(:read_file | :write_file) { found.add(operands[0]) }
-  }
-
-  found
-}

@@ -75,7 +75,9 @@ fn Frame.blanks(self, index: Size, message: Message, traced: Flow) -> List<List<
 // Whether the tracer allows that a value which came from `origin` is the one that it calls `named`.
 fn may_be(origin: flow.Value, named: flow.Value, traced: Flow) -> Bool {
   // A call brings an argument to a routine's start, and other paths may lead there too.
-  if origin == :argument { return named is not :made(_) }
+  if origin is :argument(routine, slot) and may_be(:merged(routine, slot), named, traced) {
+    return true
+  }
 
   var seen = Set<flow.Value>(), pending: List<flow.Value> = [origin]
   while pending.pop() is some(value) {
@@ -165,8 +167,10 @@ fn compare(seed: u64) -> Int {
       after.answer(line.bytes)
     }
 
-    if step is :call(_, count) {
-      frames.push(Frame { origins: List.filled(count, flow.Value.argument) })
+    if step is :call(target, count) {
+      frames.push(Frame {
+        origins: List.filled_by(count, slot => flow.Value.argument(target, slot)),
+      })
     }
 
     if step is :plain(:ret) { frames.pop() }

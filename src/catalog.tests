@@ -67,3 +67,10 @@ test problem_with {
   `{1}` + "a".repeat(65_535) => ""
   `{1}` + "a".repeat(65_536) => "1: the translation is longer than the machine's longest string"
 }
+
+// GNU gettext writes a bell as \a, and with --escape it writes each byte of ¡ in octal.
+test "a catalog that gettext has rewritten has the same words" {
+  accepted = accept_for_sample(`msgctxt "0006" msgid "Hi {1}" msgstr "\302\241{1}"`)
+  expect accepted[0].translation.pieces == [:words([0xA1]), :blank(1)]
+  expect problem_with(`{1}\a\b\v\f`) == ""
+}

@@ -100,3 +100,7 @@ test "words that only go near a comparison don't stay" {
     )
   ).contains("Hi")
 }
+
+test "a control character's escapes are UTF-8, like the rest of the catalog" {
+  expect listing_of(`text "\2332J" show halt`).contains(`msgid "\302\2332J"`)
+}

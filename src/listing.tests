@@ -1,3 +1,4 @@
+import ./po
 import ./samples
 
 fn listing_of(code: Str) -> Text {
@@ -103,4 +104,10 @@ test "words that only go near a comparison don't stay" {
 
 test "a control character's escapes are UTF-8, like the rest of the catalog" {
   expect listing_of(`text "\2332J" show halt`).contains(`msgid "\302\2332J"`)
+}
+
+test "every character of a message reads back from the catalog" {
+  byte = each(0..256)
+  listing = listing_of("text \"\\{byte.to_radix(8, 3)}7\" show halt")
+  expect po.parse(listing)[0].source == Text.from_latin1(template.write([:words([u8(byte), '7'])]))
 }

@@ -21,6 +21,7 @@
 - The catalog's list of words that stay has all the text that may reach a comparison or a file's name, even through a join, a branch, a variable, a routine or a file. It can have more than any run compares, as when a variable is used for two things.
 - An entry is refused if its msgid isn't what the program has at its address, as when the catalog was made for another version.
 - A translation has to be in Latin-1. Combining accents are composed first, and other characters, such as curly quotes, are refused and not replaced.
+- A catalog's escapes are gettext's, so an octal or a hex one is a byte of UTF-8, where in assembly it's a character. gettext's own tools can't keep a message that has the character 0 or 4, so such a catalog has to be edited as plain text.
 - A translated message's blanks all wait on the stack until it's shown. If they'd overfill it, which takes some 60 of them, the catalog is refused with the address.
 - A translation changes a message's length, so one that's near the machine's longest string may pass it as the program runs, which stops the program.
 - `list` and `translate` refuse a program whose reachable code breaks the stack's rules in MACHINE.md.

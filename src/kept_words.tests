@@ -4,8 +4,8 @@ import random
 import ./listing
 import ./machine { Machine }
 import ./messages
+import ./po
 import ./program { Program }
-import ./quoted
 import ./tangled { pops_and_pushes, random_program }
 
 // Wherever the machine has a value, this has the quoted text that went into it.
@@ -32,7 +32,7 @@ fn Shadow.step(edit self, step: Instruction, player: Machine, source: Program) {
   if step == :plain(:equal) { @keys.add_all(taken[1]) }
   if step is :plain(:equal | :read_file | :write_file) { @keys.add_all(taken[0]) }
   match step {
-    :text(span) if span.size > 0 => @stack.push(Set.of([quoted.quote(source.text_at(span))]))
+    :text(span) if span.size > 0 => @stack.push(Set.of([po.quote(source.text_at(span))]))
     :plain(:join) => @stack.push(taken[0].union(taken[1]))
     :plain(:dup) => @stack.grow_by(2, taken[0])
     :roll(_) => @stack.append(taken[1..] + taken[..1])

@@ -3,8 +3,8 @@
 import ./flow { Flow, Value }
 import ./kept_words
 import ./messages { Message }
+import ./po
 import ./program { Loaded }
-import ./quoted
 import ./template
 
 const header = """
@@ -81,7 +81,7 @@ fn comment_on(message: Message, obstacle: messages.Obstacle, loaded: Loaded) -> 
 }
 
 fn wording(message: Message, loaded: Loaded) -> Text {
-  quoted.quote(template.write(message.template(loaded.program)))
+  po.quote(template.write(message.template(loaded.program)))
 }
 
 fn blank_notes(message: Message, loaded: Loaded) -> List<Text> {
@@ -110,7 +110,7 @@ fn describe(value: Value, loaded: Loaded) -> Text {
 
 fn comment_on_kept_words(loaded: Loaded, traced: Flow) -> Text {
   spans = kept_words.find(loaded.program.code, traced)
-  words = Set.of(spans.map(span => quoted.quote(loaded.program.text_at(span))))
+  words = Set.of(spans.map(span => po.quote(loaded.program.text_at(span))))
   if words.is_empty() { return "" }
   var comment = "\n# These stay as they are wherever they're compared or name a file:\n"
   for word in words { comment.add("#   {word}\n") }

@@ -1,4 +1,3 @@
-import ./po
 import ./samples
 
 fn listing_of(code: Str) -> Text {

@@ -17,7 +17,11 @@ pub fn to_latin1(text: Str) -> List<u8> fails NotLatin1 {
 
 pub fn is_control(byte: u8) -> Bool { byte is 0..=0x1F | 0x7F..=0x9F }
 
-pub fn quote(bytes: [u8]) -> Text {
+// Returns a string as assembly has it.
+pub fn quote(bytes: [u8]) -> Text { quote_with(bytes, control => [control]) }
+
+// `escaped_bytes` gives the bytes that are written in octal for a control character.
+pub fn quote_with(bytes: [u8], escaped_bytes: fn(u8) -> List<u8>) -> Text {
   var text = "\""
   for byte in bytes {
     match byte {
@@ -25,7 +29,9 @@ pub fn quote(bytes: [u8]) -> Text {
       '\\' => text.add(`\\`)
       '\n' => text.add(`\n`)
       '\t' => text.add(`\t`)
-      _ if is_control(byte) => text.add("\\{Int(byte).to_radix(8, 3)}")
+      _ if is_control(byte) => for each in escaped_bytes(byte) {
+        text.add("\\{Int(each).to_radix(8, 3)}")
+      }
       else => text.push_char(Char(byte))
     }
   }
@@ -33,7 +39,7 @@ pub fn quote(bytes: [u8]) -> Text {
   text + "\""
 }
 
-// Reads the string that comes next, and undoes its escapes.
+// Reads the string that comes next in assembly, and undoes its escapes.
 pub fn eat(edit scanner: Scanner) -> Text fails scan.ParseError {
   scanner.expect_token("\"")
   var text = ""
@@ -45,7 +51,7 @@ pub fn eat(edit scanner: Scanner) -> Text fails scan.ParseError {
   }
 }
 
-const ends_a_run = ascii_set("\"\\\r\n")
+pub const ends_a_run = ascii_set("\"\\\r\n")
 
 fn eat_escape(edit scanner: Scanner) -> Char? {
   if scanner.eat("\"") { return '"' }

@@ -1,6 +1,7 @@
 import random
 import ./assembly
 import ./messages
+import ./po
 import ./quoted
 import ./samples
 import ./template
@@ -13,7 +14,7 @@ fn translated_with(code: Str, translations: [Str]) -> Program {
   var entries = ""
   for position, message in found {
     entries.add("msgctxt \"{loaded.addresses[message.index].hex(4)}\" ")
-    entries.add("msgid {quoted.quote(template.write(message.template(loaded.program)))} ")
+    entries.add("msgid {po.quote(template.write(message.template(loaded.program)))} ")
     entries.add("msgstr \"{translations[position]}\"\n")
   }
 

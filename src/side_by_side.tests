@@ -9,6 +9,7 @@ import ./flow { Flow }
 import ./instruction { Instruction }
 import ./machine { Machine }
 import ./messages { Message }
+import ./po
 import ./program
 import ./quoted
 import ./rewrite
@@ -123,8 +124,8 @@ fn compare(seed: u64) -> Int {
     if message.obstacle is not none or rng.below(5) == 0 { continue }
     pieces = random_translation(edit rng, message.blanks().size)
     entries.add("msgctxt \"{loaded.addresses[message.index].hex(4)}\" ")
-    entries.add("msgid {quoted.quote(template.write(message.template(source)))} ")
-    entries.add("msgstr {quoted.quote(template.write(pieces))}\n")
+    entries.add("msgid {po.quote(template.write(message.template(source)))} ")
+    entries.add("msgstr {po.quote(template.write(pieces))}\n")
     translations[message.index] = (message, pieces)
   }
 

@@ -198,3 +198,16 @@ test "the demo plays in Spanish, with its English commands" with scenarios {
     ]
   })
 }
+
+test "a catalog that was saved in Latin-1 is refused, with the line" with scenarios {
+  with_tool(() => {
+    write_file("es.po", concat([
+      `msgctxt "0006"`,
+      "\n",
+      `msgid "Hello, {1}" msgstr "`,
+      [0xA1],
+      `{1}"`,
+    ]))
+    expect run_command(translate_hello) == refused("es.po:2: the file isn't UTF-8")
+  })
+}

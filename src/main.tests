@@ -211,3 +211,12 @@ test "a catalog that was saved in Latin-1 is refused, with the line" with scenar
     expect run_command(translate_hello) == refused("es.po:2: the file isn't UTF-8")
   })
 }
+
+test "whatever a file holds, it isn't called unreadable" (contents: List<u8>) with scenarios {
+  with_tool(() => {
+    write_file("x", contents)
+    for command in ["list x", "dump x", "run x", "assemble x -o y", "translate hello.tale x -o y"] {
+      expect run_command(command).exit_code is 0 | 1
+    }
+  })
+}

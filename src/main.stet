@@ -52,8 +52,16 @@ fn read_program(file: cli.File) -> Loaded {
   program.decode(io.read(file.path())) catch program.Unreadable(e) { fail refusal(file, "{e}") }
 }
 
-// Some editors begin a file with a byte-order mark.
-fn read_text(file: cli.File) -> Text { io.read_text(file.path()).trim_prefix("\u{FEFF}") }
+fn read_text(file: cli.File) -> Text {
+  bytes = io.read(file.path())
+  text = bytes.utf8() else {
+    at = bytes.find_invalid_utf8() else panic("they aren't UTF-8")
+    fail refusal_at(file, bytes[..at].count(byte => byte == '\n') + 1, "the file isn't UTF-8")
+  }
+
+  // Some editors begin a file with a byte-order mark.
+  text.trim_prefix("\u{FEFF}")
+}
 
 fn save_program(out: Path, bytes: [u8], inputs: [Path]) {
   claim never uses files except [io.is_same_file, io.save]

@@ -166,13 +166,16 @@ fn play(game: program.Program) {
   var player = Machine(), keyboard = io.stdin()
   loop {
     match player.step(game) else continue {
-      :shows(message) => for line in message.split('\n') {
-        Console.print(printf.replace_control_chars(Text.from_latin1(line).replace("\t", " ")))
-      }
+      :shows(message) => io.write_stdout(for_the_terminal(message))
       :asks => player.answer(typed_in_latin1(keyboard.read_line() else return))
       :halts => return
     }
   }
+}
+
+fn for_the_terminal(message: [u8]) -> Text {
+  text = Text.from_latin1(message).replace("\t", " ")
+  text.split('\n').map(line => "{printf.replace_control_chars(line)}\n").join("")
 }
 
 fn typed_in_latin1(line: [u8]) -> List<u8> {

@@ -83,6 +83,7 @@ pub fn translate(source: Program, traced: Flow, translated: [Translated]) -> Rew
   program = Program { memory: source.memory, code, text: text.bytes }
   spec changes = Changes { starts, stand_ins: plan.widths.stand_ins }
   proof plan_is_faithful(plan, translated, source, replaced, starts, program)
+  proof keys_are_kept(changes, source, traced, translated, program)
   Rewritten { program, changes: proof_only(changes) }
 }
 

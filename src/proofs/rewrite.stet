@@ -134,3 +134,20 @@ proof fn plan_is_faithful(
     prove plan.endings.get(index) == planned[..planned.size - 1]
   }
 }
+
+// A comparison or a file's instruction is never removed or translated, so nor is what it takes.
+proof fn keys_are_kept(
+  changes: Changes,
+  source: Program,
+  traced: Flow,
+  translated: [Translated],
+  rewritten: Program,
+) {
+  require changes.keep_the_rest(source, traced, translated, rewritten)
+  require every each in translated { source.code.get(each.message.index) == :plain(:show) }
+  claim every index, each in source.code {
+    if each is :text(span) and meaning.is_key(:made(index), source.code, traced) {
+      meaning.pushes_the_same(changes.at(index, rewritten), span, source, rewritten)
+    }
+  }
+}

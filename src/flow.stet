@@ -111,7 +111,6 @@ fn uses_in(code: [Instruction], operands: [List<Value>?], merges: [(Value, Value
 
   var uses = merges.map(merge => merge.0)
   for index, each in code {
-    invariant every merge in merges { uses.has(merge.0) }
     invariant has_uses_before(index, uses, code, operands, merges)
 
     if each is not :roll(_) and operands[index] is some(taken) { uses.extend(taken) }

@@ -284,13 +284,7 @@ fn hidden_words(code: [Instruction], traced: Flow) -> Set<Value> {
   claim has_all_that_hide_words(result, code, traced)
 
   var hidden = values_with_words(code, traced)
-  spec with_words = hidden
   for index, each in code {
-    invariant every value in hidden { with_words.has(value) }
-    invariant every value in with_words {
-      hidden.has(value) or is_joined_file_name(value, code, traced)
-    }
-
     if each is :plain(:read_file | :write_file)
         and traced.operands[index] is some([:made(maker), ..])
         and code[maker] == :plain(:join) {

@@ -46,8 +46,8 @@ The claims on the rewrite are about one instruction at a time, and src/meaning.s
 - That the tracer is right, and that a whole translated program does what its original does. Thousands of tangled random programs are run beside their translations, and compared at the operands of every calculation, input and output. Each operand is also checked against where the tracer said that it would come from.
 - Just which messages are left alone. That's compared with a slow reading of the rules, and with programs that are written from drawn messages, whose templates and values are known beforehand.
 - That the catalog lists all the words that stay. Random programs are run with a note of the text that each value was made from.
-- That a good translation isn't refused for want of room, with drawn messages of up to 62 parts, and examples at the limits of the stack and the memory. The rewritten code is checked against the stack's size on every run.
-- How much room sharing saves. It's a greedy search, so it may miss the smallest result.
+- That a good translation isn't refused for want of room in the largest memory, with drawn messages of up to 62 parts, and examples at the limits of the stack and the memory. The rewritten code is checked against the stack's size on every run.
+- How much room sharing saves. It's a greedy search, so it may miss the smallest result by far, as NOTES.md says.
 - The catalog's format, the assembler and the emulator, that the opcodes are MACHINE.md's, and that `translate` never leaves half a file.
 
 test/largest.sh takes programs of nearly 64 KB through every command, in well under a second.

@@ -96,7 +96,8 @@ fn Assembler.resolve_labels(edit self) {
   }
 }
 
-// Each instruction has its address as a label, so the result can be assembled again.
+// Each instruction has its address as a label, so the result can be assembled again. Text that
+// overlaps is written out in full, and then takes more room.
 pub fn dump(loaded: Loaded) -> Text {
   var source = "memory {loaded.program.memory}\n"
   for index, each in loaded.program.code {

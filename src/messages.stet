@@ -174,7 +174,7 @@ pub fn find(code: [Instruction], traced: Flow) -> List<Message> {
 
   claim every message in result { message.has_fair_obstacle(code, traced) }
 
-  // A translated message is never left half in English by words that are inside one of its blanks.
+  // No join or branch hides words in a blank, where they'd leave a translation half in English.
   claim every message in result {
     every part in message.parts {
       every steps: Int {

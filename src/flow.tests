@@ -49,3 +49,33 @@ test "code that breaks the machine's rules is refused" {
   expect flow_of("ask ".repeat(64) + "halt") succeeds
   expect flow_of("ask ".repeat(65) + "halt") fails Unsound { index: 64, flaw: :stack_full }
 }
+
+test "no path goes on past a call that can't come back" {
+  expect flow_of(`call main 0  main: text "Hello, " ask join show halt`) succeeds
+  routine = each(
+    "halt",
+    "jump f",
+    "call f 0  ret",
+    "call g 0  ret  g: call f 0  ret",
+    "call g 0  call h 0  ret  g: ask  ret  h: halt",
+  )
+  expect flow_of("call f 0  show  f: {routine}").operands[1] is none
+}
+
+test "a call comes back if any path through its routine does" {
+  routine = each(
+    "ask  jump_unless a  halt  a: ask  ret",
+    "ask  jump_unless a  ask  ret  a: halt",
+    "ask  jump_unless a  call f 0  ret  a: ask  ret",
+    "call g 0  ret  g: ask  jump_unless a  call f 0  ret  a: ask  ret",
+  )
+  expect flow_of("call f 0  show  halt  f: {routine}").operands[1] == [:made(0)]
+}
+
+test "a call that can't come back needs no room for a result" {
+  expect flow_of("ask ".repeat(64) + "call f 0  f: halt") succeeds
+  expect flow_of("ask ".repeat(64) + "call f 0  halt  f: ask  ret") fails Unsound {
+    index: 64,
+    flaw: :stack_full,
+  }
+}

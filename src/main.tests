@@ -220,3 +220,91 @@ test "whatever a file holds, it isn't called unreadable" (contents: List<u8>) wi
     }
   })
 }
+
+const cliff = """
+  memory 200
+    call main 0
+  die:
+    text "You died, "  roll 1  join  show  halt
+  main:
+    text "Jump?"  show
+    ask  text "yes"  equal  jump_unless safe
+    text "Your name?"  show
+    ask  call die 1
+  safe:
+    text "You walk home."  show
+    call quit 0
+    text "Never shown."  show
+  quit:
+    halt
+  """
+
+const cliff_listing = """
+  # Write each translation after msgstr, or leave it empty to keep the original.
+  # Use each blank, such as \{1}, exactly once and in any order. Write a brace twice.
+  msgid ""
+  msgstr "Content-Type: text/plain; charset=UTF-8\\n"
+
+  #. \{1} is an argument of this routine
+  msgctxt "000a"
+  msgid "You died, \{1}"
+  msgstr ""
+
+  msgctxt "0010"
+  msgid "Jump?"
+  msgstr ""
+
+  msgctxt "001d"
+  msgid "Your name?"
+  msgstr ""
+
+  msgctxt "0027"
+  msgid "You walk home."
+  msgstr ""
+
+  # The message at 0030 is left alone, as no path leads to it.
+
+  # These stay as they are wherever they're compared or name a file:
+  #   "yes"
+
+  """
+
+const cliff_catalog = """
+  msgctxt "000a" msgid "You died, \{1}" msgstr "\{1}, has muerto."
+  msgctxt "0010" msgid "Jump?" msgstr "¿Saltas?"
+  msgctxt "001d" msgid "Your name?" msgstr "¿Tu nombre?"
+  msgctxt "0027" msgid "You walk home." msgstr "Vuelves a casa."
+
+  """
+
+test "a game whose calls never come back is listed, translated and run" with scenarios {
+  with_tool(() => {
+    write_file("cliff.tasm", cliff)
+    write_file("es.po", cliff_catalog)
+    expect run_command("assemble cliff.tasm -o cliff.tale") == CommandResult {}
+    expect run_command("list cliff.tale").stdout == cliff_listing
+    expect run_command("translate cliff.tale es.po -o risco.tale").exit_code == 0
+    expect run_command("run risco.tale", input: "yes\nInés\n")
+      == CommandResult { stdout: "¿Saltas?\n¿Tu nombre?\nInés, has muerto.\n" }
+  })
+}
+
+test "an entry for a message after a call that never comes back is refused" with scenarios {
+  with_tool(() => {
+    write_file("cliff.tasm", cliff)
+    write_file("es.po", cliff_catalog + `msgctxt "0030" msgid "Never shown." msgstr "Nunca."`)
+    expect run_command("assemble cliff.tasm -o cliff.tale") == CommandResult {}
+    expect run_command("translate cliff.tale es.po -o risco.tale") == refused(
+      "es.po:5: this message can't be traced, so it can't be translated\n"
+        + "reword: the catalog has mistakes, so nothing was written"
+    )
+  })
+}
+
+test "a program that runs past its end once a call has come back is refused" with scenarios {
+  with_tool(() => {
+    write_file("bad.tasm", "memory 100  jump main  f: number 0  ret  main: call f 0")
+    expect run_command("assemble bad.tasm -o bad.tale") == CommandResult {}
+    expect run_command("list bad.tale") == refused("bad.tale: the code at 0006 runs past the end")
+  })
+}

@@ -97,6 +97,7 @@ test "words that only go near a comparison don't stay" {
       `call f 0  call g 0 ask equal halt  f: text "Hi" ret  g: ask ret`,
       `text "Hi" call f 1 ask equal halt  f: ask ret`,
       `halt text "Hi" ask equal`,
+      `call g 0  call f 0 ask equal halt  f: ask jump_unless a ask ret  a: call h 0  g: text "Hi" ret  h: halt`,
     )
   ).contains("Hi")
 }

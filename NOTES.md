@@ -6,7 +6,6 @@
 - **What if a blank holds English,** from a variable or a routine? A message isn't traced through those. The catalog says where each blank comes from, and its value is shown as it is.
 - **Should a file's name be shown as it is?** One that's joined, as in `slot + ".sav"`, is an ordinary blank. Plain text that names a file is translated where it's shown, and a name that a branch chooses leaves its message alone, since either may be an ordinary word.
 - **How small does the result have to be?** Sharing is greedy, and can do worse than the original's own scraps. One program of 2,000 messages, made from 300 phrases, grew from 28,899 to 40,595 bytes when each was "translated" to its own words. So a catalog may be refused that a better search would fit.
-- **May a program rely on a call never returning?** `list` and `translate` take it that every call returns and every branch goes both ways. So they refuse a program that ends with a call to a routine that halts, though `run` plays it.
 
 ## Rules that must always hold
 1. Each blank appears exactly once in a translation that's accepted.
@@ -16,6 +15,7 @@
 5. Every display call is listed, and one that can't be traced or has no translation shows what it always did.
 6. A program that's written fits the original machine's memory. If it wouldn't, nothing is written.
 7. The original program and the translators' catalog are never overwritten.
+8. No call that comes back in some run is taken for one that can't.
 
 ## Other rules that a user would notice
 - Each display call has its own entry, even if another has the same words, since the two may need different translations.
@@ -27,6 +27,8 @@
 - A catalog's escapes are gettext's, so an octal or a hex one is a byte of UTF-8, where in assembly it's a character. gettext's own tools can't keep a message that has the character 0 or 4, so such a catalog has to be edited as plain text.
 - A translated message's blanks all wait on the stack until it's shown, and so does any of its text that other code takes too. If they'd overfill it, which takes some 60 of them, the catalog is refused with the address.
 - A translation changes a message's length, so one that's near the machine's longest string may pass it as the program runs, which stops the program.
+- A program may rely on a call never coming back. A call can come back only if a path leads from its routine's start to a `ret`, going both ways at each branch, and past another call only if that one can come back. No path goes on past a call that can't, and it needs no room on the stack for a result.
+- An entry that translates a message which no path leads to is refused, even if an older catalog listed it.
 - `list` and `translate` refuse a program whose reachable code breaks the stack's rules in MACHINE.md, or runs past its end.
 - A dump doesn't say which text overlaps. So that of a translated program may need more memory when it's assembled again.
 - `run` keeps a program's files in memory, and ends when its input does. It shows a tab as a space, and any other control character but a line break as U+FFFD.

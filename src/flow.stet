@@ -1,6 +1,7 @@
 // Works out, without running a program, where each value on its stack comes from and where it goes.
 import ./instruction { Instruction }
 import ./machine { stack_size }
+import ./returns
 
 pub type Value =
   | made(Size)                  // by the instruction with this index
@@ -23,6 +24,8 @@ pub type Flow {
   pub readonly operands: List<List<Value>?>,
   // Each value that goes into a merged one, and that one.
   pub readonly merges: List<(Value, Value)>,
+  // Whether a routine that starts at each instruction can come back.
+  pub readonly can_return: List<Bool>,
   use_counts: Map<Value, Int>,
 }
 
@@ -65,6 +68,7 @@ pub spec fn Flow.knows_what_is_shared(self, code: [Instruction]) -> Bool {
 type Tracer {
   code: [Instruction],
   is_target: List<Bool>,
+  can_return: List<Bool>,
   operands: List<List<Value>?>,
   // The stack on reaching each target, over all the paths that have been followed.
   entries: Map<Size, List<Value>> = Map(),
@@ -79,6 +83,7 @@ pub fn trace(code: [Instruction]) -> Flow fails Unsound {
   var tracer = Tracer {
     code,
     is_target: List.filled(code.size, false),
+    can_return: returns.find(code),
     operands: List.filled(code.size, none),
   }
 
@@ -102,7 +107,7 @@ pub fn trace(code: [Instruction]) -> Flow fails Unsound {
     use_counts.increment(used)
   }
 
-  Flow { operands: tracer.operands, merges, use_counts }
+  Flow { operands: tracer.operands, merges, can_return: tracer.can_return, use_counts }
 }
 
 // Returns each value once for each place that it goes.
@@ -150,13 +155,15 @@ fn Tracer.walk(edit self, start: Size) {
   var stack = copy @entry(start)
   for index in start..@code.size {
     current = @code[index]
-    @operands[index] = apply(current, index, edit stack)
+    @operands[index] = apply(current, index, @can_return, edit stack)
     match current {
       :plain(:halt | :ret) => return
       :jump(target) => return @follow(index, target, stack)
       :jump_unless(target) => @follow(index, target, stack)
-      :call(target, count) =>
+      :call(target, count) => {
         @arrive(target, List.filled_by(count, slot => Value.argument(target, slot)))
+        if not @can_return[target] { return }
+      }
       else => {}
     }
 
@@ -167,14 +174,19 @@ fn Tracer.walk(edit self, start: Size) {
 }
 
 // Changes the stack as the instruction would, and returns its operands.
-fn apply(current: Instruction, index: Size, edit stack: List<Value>) -> List<Value> {
+fn apply(
+  current: Instruction,
+  index: Size,
+  can_return: [Bool],
+  edit stack: List<Value>,
+) -> List<Value> {
   (pops, pushes) = match current {
     :plain(op) => (op.pops, op.pushes)
     :number(_) | :text(_) | :load(_) => (0, 1)
     :store(_) | :jump_unless(_) => (1, 0)
     :roll(depth) => (Int(depth) + 1, Int(depth) + 1)
     :jump(_) => (0, 0)
-    :call(_, count) => (Int(count), 1)
+    :call(target, count) => (Int(count), Int(can_return[target]))
   }
 
   if pops > stack.size { fail Unsound { index, flaw: :stack_empty } }

@@ -22,7 +22,7 @@ pub fn find(code: [Instruction], traced: Flow) -> List<Span> {
     operands = traced.operands[index] else continue
     taken = operands.map(value => Place.value(value))
     for (from, to) in moves(each, index, taken) { sources.get_or_insert(to, []).push(from) }
-    sources[:result(index)] = results_after(each, index, taken)
+    sources[:result(index)] = results_after(each, index, taken, traced)
     if each == :plain(:equal) { pending.extend(taken) }
     if each is :plain(:read_file | :write_file) { pending.push(taken[0]) }
   }
@@ -66,10 +66,11 @@ fn moves(each: Instruction, index: Size, taken: [Place]) -> List<(Place, Place)>
 }
 
 // Returns where a routine's result comes from, once it has come to this instruction.
-fn results_after(each: Instruction, index: Size, taken: [Place]) -> List<Place> {
+fn results_after(each: Instruction, index: Size, taken: [Place], traced: Flow) -> List<Place> {
   match each {
     :plain(:ret) => [taken[0]]
     :plain(:halt) => []
+    :call(target, _) if not traced.can_return[target] => []
     :jump(target) => [:result(target)]
     :jump_unless(target) => [:result(target), :result(index + 1)]
     else => [:result(index + 1)]

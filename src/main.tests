@@ -308,3 +308,59 @@ test "a program that runs past its end once a call has come back is refused" wit
     expect run_command("list bad.tale") == refused("bad.tale: the code at 0006 runs past the end")
   })
 }
+
+// Each message of this game has one scrap from each row.
+const things_in_english: List<List<Text>> = [
+  ["You can see ", "You can't see ", "You can't reach "],
+  ["the brass lamp ", "the brass key ", "the silver key ", "the silver cup "],
+  [
+    "under the old bridge.",
+    "under the kitchen table.",
+    "beside the old bridge.",
+    "beside the kitchen table.",
+  ],
+]
+
+const things_in_spanish: List<List<Text>> = [
+  ["Puedes ver ", "No puedes ver ", "No puedes alcanzar "],
+  ["la lámpara de latón ", "la llave de latón ", "la llave de plata ", "la copa de plata "],
+  [
+    "debajo del puente viejo.",
+    "debajo de la mesa de la cocina.",
+    "al lado del puente viejo.",
+    "al lado de la mesa de la cocina.",
+  ],
+]
+
+fn scraps_of_messages(rows: [List<Text>]) -> List<List<Text>> {
+  var found = List<List<Text>>()
+  for verb in rows[0] {
+    for thing in rows[1] {
+      for place in rows[2] { found.push([verb, thing, place]) }
+    }
+  }
+
+  found
+}
+
+// Translates the game, which takes 914 bytes, for a machine with this much memory, and plays it.
+fn check_things(memory: Int, phrases: [List<Text>]) {
+  lines = scraps_of_messages(phrases).map(scraps => scraps.join(""))
+  var source = "memory {memory}\n", entries = ""
+  for at, scraps in scraps_of_messages(things_in_english) {
+    source.add("text \"{scraps[0]}\" text \"{scraps[1]}\" join text \"{scraps[2]}\" join show\n")
+    entries.add("msgctxt \"{(15 * at + 14).hex(4)}\" msgid \"{scraps.join("")}\" ")
+    entries.add("msgstr \"{lines[at]}\"\n")
+  }
+
+  write_file("things.tasm", source + "halt")
+  write_file("es.po", entries)
+  expect run_command("assemble things.tasm -o things.tale") == CommandResult {}
+  expect run_command("translate things.tale es.po -o cosas.tale").stderr
+    .starts_with("Messages: 48 translated")
+  expect run_command("run cosas.tale") == CommandResult { stdout: lines.join("\n") + "\n" }
+}
+
+test "a game of scraps fits where its phrases would, if they were put in by hand" with scenarios {
+  with_tool(() => check_things(997, things_in_spanish))
+}

@@ -1,26 +1,7 @@
 import random
 import ./assembly
-import ./messages
-import ./po
 import ./quoted
-import ./samples
-import ./template
-
-// Gives the messages these translations, in order. An empty one leaves its message as it is.
-fn translated_with(code: Str, translations: [Str]) -> Program {
-  loaded = samples.load(code)
-  traced = flow.trace(loaded.program.code)
-  found = messages.find(loaded.program.code, traced)
-  var entries = ""
-  for position, message in found {
-    entries.add("msgctxt \"{loaded.addresses[message.index].hex(4)}\" ")
-    entries.add("msgid {po.quote(template.write(message.template(loaded.program)))} ")
-    entries.add("msgstr \"{translations[position]}\"\n")
-  }
-
-  rewritten = translate(loaded.program, traced, catalog.accept(entries, loaded, found))
-  program.decode(program.encode(rewritten.program)).program
-}
+import ./samples { translated_with }
 
 fn shown(code: Str, translations: [Str], answers: [Str] = []) -> Text {
   samples.play(translated_with(code, translations), answers).join("|")

@@ -1,13 +1,35 @@
 // Helpers for the other tests.
 import random { Rng }
 import ./assembly
+import ./catalog
+import ./flow
 import ./machine { Machine }
+import ./messages
+import ./po
 import ./program { Loaded, Program }
 import ./quoted
+import ./rewrite
+import ./template
 
 // Assembles the code for a machine with the largest memory, and reads it back from its file.
 pub fn load(code: Str) -> Loaded {
   program.decode(program.encode(assembly.parse("memory 65535 {code}")))
+}
+
+// Gives the messages these translations, in order. An empty one leaves its message as it is.
+pub fn translated_with(code: Str, translations: [Str]) -> Program {
+  loaded = load(code)
+  traced = flow.trace(loaded.program.code)
+  found = messages.find(loaded.program.code, traced)
+  var entries = ""
+  for position, message in found {
+    entries.add("msgctxt \"{loaded.addresses[message.index].hex(4)}\" ")
+    entries.add("msgid {po.quote(template.write(message.template(loaded.program)))} ")
+    entries.add("msgstr \"{translations[position]}\"\n")
+  }
+
+  rewritten = rewrite.translate(loaded.program, traced, catalog.accept(entries, loaded, found))
+  program.decode(program.encode(rewritten.program)).program
 }
 
 // Runs a program until it halts or the answers run out, and returns the lines that it showed.

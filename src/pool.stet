@@ -2,7 +2,7 @@
 import ./instruction { Span }
 import ./substrings { Match }
 
-const max_span_size = 255
+pub const max_span_size = 255
 
 // Each further span of a string takes a `text` and a `join`.
 const bytes_per_split = 5

@@ -11,7 +11,7 @@ import ./listing
 import ./messages
 import ./po
 import ./program
-import ./rewrite
+import ./smallest
 import ./samples { pick }
 
 // With two more values for a calculation, this many parts just fill the stack.
@@ -237,9 +237,8 @@ fn check_program(seed: u64) {
     expected.push(line)
   }
 
-  rewritten = rewrite.translate(loaded.program, traced, catalog.accept(filled_in, loaded, found))
-  expect samples.play(program.decode(program.encode(rewritten.program)).program, answers)
-    == expected
+  rewritten = smallest.translate(loaded.program, traced, catalog.accept(filled_in, loaded, found))
+  expect samples.play(program.decode(program.encode(rewritten)).program, answers) == expected
 }
 
 test "drawn messages are listed as they were drawn, and shown as they're translated" (seed: u64) {

@@ -11,7 +11,7 @@ import ./machine { Machine }
 import ./messages
 import ./program { Loaded }
 import ./quoted
-import ./rewrite
+import ./smallest
 
 // No file is written but by `save_program`, which spares the inputs.
 claim never uses files except [files.read, save_program]
@@ -110,7 +110,7 @@ fn translate(file: cli.File, catalog_file: cli.File, out: Path) {
   }
 
   // It rewrites the program that was read, with all that was accepted from the catalog.
-  claim before rewrite.translate(source, _, translated) {
+  claim before smallest.translate(source, _, translated) {
     (any read_program(from) returned original { from == file and original.program == source })
       and any catalog.accept(_, _, _) returned accepted { accepted == translated }
   }
@@ -119,8 +119,8 @@ fn translate(file: cli.File, catalog_file: cli.File, out: Path) {
   claim if succeeds { io.save returned _ }
   claim before io.save(path, bytes, _) {
     path == out
-      and (any rewrite.translate(_, _, _) returned rewritten {
-        program.decode(bytes).program == rewritten.program
+      and (any smallest.translate(_, _, _) returned rewritten {
+        program.decode(bytes).program == rewritten
       })
       and any read_program(from) returned original {
         from == file and bytes.size - program.header_size <= original.program.memory
@@ -139,18 +139,18 @@ fn translate(file: cli.File, catalog_file: cli.File, out: Path) {
     fail Refusal { message: "the catalog has mistakes, so nothing was written" }
   }
 
-  rewritten = rewrite.translate(loaded.program, traced, translated) catch no_room {
+  rewritten = smallest.translate(loaded.program, traced, translated) catch no_room {
     fail refusal(catalog_file, no_room.describe(loaded.addresses))
   }
 
-  bytes = program.encode(rewritten.program) catch e { fail refusal(catalog_file, "{e}") }
+  bytes = program.encode(rewritten) catch e { fail refusal(catalog_file, "{e}") }
   save_program(out, bytes, inputs: [file.path(), catalog_file.path()])
 
   traceable = found.count(message => message.obstacle is none)
   io.print_error(
     "Messages: {translated.size} translated, {traceable - translated.size} still to do, "
       + "{found.size - traceable} left alone.\n"
-      + "Memory: {bytes.size - program.header_size} of {rewritten.program.memory} bytes."
+      + "Memory: {bytes.size - program.header_size} of {rewritten.memory} bytes."
   )
 }
 

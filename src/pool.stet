@@ -5,7 +5,7 @@ import ./substrings { Match }
 pub const max_span_size = 255
 
 // Each further span of a string takes a `text` and a `join`.
-const bytes_per_split = 5
+pub const bytes_per_split = 5
 
 pub type Pool { pub readonly bytes: List<u8> = [], index: substrings.Index = substrings.Index() }
 

@@ -38,6 +38,9 @@ fn has_its_text(each: Instruction, text_size: Size) -> Bool {
 
 pub fn Program.text_at(self, span: Span) -> [u8] { @text[span.offset..span.offset + span.size] }
 
+// How much of the machine's memory it takes.
+pub fn Program.size(self) -> Size { layout.addresses(@code)[@code.size] + @text.size }
+
 // Whether this is the program's file, as MACHINE.md lays it out, with its code at these addresses.
 spec fn is_file_of(file: [u8], program: Program, starts: [Size]) -> Bool {
   text_start = file.size - program.text.size

@@ -12,6 +12,7 @@ import ./instruction { Instruction, Span, max_address }
 import ./machine { stack_size }
 import ./meaning { Changes, retargeted }
 import ./messages { Part }
+import ./phrases
 import ./pool { Pool }
 import ./program { Program }
 import ./widths { Widths, add_up, after_translating }
@@ -28,11 +29,20 @@ pub fn NoRoom.describe(self, addresses: [Size]) -> Text {
   }
 }
 
+// How to find the text that's stored once. Neither way is always the better.
+pub type Sharing =
+  | as_it_comes  // each string reuses what it can of those before it
+  | by_phrases   // the phrases that recur are chosen first, from all the strings
+
 // `changes` lets claims say what took the place of each of the original's instructions.
 pub data Rewritten { program: Program, changes: ProofOnly<Changes> }
 
-pub fn translate(source: Program, traced: Flow, translated: [Translated]) -> Rewritten
-    fails NoRoom {
+pub fn translate(
+  source: Program,
+  traced: Flow,
+  translated: [Translated],
+  sharing: Sharing,
+) -> Rewritten fails NoRoom {
   proved require traced.knows_what_is_shared(source.code), catalog.has_no_message_twice(translated)
   proved require every each in translated { each.message.is_traced_in(source.code, traced) }
   claim if succeeds { result.program.memory == source.memory }
@@ -66,7 +76,7 @@ pub fn translate(source: Program, traced: Flow, translated: [Translated]) -> Rew
   widths = after_translating(translated, source.code, traced)
   var text = Pool()
   moved = text.keep(source.text, kept_spans(source.code, widths))
-  spellings = spell_words(translated, edit text)
+  spellings = spell_words(translated, sharing, edit text)
 
   endings = endings_of(translated, spellings, proof_only(text.bytes))
   plan = Plan { traced, widths, moved, endings }
@@ -118,8 +128,11 @@ fn kept_spans(code: [Instruction], widths: Widths) -> List<Span> {
   spans
 }
 
-// The longest words go first, so that shorter ones can be found inside them.
-fn spell_words(translated: [Translated], edit text: Pool) -> Map<List<u8>, List<Span>> {
+fn spell_words(
+  translated: [Translated],
+  sharing: Sharing,
+  edit text: Pool,
+) -> Map<List<u8>, List<Span>> {
   claim text.bytes.starts_with(old text.bytes)
   claim if succeeds { are_spelled(result, text.bytes) }
 
@@ -129,6 +142,21 @@ fn spell_words(translated: [Translated], edit text: Pool) -> Map<List<u8>, List<
       if piece is :words(words) { use_counts.increment(words) }
     }
   }
+
+  if sharing == :by_phrases {
+    _ = spell_each(phrases.cut(use_counts), edit text)
+
+    // All the text is there now, so each string takes the fewest spans, however short they are.
+    use_counts = Map.of(use_counts.keys(), words => (words, 0))
+  }
+
+  spell_each(use_counts, edit text)
+}
+
+// The longest words go first, so that shorter ones can be found inside them.
+fn spell_each(use_counts: Map<List<u8>, Int>, edit text: Pool) -> Map<List<u8>, List<Span>> {
+  claim text.bytes.starts_with(old text.bytes)
+  claim if succeeds { are_spelled(result, text.bytes) }
 
   var spellings = Map<List<u8>, List<Span>>()
   for entry in use_counts.entry_list().sorted_by(entry => -entry.key.size) {

@@ -8,7 +8,7 @@ import ./messages
 import ./po
 import ./program { Loaded, Program }
 import ./quoted
-import ./rewrite
+import ./smallest
 import ./template
 
 // Assembles the code for a machine with the largest memory, and reads it back from its file.
@@ -28,8 +28,8 @@ pub fn translated_with(code: Str, translations: [Str]) -> Program {
     entries.add("msgstr \"{translations[position]}\"\n")
   }
 
-  rewritten = rewrite.translate(loaded.program, traced, catalog.accept(entries, loaded, found))
-  program.decode(program.encode(rewritten.program)).program
+  rewritten = smallest.translate(loaded.program, traced, catalog.accept(entries, loaded, found))
+  program.decode(program.encode(rewritten)).program
 }
 
 // Runs a program until it halts or the answers run out, and returns the lines that it showed.

@@ -12,7 +12,7 @@ import ./messages { Message }
 import ./po
 import ./program
 import ./quoted
-import ./rewrite
+import ./smallest
 import ./samples { pick }
 import ./tangled { apply, pops_and_pushes, random_program }
 import ./template { Piece }
@@ -129,8 +129,8 @@ fn compare(seed: u64) -> Int {
     translations[message.index] = (message, pieces)
   }
 
-  rewritten = rewrite.translate(source, traced, catalog.accept(entries, loaded, found))
-  translated = program.decode(program.encode(rewritten.program)).program
+  rewritten = smallest.translate(source, traced, catalog.accept(entries, loaded, found))
+  translated = program.decode(program.encode(rewritten)).program
 
   // So few steps can't nest calls too deeply.
   var before = Machine(), after = Machine(), frames: List<Frame> = [Frame {}], reordered = 0

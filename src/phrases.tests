@@ -1,0 +1,26 @@
+fn phrases_of(strings: [(Str, Int)]) -> List<(Text, Int)> {
+  use_counts = Map.of(strings, ((words, count)) => (copy words.bytes, count))
+  cut(use_counts).map((phrase, count) => (Text.from_latin1(phrase), count))
+}
+
+// "You can see the brass " repeats too, but would leave the things in pieces.
+test "strings are cut where their phrases meet" {
+  var strings = List<Text>()
+  for verb in ["You can see ", "Nobody has ", "Go and look for "] {
+    for thing in [
+      "the brass lamp, which is lit",
+      "the brass key, which is bent",
+      "a cup of cold tea!",
+    ] {
+      strings.push("{verb}{thing}")
+    }
+  }
+
+  expect phrases_of(strings.map(words => (words[..], 1))).map(phrase => phrase.1)
+    == [3, 3, 3, 3, 3, 3]
+}
+
+test "a string that many places push isn't cut to save a little" {
+  expect phrases_of([("123456789abc!", 1), ("123456789abc?", 1), ("123456789abc.", 9)])
+    == [("123456789abc", 2), ("!", 1), ("?", 1), ("123456789abc.", 9)]
+}

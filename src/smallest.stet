@@ -1,0 +1,24 @@
+// Tries each way to write a translated program, and picks the one that takes the least memory.
+import ./catalog { Translated }
+import ./flow { Flow }
+import ./program { Program }
+import ./rewrite { NoRoom, Sharing }
+
+pub fn translate(source: Program, traced: Flow, translated: [Translated]) -> Program fails NoRoom {
+  proved require traced.knows_what_is_shared(source.code), catalog.has_no_message_twice(translated)
+  proved require every each in translated { each.message.is_traced_in(source.code, traced) }
+
+  var best: Program? = none, refusal: NoRoom? = none
+  for sharing in Sharing.all {
+    rewritten = rewrite.translate(source, traced, translated, sharing) catch no_room {
+      refusal = no_room
+      continue
+    }
+
+    if best is not some(so_far) or rewritten.program.size() < so_far.size() {
+      best = rewritten.program
+    }
+  }
+
+  best else fail refusal else panic("each way gave a program or a refusal")
+}

@@ -135,3 +135,13 @@ test "text that no machine could hold is refused early" {
 
 expect NoRoom.on_stack(1).describe([0, 0x1A])
   == "at 001a, more blanks would wait than the stack holds"
+
+test "blanks take no more code than they would by hand" {
+  code = `ask ask join text " left" join show halt`
+  (translation, by_hand) = each(
+    (`Quedan {1} de {2}.`, `text "Quedan " ask join text " de " join ask join text "." join`),
+    (`De {2} quedan {1}`, `text " quedan " ask join text "De " ask join roll 1 join`),
+  )
+  expect translated_with(code, [translation]).size()
+    == samples.load("{by_hand} show halt").program.size()
+}

@@ -1,12 +1,9 @@
 // Draws games whose translations are made of recurring phrases, and compares the memory that each
 // takes with the plain program's, which stores each phrase once and pushes it with one `text`.
 import random { Rng }
-import ./program { Program, header_size }
 import ./samples { pick, translated_with }
 
-data Shape { message_count: Size, phrase_count: Size }
-
-fn memory_of(game: Program) -> Int { program.encode(game).size - header_size }
+data Shape { message_count: Size, phrase_count: Size, most_blanks: Size }
 
 fn random_words(edit rng: Rng, count: Size) -> List<Text> {
   List.filled_by(count, _ => {
@@ -47,28 +44,76 @@ fn random_phrases(edit rng: Rng, stock: [Text], usage: Usage) -> List<Text> {
   )
 }
 
-fn showing(parts: [Text]) -> Text {
-  "{parts[0]} {parts[1..].map(part => "{part} join ").join("")}show\n"
+// A blank is numbered from 0, in the order that they're calculated.
+type Part = words(Text) | blank(Size)
+
+// Each adds one to a count, and gives it. So a message shows the order of its calculations.
+const counters: List<Text> = ["call next 0", "load 0 number 1 add dup store 0"]
+const ending = "halt  next: load 0 number 1 add dup store 0 ret"
+
+fn with_blanks(edit rng: Rng, phrases: [Text], order: [Size]) -> List<Part> {
+  var parts = phrases.map(phrase => Part.words(phrase))
+  places = List.filled_by(order.size, _ => rng.below(phrases.size + 1)).sorted()
+  for at, number in order { parts.insert(places[at] + at, :blank(number)) }
+  parts
 }
 
-fn pushing(words: Str) -> Text { "text \"{words}\"" }
+// Returns code that pushes each part where it stands.
+fn code_to_show(parts: [Part], calculations: [Text]) -> Text {
+  var code = ""
+  for at, part in parts {
+    match part {
+      :words(words) => code.add("text \"{words}\" ")
+      :blank(number) => code.add("{calculations[number]} ")
+    }
+
+    if at > 0 { code.add("join ") }
+  }
+
+  code + "show\n"
+}
+
+fn filled_in(parts: [Part], values: [Text]) -> Text {
+  parts
+    .map(part => match part {
+      :words(words) => copy words
+      :blank(number) => copy values[number]
+    })
+    .join("")
+}
 
 // Returns the memory that the translated game takes, and that the plain program does.
 fn measure(shape: Shape, seed: u64) -> (Int, Int) {
-  var rng = random.new(seed), original = "", plain = "", translations = List<Text>()
+  var rng = random.new(seed), original = "", plain = "", roll_count = 0, count = 0
+  var translations = List<Text>(), lines = List<Text>()
   (scraps, stock) = (random_stock(edit rng, 20), random_stock(edit rng, shape.phrase_count))
-  usage = pick(edit rng, Usage.all)
+  (usage, is_reordered) = (pick(edit rng, Usage.all), rng.below(2) == 0)
   for _ in 0..shape.message_count {
-    phrases = random_phrases(edit rng, stock, usage)
-    original.add(showing(List.filled_by(rng.between(1, 2), _ => pushing(pick(edit rng, scraps)))))
-    plain.add(showing(phrases.map(phrase => pushing(phrase))))
-    translations.push(phrases.join(""))
+    calculations = List.filled_by(rng.below(shape.most_blanks + 1), _ => {
+      if rng.below(4) == 0 { pick(edit rng, counters) } else { "load 0" }
+    })
+
+    var order = List.filled_by(calculations.size, at => Size(at))
+    english = List.filled_by(rng.between(1, 2), _ => pick(edit rng, scraps))
+    original.add(code_to_show(with_blanks(edit rng, english, order), calculations))
+
+    if is_reordered { rng.shuffle(edit order) }
+    parts = with_blanks(edit rng, random_phrases(edit rng, stock, usage), order)
+    translations.push(filled_in(parts, List.filled_by(order.size, at => "\{{at + 1}}")))
+    lines.push(filled_in(parts, calculations.map(code => {
+      count += Int(counters.has(code))
+      "{count}"
+    })))
+
+    // To keep the order of calculation, the plain program needs at least a one-byte roll wherever
+    // a blank follows a later one.
+    plain.add(code_to_show(parts, calculations))
+    for at in 1..order.size { roll_count += Int(order[at] < order[at - 1]) }
   }
 
-  translated = translated_with("{original} halt", translations.map(each => each[..]))
-  by_hand = samples.load("{plain} halt").program
-  expect samples.play(translated) == samples.play(by_hand)
-  (memory_of(translated), memory_of(by_hand))
+  translated = translated_with(original + ending, translations.map(each => each[..]))
+  expect samples.play(translated) == lines
+  (translated.size(), samples.load(plain + ending).program.size() + roll_count)
 }
 
 fn check(shape: Shape, seed: u64) {
@@ -80,15 +125,24 @@ test "recurring phrases take at most 5% more than the plain program" (seed: u64)
   set_time_limit(120s)
   var rng = random.new(seed)
   check(
-    Shape { message_count: rng.between(50, 200), phrase_count: rng.between(10, 300) },
+    Shape {
+      message_count: rng.between(50, 200),
+      phrase_count: rng.between(10, 300),
+      most_blanks: rng.below(5),
+    },
     rng.next(),
   )
 }
 
 test "so do those of games of every size" {
   set_time_limit(120s)
-  shape = Shape { message_count: each(50, 300, 2000), phrase_count: each(10, 60, 300) }
-  check(shape, u64(shape.message_count + shape.phrase_count + each(0..2)))
+  shape = Shape {
+    message_count: each(50, 300, 2000),
+    phrase_count: each(10, 60, 300),
+    most_blanks: each(0, 2, 3),
+  }
+
+  check(shape, u64(shape.message_count + shape.phrase_count + shape.most_blanks))
 }
 
 fn memory_of_prose(seed: u64) -> Int {
@@ -99,7 +153,7 @@ fn memory_of_prose(seed: u64) -> Int {
   })
 
   code = `text "x" show `.repeat(lines.size) + "halt"
-  memory_of(translated_with(code, lines.map(line => line[..])))
+  translated_with(code, lines.map(line => line[..])).size()
 }
 
 // The limit is what these take if text is only shared as it comes.

@@ -180,15 +180,8 @@ fn apply(
   can_return: [Bool],
   edit stack: List<Value>,
 ) -> List<Value> {
-  (pops, pushes) = match current {
-    :plain(op) => (op.pops, op.pushes)
-    :number(_) | :text(_) | :load(_) => (0, 1)
-    :store(_) | :jump_unless(_) => (1, 0)
-    :roll(depth) => (Int(depth) + 1, Int(depth) + 1)
-    :jump(_) => (0, 0)
-    :call(target, count) => (Int(count), Int(can_return[target]))
-  }
-
+  (pops, results) = current.pops_and_pushes()
+  pushes = if current is :call(target, _) and not can_return[target] { 0 } else { results }
   if pops > stack.size { fail Unsound { index, flaw: :stack_empty } }
   if stack.size - pops + pushes > stack_size { fail Unsound { index, flaw: :stack_full } }
   taken = stack.split_off(stack.size - pops)

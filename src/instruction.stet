@@ -78,6 +78,18 @@ pub fn Instruction.with_target(self, target: Size) -> Instruction {
   }
 }
 
+// How many values it takes from the stack, and how many it leaves there.
+pub fn Instruction.pops_and_pushes(self) -> (Size, Size) {
+  match self {
+    :plain(op) => (op.pops, op.pushes)
+    :number(_) | :text(_) | :load(_) => (0, 1)
+    :store(_) | :jump_unless(_) => (1, 0)
+    :roll(depth) => (Int(depth) + 1, Int(depth) + 1)
+    :jump(_) => (0, 0)
+    :call(_, count) => (Int(count), 1)
+  }
+}
+
 // How many bytes it takes. Only a jump has a near and a far form.
 pub fn Instruction.width(self, is_far: Bool) -> Size {
   match self {

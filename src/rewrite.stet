@@ -34,8 +34,9 @@ pub type Sharing =
   | as_it_comes  // each string reuses what it can of those before it
   | by_phrases   // the phrases that recur are chosen first, from all the strings
 
-// `changes` lets claims say what took the place of each of the original's instructions.
-pub data Rewritten { program: Program, changes: ProofOnly<Changes> }
+// `display_calls` has the new index of each one that's translated. `changes` lets claims say what
+// took the place of each of the original's instructions.
+pub data Rewritten { program: Program, display_calls: Set<Size>, changes: ProofOnly<Changes> }
 
 pub fn translate(
   source: Program,
@@ -94,7 +95,8 @@ pub fn translate(
   spec changes = Changes { starts, stand_ins: plan.widths.stand_ins }
   proof plan_is_faithful(plan, translated, source, replaced, starts, program)
   proof keys_are_kept(changes, source, traced, translated, program)
-  Rewritten { program, changes: proof_only(changes) }
+  display_calls = Set.of(translated.map(each => Size(starts[each.message.index + 1] - 1)))
+  Rewritten { program, display_calls, changes: proof_only(changes) }
 }
 
 spec fn calculations(code: [Instruction]) -> [Instruction] {

@@ -3,6 +3,7 @@ import ./catalog { Translated }
 import ./flow { Flow }
 import ./program { Program }
 import ./rewrite { NoRoom, Sharing }
+import ./shorten
 
 pub fn translate(source: Program, traced: Flow, translated: [Translated]) -> Program fails NoRoom {
   proved require traced.knows_what_is_shared(source.code), catalog.has_no_message_twice(translated)
@@ -15,9 +16,8 @@ pub fn translate(source: Program, traced: Flow, translated: [Translated]) -> Pro
       continue
     }
 
-    if best is not some(so_far) or rewritten.program.size() < so_far.size() {
-      best = rewritten.program
-    }
+    game = shorten.messages(rewritten.program, rewritten.display_calls)
+    if best is not some(so_far) or game.size() < so_far.size() { best = game }
   }
 
   best else fail refusal else panic("each way gave a program or a refusal")

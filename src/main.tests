@@ -364,3 +364,17 @@ fn check_things(memory: Int, phrases: [List<Text>]) {
 test "a game of scraps fits where its phrases would, if they were put in by hand" with scenarios {
   with_tool(() => check_things(997, things_in_spanish))
 }
+
+test "a game of scraps still fills no more memory in its own words" with scenarios {
+  with_tool(() => check_things(914, things_in_english))
+}
+
+test "a message that's translated to its own words still fits a full memory" with scenarios {
+  with_tool(() => {
+    write_file("full.tasm", `memory 14  text "lamp" dup ask equal drop show halt`)
+    write_file("en.po", `msgctxt "0008" msgid "lamp" msgstr "lamp"`)
+    expect run_command("assemble full.tasm -o full.tale") == CommandResult {}
+    expect run_command("translate full.tale en.po -o en.tale").stderr
+      == "Messages: 1 translated, 0 still to do, 0 left alone.\nMemory: 14 of 14 bytes.\n"
+  })
+}

@@ -1,0 +1,55 @@
+import random
+import ./messages
+import ./po
+import ./samples
+import ./tangled { random_program }
+import ./template
+
+// Returns how many messages were given their own words.
+fn check_own_words(seed: u64) -> Int {
+  var rng = random.new(seed)
+  file = program.encode(random_program(edit rng))
+  loaded = program.decode(file)
+  traced = flow.trace(loaded.program.code)
+  found = messages.find(loaded.program.code, traced)
+
+  var entries = ""
+  chance = samples.pick(edit rng, [0.0, 0.5, 1.0, 1.0])
+  for message in found {
+    if message.obstacle is none and rng.chance(chance) {
+      words = po.quote(template.write(message.template(loaded.program)))
+      entries.add("msgctxt \"{loaded.addresses[message.index].hex(4)}\" ")
+      entries.add("msgid {words} msgstr {words}\n")
+    }
+  }
+
+  accepted = catalog.accept(entries, loaded, found)
+  expect program.encode(translate(loaded.program, traced, accepted)).size <= file.size
+  accepted.size
+}
+
+test "a catalog that changes no words never makes a program larger" (seed: u64) {
+  _ = check_own_words(seed)
+}
+
+test "2,000 programs grow no larger, and many have their own words several times" {
+  expect List.filled_by(2000, seed => check_own_words(u64(seed))).count(count => count > 1) >= 400
+}
+
+test "a message's own words don't make a catalog larger than leaving it out does" {
+  code = `text "lamp" dup ask equal drop show  text "Hi" show  halt`
+  expect samples.translated_with(code, ["lamp", "Hola"])
+    == samples.translated_with(code, ["", "Hola"])
+}
+
+test "a message's own words are still shared, if that takes less room" {
+  lines = ["The door is locked from the other side.", "The gate is locked from the other side."]
+  code = "text \"{lines[0]}\" show  text \"{lines[1]}\" show  halt"
+  expect samples.translated_with(code, lines).size() < samples.load(code).program.size()
+}
+
+test "a message may keep its own words, though it has too many blanks to be rewritten" {
+  translation = "x" + List.filled_by(70, at => "\{{at + 1}}").join("")
+  code = "text \"x\" {"load 0 join ".repeat(70)} show halt"
+  expect samples.translated_with(code, [translation]) == samples.load(code).program
+}

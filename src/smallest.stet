@@ -9,16 +9,27 @@ pub fn translate(source: Program, traced: Flow, translated: [Translated]) -> Pro
   proved require traced.knows_what_is_shared(source.code), catalog.has_no_message_twice(translated)
   proved require every each in translated { each.message.is_traced_in(source.code, traced) }
 
-  var best: Program? = none, refusal: NoRoom? = none
-  for sharing in Sharing.all {
-    rewritten = rewrite.translate(source, traced, translated, sharing) catch no_room {
-      refusal = no_room
-      continue
-    }
+  // A message that keeps its own words may be smaller as it was, or as it's rewritten.
+  changed = translated.filter(each => not keeps_its_words(each, source))
+  var choices: List<[Translated]> = [translated]
+  if changed.size < translated.size { choices.push(changed) }
 
-    game = shorten.messages(rewritten.program, rewritten.display_calls)
-    if best is not some(so_far) or game.size() < so_far.size() { best = game }
+  var best: Program? = if changed.is_empty() { source } else { none }, refusal: NoRoom? = none
+  for chosen in choices {
+    for sharing in Sharing.all {
+      rewritten = rewrite.translate(source, traced, chosen, sharing) catch no_room {
+        refusal = no_room
+        continue
+      }
+
+      game = shorten.messages(rewritten.program, rewritten.display_calls)
+      if best is not some(so_far) or game.size() < so_far.size() { best = game }
+    }
   }
 
   best else fail refusal else panic("each way gave a program or a refusal")
+}
+
+fn keeps_its_words(translated: Translated, source: Program) -> Bool {
+  translated.translation.pieces == translated.message.template(source)
 }

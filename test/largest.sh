@@ -45,3 +45,49 @@ awk 'BEGIN {
 "$PROGRAM" translate long.tale long.po -o long-es.tale
 "$PROGRAM" run long-es.tale > shown
 awk 'BEGIN { for (n = 0; n < 13000; n++) printf "be"; print "" }' | cmp - shown
+
+# 3,200 messages of three phrases from a stock of 300, with a blank. They fill the memory, so the
+# catalog only fits if its phrases are found. It has two seconds, and has to give the same file twice.
+awk 'function draw(count) { state = (state * 75 + 74) % 65537; return state % count }
+BEGIN {
+  split("la el de puerta llave vieja oscura bajo junto mesa puente torre", words)
+  for (n = 0; n < 300; n++) {
+    size = 6 + draw(28)
+    while (length(stock[n]) < size) stock[n] = stock[n] words[1 + draw(12)] " "
+  }
+  print "memory 65535" > "phrases.tasm"
+  for (n = 0; n < 3200; n++) {
+    a = stock[draw(300)]; b = stock[draw(300)]; c = stock[draw(300)]
+    printf "text \"%s\" text \"%s\" join load 0 join text \"%s\" join show\n", toupper(a), toupper(b), toupper(c) > "phrases.tasm"
+    printf "msgctxt \"%04x\" msgid \"%s\" ", 18 * n + 17, toupper(a b "{1}" c) > "phrases.po"
+    printf "msgstr \"%s\"\n", c "{1}" b a > "phrases.po"
+    print c "0" b a > "expected"
+  }
+  print "halt" > "phrases.tasm"
+}'
+"$PROGRAM" assemble phrases.tasm -o phrases.tale
+timeout 2 "$PROGRAM" translate phrases.tale phrases.po -o phrases-es.tale
+"$PROGRAM" translate phrases.tale phrases.po -o again.tale
+cmp phrases-es.tale again.tale
+"$PROGRAM" run phrases-es.tale | cmp - expected
+
+# 1,000 lines of prose, a tenth of which keep their own words, so that every way is tried.
+awk 'function draw(count) { state = (state * 75 + 74) % 65537; return state % count }
+function line(  text) { while (length(text) < 56) text = text words[draw(1 + draw(3000))]; return text }
+BEGIN {
+  for (n = 0; n < 3000; n++) {
+    for (left = 2 + draw(6); left > 0; left--) words[n] = words[n] substr("aeioulnrstdcmp", 1 + draw(14), 1)
+    words[n] = words[n] " "
+  }
+  print "memory 65535" > "prose.tasm"
+  for (n = 0; n < 1000; n++) {
+    before = line(); after = n % 10 ? line() : before
+    print "text \"" before "\" show" > "prose.tasm"
+    printf "msgctxt \"%04x\" msgid \"%s\" msgstr \"%s\"\n", 5 * n + 4, before, after > "prose.po"
+    print after > "expected"
+  }
+  print "halt" > "prose.tasm"
+}'
+"$PROGRAM" assemble prose.tasm -o prose.tale
+timeout 2 "$PROGRAM" translate prose.tale prose.po -o prose-es.tale
+"$PROGRAM" run prose-es.tale | cmp - expected

@@ -171,6 +171,8 @@ pub fn encode(program: Program) -> List<u8> fails TooLarge {
   claim fails
     == (layout.addresses(program.code)[program.code.size] + program.text.size > program.memory)
 
+  claim if succeeds { result.size == header_size + program.size() }
+
   // The file reads back as the same program.
   claim if succeeds { decode(result).program == program }
 

@@ -1,6 +1,7 @@
 // Tries each way to write a translated program, and picks the one that takes the least memory.
 import ./catalog { Translated }
 import ./flow { Flow }
+import ./meaning
 import ./program { Program }
 import ./rewrite { NoRoom, Sharing }
 import ./shorten
@@ -8,6 +9,28 @@ import ./shorten
 pub fn translate(source: Program, traced: Flow, translated: [Translated]) -> Program fails NoRoom {
   proved require traced.knows_what_is_shared(source.code), catalog.has_no_message_twice(translated)
   proved require every each in translated { each.message.is_traced_in(source.code, traced) }
+  claim if succeeds { result.memory == source.memory }
+
+  // A catalog that changes no message's words is never refused, and never makes a program larger.
+  claim if every each in translated { keeps_its_words(each, source) } {
+    succeeds and result.size() <= source.size()
+  }
+
+  // Each rewrite that's tried has all the translations, apart from any that change no words.
+  claim before rewrite.translate(from, flow, chosen, _) {
+    from == source
+      and identical(flow, traced)
+      and (every each in chosen { translated.has(each) })
+      and every each in translated { chosen.has(each) or keeps_its_words(each, source) }
+  }
+
+  // The result does what one of them does, unless it's the original and no words change.
+  claim if succeeds {
+    (result == source and every each in translated { keeps_its_words(each, source) })
+      or any rewrite.translate(_, _, _, _) returned rewritten {
+        shorten.does_the_same(result, rewritten.program)
+      }
+  }
 
   // A message that keeps its own words may be smaller as it was, or as it's rewritten.
   changed = translated.filter(each => not keeps_its_words(each, source))
@@ -31,5 +54,10 @@ pub fn translate(source: Program, traced: Flow, translated: [Translated]) -> Pro
 }
 
 fn keeps_its_words(translated: Translated, source: Program) -> Bool {
+  claim if result {
+    meaning.marks_of_pieces(translated.translation.pieces)
+      == meaning.marks_of_parts(translated.message.parts, source.text)
+  }
+
   translated.translation.pieces == translated.message.template(source)
 }

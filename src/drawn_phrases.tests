@@ -145,6 +145,43 @@ test "so do those of games of every size" {
   check(shape, u64(shape.message_count + shape.phrase_count + shape.most_blanks))
 }
 
+// The phrases of a row differ in a word or two, as "the brass key " and "the brass lamp " do.
+fn random_row(edit rng: Rng, words: [Text]) -> List<Text> {
+  size = rng.between(12, 33)
+  choices = List.filled_by(12, _ => rng.sample(words, rng.between(1, 3)))
+  List.filled_by(rng.between(3, 7), _ => {
+    var phrase = ""
+    for choice in choices {
+      if phrase.size < size { phrase.add(pick(edit rng, choice)) }
+    }
+
+    phrase
+  })
+}
+
+// Each message has a phrase from each of three rows, so longer stretches than phrases recur too.
+fn measure_rows(seed: u64) -> (Int, Int) {
+  var rng = random.new(seed)
+  words = random_words(edit rng, pick(edit rng, [5, 15, 40]))
+  rows = List.filled_by(3, _ => random_row(edit rng, words))
+  drawn = List.filled_by(rng.between(50, 80), _ => rows.map(row => Part.words(pick(edit rng, row))))
+  lines = drawn.map(parts => filled_in(parts, []))
+  translated =
+    translated_with(`text "x" show `.repeat(lines.size) + "halt", lines.map(line => line[..]))
+  expect samples.play(translated) == lines
+
+  plain = drawn.map(parts => code_to_show(parts, [])).join("") + "halt"
+  (translated.size(), samples.load(plain).program.size())
+}
+
+test "so do games whose phrases are nearly alike" {
+  set_time_limit(120s)
+  for seed in 0..1000 {
+    (translated, plain) = measure_rows(u64(seed))
+    expect translated * 100 <= plain * 105
+  }
+}
+
 fn memory_of_prose(seed: u64) -> Int {
   var rng = random.new(seed)
   words = random_words(edit rng, 3000)

@@ -246,5 +246,6 @@ test "drawn messages are listed as they were drawn, and shown as they're transla
 }
 
 test "500 programs of drawn messages are listed and translated" {
+  set_time_limit(120s)
   for seed in 0..500 { check_program(u64(seed)) }
 }

@@ -2,32 +2,55 @@
 // what's worth storing, so a poor cut can cost memory, but can't change what a message shows.
 import ./instruction { max_address }
 import ./pool { bytes_per_split, max_span_size }
-import ./repeats { Repeat }
+import ./repeats
 
-// Each further round gains less than a thousandth.
-const round_count = 2
+// A search settles near where it starts, and any one start sometimes misses, so there are several.
+pub data Search {
+  // Words that could end one phrase or start the next go to the first, or backward to the second.
+  is_backward: Bool = false,
+  // The first round takes a split to cost half as much, so that it doesn't settle on pairs.
+  starts_finer: Bool = false,
+}
+
+// More rounds than this gain very little.
+const round_count = 3
 
 // No machine has the room to push more, since each span takes a four-byte instruction.
 const max_total_size = max_address / 4 * max_span_size
 
-// The start of the cheapest way found to spell the rest of a string. It has no repeat if it's
-// stored for this string alone.
-type Cut { cost: F64, end: Size, repeat: Size? = none }
-
 // Takes strings, and returns phrases, each with the number of places in the code that push it.
-//
-// A repeat is stored once, so each string that uses it is charged a share of its bytes. At first
-// it's shared among all the places that have it, and then among those that the last round chose.
-pub fn cut(use_counts: Map<List<u8>, Int>) -> Map<List<u8>, Int> {
-  strings = use_counts.keys()
-  if strings.sum(words => words.size) > max_total_size { return use_counts }
+pub fn cut(use_counts: Map<List<u8>, Int>, search: Search) -> Map<List<u8>, Int> {
+  if use_counts.keys().sum(words => words.size) > max_total_size { return use_counts }
+  if search.is_backward {
+    mirrored(cut_forward(mirrored(use_counts), search.starts_finer))
+  } else {
+    cut_forward(use_counts, search.starts_finer)
+  }
+}
 
-  var found = repeats.find(strings), phrases = Map<List<u8>, Int>()
-  for _ in 0..round_count {
-    var chosen = List.filled(found.all.size, Size(0)), start: Size = 0
+fn mirrored(use_counts: Map<List<u8>, Int>) -> Map<List<u8>, Int> {
+  Map.of_pairs(use_counts.map((words, count) => (words.reversed(), count)))
+}
+
+// A repeat is stored once, so each string that uses it is charged a share of its bytes. At first
+// it's shared among all the places that have it. Each round moves that number halfway to how many
+// chose it.
+fn cut_forward(use_counts: Map<List<u8>, Int>, starts_finer: Bool) -> Map<List<u8>, Int> {
+  found = repeats.find(use_counts.keys())
+  var sharers = found.all.map(repeat => F64(repeat.count)), phrases = Map<List<u8>, Int>()
+  for round in 0..round_count {
+    split_cost = F64(bytes_per_split) / if starts_finer and round == 0 { 2.0 } else { 1.0 }
+    var chosen = List.filled(found.all.size, 0), start: Size = 0
+    prices = List.filled_by(found.all.size, at => Price {
+      size: u8(found.all[at].size),
+      shorter: u32(found.all[at].shorter),
+      share: F64(found.all[at].size) / sharers[at],
+    })
+
     phrases.clear()
     for words, use_count in use_counts {
-      cuts = cheapest_cuts(found.longest_at[start..start + words.size], found.all, use_count)
+      longest_at = found.longest_at[start..start + words.size]
+      cuts = cheapest_cuts(longest_at, prices, split_cost * F64(use_count))
       var at: Size = 0
       while at < words.size {
         phrases.get_or_insert(words[at..cuts[at].end], 0) += use_count
@@ -38,16 +61,23 @@ pub fn cut(use_counts: Map<List<u8>, Int>) -> Map<List<u8>, Int> {
       start += words.size
     }
 
-    for repeat, count in chosen { found.all[repeat].count = count }
+    for repeat, count in chosen { sharers[repeat] = (sharers[repeat] + F64(count)) / 2.0 }
   }
 
   phrases
 }
 
+// A repeat, and the share of its bytes that each use is charged. It's small, since reading these is
+// most of a search's work.
+type Price { size: u8, shorter: u32, share: F64 }
+
+// The start of the cheapest way found to spell the rest of a string. It has no repeat if it's
+// stored for this string alone.
+type Cut { cost: F64, end: Size, repeat: Size? = none }
+
 // Returns a Cut for each position in a string, which has these longest repeats.
-fn cheapest_cuts(longest_at: [Size], all: [Repeat], use_count: Int) -> List<Cut> {
+fn cheapest_cuts(longest_at: [Size], prices: [Price], split_cost: F64) -> List<Cut> {
   size = longest_at.size
-  split_cost = F64(bytes_per_split * use_count)
   var cuts = List.filled(size + 1, Cut { cost: 0.0, end: size })
   var unshared = Cut { cost: split_cost, end: size }
   for at in reverse 0..size {
@@ -56,16 +86,13 @@ fn cheapest_cuts(longest_at: [Size], all: [Repeat], use_count: Int) -> List<Cut>
     unshared.cost += 1.0
     cuts[at] = unshared
 
-    var next = longest_at[at]
-    while next != repeats.empty {
-      repeat = all[next]
-      if repeat.count > 1 {
-        end = at + repeat.size
-        cost = split_cost + F64(repeat.size) / F64(repeat.count) + cuts[end].cost
-        if cost < cuts[at].cost { cuts[at] = Cut { cost, end, repeat: next } }
-      }
-
-      next = repeat.shorter
+    var repeat = longest_at[at]
+    while repeat != repeats.empty {
+      price = prices[repeat]
+      end = at + price.size
+      cost = split_cost + price.share + cuts[end].cost
+      if cost < cuts[at].cost { cuts[at] = Cut { cost, end, repeat } }
+      repeat = price.shorter
     }
   }
 

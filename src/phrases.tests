@@ -1,6 +1,6 @@
-fn phrases_of(strings: [(Str, Int)]) -> List<(Text, Int)> {
+fn phrases_of(strings: [(Str, Int)], search: Search = Search {}) -> List<(Text, Int)> {
   use_counts = Map.of(strings, ((words, count)) => (copy words.bytes, count))
-  cut(use_counts).map((phrase, count) => (Text.from_latin1(phrase), count))
+  cut(use_counts, search).map((phrase, count) => (Text.from_latin1(phrase), count))
 }
 
 // "You can see the brass " repeats too, but would leave the things in pieces.
@@ -23,4 +23,17 @@ test "strings are cut where their phrases meet" {
 test "a string that many places push isn't cut to save a little" {
   expect phrases_of([("123456789abc!", 1), ("123456789abc?", 1), ("123456789abc.", 9)])
     == [("123456789abc", 2), ("!", 1), ("?", 1), ("123456789abc.", 9)]
+}
+
+test "words that could be in either of two phrases go to the one that the search comes to first" {
+  var strings = List<Text>()
+  for person in ["Ana, who owns the inn", "Bo the miller's boy", "Cy from up north"] {
+    for act in ["waved and walked on", "left before sunrise", "got nothing to eat"] {
+      strings.push("{person} has {act}")
+    }
+  }
+
+  counted = strings.map(words => (words[..], 1))
+  expect phrases_of(counted).has(("Cy from up north has ", 3))
+  expect phrases_of(counted, Search { is_backward: true }).has((" has got nothing to eat", 3))
 }

@@ -23,8 +23,7 @@ pub fn find(strings: [List<u8>]) -> Repeats {
     }
   }
 
-  // On a long run of one character, this is several times as fast as `sort_by`.
-  suffixes.sort_with((one, other) => one.0 < other.0)
+  suffixes.sort_by(suffix => suffix.0)
 
   var all: List<Repeat> = [Repeat { size: 0 }], longest_at = List.filled(suffixes.size, Size(empty))
   var open = Open { repeat: empty, first_rank: 0 }, outer = List<Open>()

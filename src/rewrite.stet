@@ -29,10 +29,10 @@ pub fn NoRoom.describe(self, addresses: [Size]) -> Text {
   }
 }
 
-// How to find the text that's stored once. Neither way is always the better.
+// How to find the text that's stored once. No one way is always the best.
 pub type Sharing =
-  | as_it_comes  // each string reuses what it can of those before it
-  | by_phrases   // the phrases that recur are chosen first, from all the strings
+  | as_it_comes                 // each string reuses what it can of those before it
+  | by_phrases(phrases.Search)  // the phrases that recur are chosen first, from all the strings
 
 // `display_calls` has the new index of each one that's translated. `changes` lets claims say what
 // took the place of each of the original's instructions.
@@ -145,8 +145,8 @@ fn spell_words(
     }
   }
 
-  if sharing == :by_phrases {
-    _ = spell_each(phrases.cut(use_counts), edit text)
+  if sharing is :by_phrases(search) {
+    _ = spell_each(phrases.cut(use_counts, search), edit text)
 
     // All the text is there now, so each string takes the fewest spans, however short they are.
     use_counts = Map.of(use_counts.keys(), words => (words, 0))

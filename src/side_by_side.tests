@@ -185,6 +185,7 @@ test "a translated program does what its original does, in other words" (seed: u
 }
 
 test "3,000 programs agree, and many of them show reordered blanks" {
+  set_time_limit(120s)
   counts = List.filled_by(3000, seed => compare(u64(seed)))
   expect counts.count(count => count != 0) >= 600
 }

@@ -2,9 +2,17 @@
 import ./catalog { Translated }
 import ./flow { Flow }
 import ./meaning
+import ./phrases { Search }
 import ./program { Program }
 import ./rewrite { NoRoom, Sharing }
 import ./shorten
+
+const sharings: List<Sharing> = [
+  :as_it_comes,
+  :by_phrases(Search {}),
+  :by_phrases(Search { starts_finer: true }),
+  :by_phrases(Search { is_backward: true }),
+]
 
 pub fn translate(source: Program, traced: Flow, translated: [Translated]) -> Program fails NoRoom {
   proved require traced.knows_what_is_shared(source.code), catalog.has_no_message_twice(translated)
@@ -39,7 +47,7 @@ pub fn translate(source: Program, traced: Flow, translated: [Translated]) -> Pro
 
   var best: Program? = if changed.is_empty() { source } else { none }, refusal: NoRoom? = none
   for chosen in choices {
-    for sharing in Sharing.all {
+    for sharing in sharings {
       rewritten = rewrite.translate(source, traced, chosen, sharing) catch no_room {
         refusal = no_room
         continue

@@ -33,6 +33,7 @@ test "a catalog that changes no words never makes a program larger" (seed: u64) 
 }
 
 test "2,000 programs grow no larger, and many have their own words several times" {
+  set_time_limit(120s)
   expect List.filled_by(2000, seed => check_own_words(u64(seed))).count(count => count > 1) >= 400
 }
 

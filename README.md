@@ -22,13 +22,32 @@ Use each blank exactly once, and write a brace twice. An entry that's empty or m
 
 `translate` reports each faulty entry by its line, or how many bytes too large the program would be, and then writes nothing. `run` plays a program, and `dump` prints its instructions. The exit code is 1 if what a file holds is refused, and 2 for a wrong command line or a file that can't be read or written.
 
+## How small the result is
+`translate` looks for the phrases that recur in a catalog, in several ways, and keeps the smallest program that it gets. **The search can still miss,** so a catalog may be refused that could be made to fit by hand.
+
+The table gives the result's memory as a share of the plain program's, which stores each phrase once and pushes it with one `text`. Each cell has the mean and the worst of 21 games that src/drawn_phrases.tests draws. A message has two to four phrases of 6 to 40 characters, and up to three blanks.
+
+| Messages | 10 phrases | 60 phrases | 300 phrases |
+|-|-|-|-|
+| 50 | 93%, 98.9% | 88%, 98.0% | 72%, 87.1% |
+| 300 | 86%, 97.9% | 97%, 99.8% | 87%, 95.7% |
+| 2,000 | 72%, 86.5% | 94%, 99.5% | 97%, 99.9% |
+
+- Phrases that are nearly alike are the hardest. The worst of that file's 1,000 such games takes 100.7%, and the worst of 22,000 from a wider trial took 104.3%.
+- A blank that a branch chooses, or that's a routine's argument, can cost a byte or two more than by hand. Games that had only blanks which a branch chose took up to 109%.
+- Prose takes 1.6% less on the whole than if each string only reused those before it, and never more.
+- A game of nearly 64 KB takes about 0.3 s, or 0.9 s if it's all long phrases and some messages keep their own words.
+
 ## What's proved
 A claim is about the calls that return, so only the decoder is proved never to crash.
 
 - An accepted translation has each of its message's blanks exactly once, and no others, and the test of the blanks refuses no translation that does. No message is translated twice. Reading the catalog's text is only tested.
+- A routine is taken to come back if a path leads from its start to a `ret`, and only then. That the tracer stops at just the calls that can't, and that no run goes past one, is only tested.
+- If a catalog changes no message's words, the program is never larger than the original is with its jumps laid out afresh, and never refused for want of room on the stack. That laying them out adds nothing is only tested.
+- The program that's chosen does what a rewrite does that has every translation which changes a message's words. If none does, it may be the original. A last pass moves words in among the blanks, and it's checked on every call that each calculation, jump, input and output still gets the same values. That check is itself only tested. The rest of these claims are about a rewrite before that pass, however its text is shared.
 - The rewritten code has the original's calculations, calls, jumps, input and output, in the same order, and each jump and call lands between the same two of them.
 - Every display call in the file is in the catalog that `list` prints, by its address, as an entry or as a message that's left alone. The rest of the catalog's text is only tested.
-- The file that `translate` saves reads back as the rewritten program, and fits the original's memory. Whether a near jump reaches is checked at run time.
+- The file that `translate` saves reads back as the program that was chosen, and fits the original's memory. Whether a near jump reaches is checked at run time.
 - `translate` only saves once the system has said that the output is neither the program nor the catalog.
 
 The tracer works out which instruction made each operand. These are proved of what it found, and that it's true of every run is only tested:
@@ -47,7 +66,8 @@ The claims on the rewrite are about one instruction at a time, and src/meaning.s
 - Just which messages are left alone. That's compared with a slow reading of the rules, and with programs that are written from drawn messages, whose templates and values are known beforehand.
 - That the catalog lists all the words that stay. Random programs are run with a note of the text that each value was made from.
 - That a good translation isn't refused for want of room in the largest memory, with drawn messages of up to 62 parts, and examples at the limits of the stack and the memory. The rewritten code is checked against the stack's size on every run.
-- How much room sharing saves. It's a greedy search, so it may miss the smallest result by far, as NOTES.md says.
+- Which code is reached, and which programs are refused. That's compared with a slow reading of the rules, and with runs.
+- How much room sharing saves, how long it takes, and that it gives the same file each time. Drawn games are held to 5% more than the plain program.
 - The catalog's format, the assembler and the emulator, that the opcodes are MACHINE.md's, and that `translate` never leaves half a file.
 
-test/largest.sh takes programs of nearly 64 KB through every command, in well under a second.
+test/largest.sh takes programs of nearly 64 KB through every command, in about a second.

@@ -2,7 +2,7 @@
 //
 // No calculation is moved. A translated message's scraps and joins are removed, which leaves its
 // blanks waiting on the stack, and new code just before the display call joins them with the new
-// words. meaning.stet says what it takes for that to be right.
+// words. meaning.stet says what it takes for that to be right, and shorten.stet then saves rolls.
 part proofs/rewrite
 
 import ./arrange { Item }

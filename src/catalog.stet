@@ -29,6 +29,9 @@ Mismatch is Shown {
   }
 }
 
+// An empty translation keeps the original's words, so this stands for one that has none.
+const no_words = `{}`
+
 pub fn accept(text: Str, loaded: Loaded, found: [Message]) -> List<Translated> fails Rejected {
   claim if succeeds {
     every each in result { found.has(each.message) }
@@ -92,7 +95,8 @@ fn check(entry: po.Entry, take message: Message, source: Program) -> Translated 
     fail Mismatch.other_source
   }
 
-  pieces = template.parse(quoted.to_latin1(entry.translation))
+  wording = if entry.translation == no_words { "" } else { entry.translation[..] }
+  pieces = template.parse(quoted.to_latin1(wording))
   size = pieces.sum(piece => if piece is :words(words) { words.size } else { 0 })
   if size > max_string_size { fail Mismatch.too_long }
   Translated { translation: Translation.of(pieces, message.blanks().size), message }

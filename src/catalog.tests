@@ -59,6 +59,8 @@ fn problem_with(translation: Str) -> Text {
 
 test problem_with {
   `Hola`                     => `1: the blank {1} is missing`
+  `{}`                       => `1: the blank {1} is missing`
+  `{1}{}`                    => `1: a brace has to be doubled, unless it's part of a blank such as {1}`
   `{1} {1}`                  => `1: the blank {1} is used more than once`
   `{1} {2}`                  => `1: the message has no blank {2}`
   `{1} }`                    => `1: a brace has to be doubled, unless it's part of a blank such as {1}`

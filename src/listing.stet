@@ -10,6 +10,7 @@ import ./template
 const header = """
   # Write each translation after msgstr, or leave it empty to keep the original.
   # Use each blank, such as \{1}, exactly once and in any order. Write a brace twice.
+  # Write \{} for a translation that has no words at all.
   msgid ""
   msgstr "Content-Type: text/plain; charset=UTF-8\\n"
 

@@ -130,7 +130,7 @@ test "nothing is written if a translation is wrong or doesn't fit" with scenario
     write_file("es.tale", "earlier")
     write_catalog("Hola")
     expect run_command(translate_hello) == refused(
-      "es.po:7: the blank \{1} is missing\nreword: the catalog has mistakes, so nothing was written"
+      "es.po:8: the blank \{1} is missing\nreword: the catalog has mistakes, so nothing was written"
     )
 
     write_catalog(`{1}, bienvenido de nuevo a esta casa`)
@@ -242,6 +242,7 @@ const cliff = """
 const cliff_listing = """
   # Write each translation after msgstr, or leave it empty to keep the original.
   # Use each blank, such as \{1}, exactly once and in any order. Write a brace twice.
+  # Write \{} for a translation that has no words at all.
   msgid ""
   msgstr "Content-Type: text/plain; charset=UTF-8\\n"
 

@@ -17,6 +17,8 @@ import ./pool { Pool }
 import ./program { Program }
 import ./widths { Widths, add_up, after_translating }
 
+const empty_text = Span { offset: 0, size: 0 }
+
 pub type NoRoom =
   | on_stack(index: Size)  // at this instruction of the original
   | for_text
@@ -236,6 +238,7 @@ fn ending(
     }
   }
 
+  if items.is_empty() { items.push(:text(empty_text)) }
   arrange.code_for(items, value_count)
 }
 

@@ -81,6 +81,12 @@ test "a message that can't be traced is left alone" {
   expect shown(code, ["", "moneda"]) == "coins|moneda"
 }
 
+test "a translation may have no words at all" {
+  code = `text "Hi" show  text "lamp" dup ask equal drop show  text "Bye" show halt`
+  expect shown(code, [`{}`, `{}`, `{{}}`], ["lamp"]) == `||{}`
+  expect translated_with(`text "Hi" show halt`, [`{}`]).text.is_empty()
+}
+
 test "the original's words are dropped, and a repeated phrase is stored once" {
   code = `text "The door is locked" show  text "The chest is locked" show halt`
   expect translated_with(code, ["El portón está cerrado", "El cofre está cerrado"]).text

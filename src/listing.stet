@@ -1,8 +1,9 @@
 // Writes the catalog that translators fill in. It's a gettext PO file, so their editors can open
 // it.
 import ./flow { Flow, Value }
+import ./fragments { max_named }
 import ./kept_words
-import ./messages { Message }
+import ./messages { Kind, Message }
 import ./po
 import ./program { Loaded }
 import ./template
@@ -18,16 +19,16 @@ const header = """
 
 pub fn write(loaded: Loaded, traced: Flow, found: [Message]) -> Text {
   claim every message in found {
-    lists(result, loaded.addresses[message.index], message.obstacle is none)
+    lists(result, message.kind, loaded.addresses[message.index], message.obstacle is none)
   }
 
   var entries = copy header, untraced = ""
   for at, message in found {
     invariant every done in found[..at] {
       if done.obstacle is none {
-        lists(entries, loaded.addresses[done.index], true)
+        lists(entries, done.kind, loaded.addresses[done.index], true)
       } else {
-        lists(untraced, loaded.addresses[done.index], false)
+        lists(untraced, done.kind, loaded.addresses[done.index], false)
       }
     }
 
@@ -41,14 +42,14 @@ pub fn write(loaded: Loaded, traced: Flow, found: [Message]) -> Text {
   entries + untraced + comment_on_kept_words(loaded, traced)
 }
 
-// Whether the catalog has an entry for the message at this address, or if that can't be traced,
+// Whether the catalog has an entry for the message or the fragment at this address, or else
 // says that it's left alone.
-pub spec fn lists(catalog: [u8], address: Size, is_traced: Bool) -> Bool {
+pub spec fn lists(catalog: [u8], kind: Kind, address: Size, is_traced: Bool) -> Bool {
   catalog.contains(
     if is_traced {
       "msgctxt \"{address.hex(4)}\"\nmsgid "
     } else {
-      "\n# The message at {address.hex(4)} is left alone"
+      "\n# The {kind.name} at {address.hex(4)} is left alone"
     }
   )
 }
@@ -57,28 +58,37 @@ pub spec fn lists_every_display_call(catalog: [u8], loaded: Loaded) -> Bool {
   every index, each in loaded.program.code {
     if each == :plain(:show) {
       loaded.addresses.get(index) is some(address)
-        and (lists(catalog, address, true) or lists(catalog, address, false))
+        and (lists(catalog, :message, address, true) or lists(catalog, :message, address, false))
     }
   }
 }
 
 fn entry_for(message: Message, loaded: Loaded) -> Text {
-  claim lists(result, loaded.addresses[message.index], true)
+  claim lists(result, message.kind, loaded.addresses[message.index], true)
 
   address = loaded.addresses[message.index].hex(4)
   var entry = "\n"
+  if message.kind == :fragment {
+    entry.add("#. A fragment for {filled_by(message, loaded)}\n")
+  }
+
   for note in blank_notes(message, loaded) { entry.add("#. {note}\n") }
   entry + "msgctxt \"{address}\"\nmsgid {wording(message, loaded)}\nmsgstr \"\"\n"
 }
 
 fn comment_on(message: Message, obstacle: messages.Obstacle, loaded: Loaded) -> Text {
-  claim lists(result, loaded.addresses[message.index], false)
+  claim lists(result, message.kind, loaded.addresses[message.index], false)
 
   address = loaded.addresses[message.index].hex(4)
   var details = ""
-  if not message.parts.is_empty() { details.add("#   {wording(message, loaded)}\n") }
+  if obstacle != :never_reached { details.add("#   {wording(message, loaded)}\n") }
   for note in blank_notes(message, loaded) { details.add("#   {note}\n") }
-  "\n# The message at {address} is left alone, as {obstacle.message}.\n{details}"
+  "\n# The {message.kind.name} at {address} is left alone, as {obstacle.message}.\n{details}"
+}
+
+fn filled_by(fragment: Message, loaded: Loaded) -> Text {
+  named = fragment.fills.first_items(max_named).map(index => loaded.addresses[index].hex(4))
+  named.join(", ") + if fragment.fills.size > max_named { " and others" } else { "" }
 }
 
 fn wording(message: Message, loaded: Loaded) -> Text {

@@ -3,7 +3,7 @@ import ./samples
 fn listing_of(code: Str) -> Text {
   loaded = samples.load(code)
   traced = flow.trace(loaded.program.code)
-  write(loaded, traced, messages.find(loaded.program.code, traced)).trim_prefix(header)
+  write(loaded, traced, fragments.with_messages(loaded.program.code, traced)).trim_prefix(header)
 }
 
 test "traced messages come first, then the others, and then the words that stay" {
@@ -39,6 +39,12 @@ test "traced messages come first, then the others, and then the words that stay"
 test "a message that's left alone is shown with all its parts" {
   expect listing_of(`text "Hi " ask join dup store 0 text "!" join show halt`) == """
 
+    #. A fragment for 000e
+    #. \{1} is a line that the player types
+    msgctxt "0005"
+    msgid "Hi \{1}"
+    msgstr ""
+
     # The message at 000e is left alone, as some of its words are joined for other code too.
     #   "\{1}!"
     #   \{1} is the string that's joined at 0005
@@ -57,9 +63,41 @@ test "both sides of a comparison stay, and a file's name, but not what's saved" 
     """
 }
 
+test "a fragment's note names the lowest five messages that it's for" {
+  (count, note) = each(
+    (1, "0008"),
+    (5, "0008, 000b, 000e, 0011, 0014"),
+    (6, "0008, 000b, 000e, 0011, 0014 and others"),
+    (9, "0008, 000b, 000e, 0011, 0014 and others"),
+  )
+  expect listing_of(`text "lamp" store 0 ` + "load 0 show ".repeat(count) + "halt")
+    .starts_with("\n#. A fragment for {note}\nmsgctxt \"0000\"\nmsgid \"lamp\"\n")
+}
+
+test "a fragment that's left alone stands among the messages that are" {
+  expect listing_of(`load 0 show  text "go" dup store 0 ask equal show  halt`) == """
+
+    # The message at 0002 is left alone, as it only shows values that come from elsewhere.
+    #   "\{1}"
+    #   \{1} is variable 0
+
+    # The fragment at 0003 is left alone, as it may be compared or saved, or name a file.
+    #   "go"
+
+    # The message at 000c is left alone, as it only shows values that come from elsewhere.
+    #   "\{1}"
+    #   \{1} is a number
+
+    # These stay as they are wherever they're compared or name a file:
+    #   "go"
+
+    """
+}
+
 fn note_for(blank: Str) -> Text {
   listing = listing_of("ask call f 1 halt  f: {blank} text \"!\" join show halt")
-  listing.lines()[1].trim_prefix(`#. {1} is `)
+  notes = listing.lines().filter_map(line => line.strip_prefix(`#. {1} is `))
+  notes[notes.size - 1]
 }
 
 test note_for {

@@ -6,9 +6,10 @@ import system
 import ./assembly
 import ./catalog
 import ./flow { Flow }
+import ./fragments
 import ./listing
 import ./machine { Machine }
-import ./messages
+import ./messages { Kind, Message }
 import ./program { Loaded }
 import ./quoted
 import ./smallest
@@ -96,11 +97,23 @@ fn list(file: cli.File) {
 
   loaded = read_program(file)
   traced = trace_values(file, loaded)
-  found = messages.find(loaded.program.code, traced)
+  found = fragments.with_messages(loaded.program.code, traced)
   io.write_stdout(listing.write(loaded, traced, found))
+  io.print_error(summary(found, (_, entry_count) => "{entry_count} traced"))
+}
 
-  untraced = found.count(message => message.obstacle is not none)
-  io.print_error("Messages: {found.size - untraced} traced, {untraced} left alone.")
+// Returns a line that counts the messages, and one for the fragments if any are listed.
+fn summary(found: [Message], describe_entries: fn(Kind, Int) -> Text) -> Text {
+  var lines = List<Text>()
+  for kind in Kind.all {
+    count = found.count(each => each.kind == kind)
+    if kind == :fragment and count == 0 { continue }
+    left_alone = found.count(each => each.kind == kind and each.obstacle is not none)
+    entries = describe_entries(kind, count - left_alone)
+    lines.push("{kind.heading}: {entries}, {left_alone} left alone.")
+  }
+
+  lines.join("\n")
 }
 
 fn translate(file: cli.File, catalog_file: cli.File, out: Path) {

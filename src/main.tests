@@ -88,6 +88,15 @@ test "list prints a catalog" with scenarios {
   })
 }
 
+test "list counts the fragments, if it has any" with scenarios {
+  with_tool(() => {
+    write_file("hello.tasm", `memory 40  text "Ana" store 0  text "Hi " load 0 join show  halt`)
+    expect run_command("assemble hello.tasm -o hello.tale") == CommandResult {}
+    expect run_command("list hello.tale").stderr
+      == "Messages: 1 traced, 0 left alone.\nFragments: 1 traced, 0 left alone.\n"
+  })
+}
+
 test "list refuses a program that breaks the machine's rules" with scenarios {
   with_tool(() => {
     write_file("bad.tasm", "memory 9  load 0  join")

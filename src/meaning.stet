@@ -171,15 +171,25 @@ pub spec fn marks_of_pieces(pieces: [Piece]) -> [Mark] {
   })
 }
 
-// What the original shows, with its blanks numbered in that order.
+// What the original shows or makes, with its blanks numbered in that order.
+pub spec fn marks_of_message(message: Message, source: Program) -> [Mark] {
+  pushed = if source.code.get(message.index) is some(:text(span)) {
+    marks_of_span(span, source.text)
+  } else {
+    []
+  }
+
+  pushed + marks_of_parts(message.parts, source.text)
+}
+
+spec fn marks_of_span(span: Span, text: [u8]) -> [Mark] {
+  if span.bytes_in(text) is some(words) { characters(words) } else { [Mark.stray] }
+}
+
 pub spec fn marks_of_parts(parts: [Part], text: [u8]) -> [Mark] {
   last = parts.last() else return []
   marks_of_parts(parts[..parts.size - 1], text) + match last {
-    :scrap(_, span) | :shared_scrap(_, span) => if span.bytes_in(text) is some(words) {
-      characters(words)
-    } else {
-      [Mark.stray]
-    }
+    :scrap(_, span) | :shared_scrap(_, span) => marks_of_span(span, text)
     :blank(_) => [Mark.blank(parts.count(part => part is :blank(_)))]
   }
 }

@@ -1,4 +1,4 @@
-// Traces the joins that lead to each display call.
+// Traces the joins that lead to each display call, or to a fragment.
 import ./flow { Flow, Value }
 import ./instruction { Instruction, Span }
 import ./meaning
@@ -13,22 +13,33 @@ pub type Part =
   | shared_scrap(index: Size, Span)
   | blank(Value)
 
-// Why a message can't be traced.
+// Why a message or a fragment is left alone.
 pub table Obstacle | message: Str {
   never_reached    | "no path leads to it"
   no_words         | "it only shows values that come from elsewhere"
   chosen_words     | "some of its words depend on a branch or a loop"
   shared_join      | "some of its words are joined for other code too"
+  kept             | "it may be compared or saved, or name a file"
 }
 
+pub table Kind | heading: Str {
+  message      | "Messages"
+  fragment     | "Fragments"
+}
+
+// A fragment is traced, listed and translated as a message is, so this stands for either.
 pub data Message {
-  // The index of its display call.
+  // The index of its display call, or of the `text` or the `join` that makes a fragment.
   index: Size,
-  // These are in the order that they're shown.
+  kind: Kind = :message,
+  // These are in the order that they're shown. A fragment that one `text` makes has none.
   parts: List<Part> = [],
   // The indexes of the joins that only serve this message. Each comes before those that feed it.
   joins: List<Size> = [],
   obstacle: Obstacle? = none,
+  // The lowest indexes of the messages and fragments whose blanks a fragment may be. There's one
+  // more than the catalog names, if there are others.
+  fills: List<Size> = [],
 }
 
 pub fn Message.blanks(self) -> List<Value> {
@@ -36,9 +47,10 @@ pub fn Message.blanks(self) -> List<Value> {
 }
 
 pub fn Message.template(self, source: Program) -> List<Piece> {
-  claim meaning.marks_of_pieces(result) == meaning.marks_of_parts(@parts, source.text)
+  claim meaning.marks_of_pieces(result) == meaning.marks_of_message(self, source)
 
   var pieces = List<Piece>(), blank_count: Size = 0
+  if source.code[@index] is :text(span) { template.add_words(edit pieces, source.text_at(span)) }
   for at, part in @parts {
     invariant blank_count == @parts[..at].count(done => done is :blank(_))
 
@@ -118,6 +130,7 @@ spec fn Message.has_fair_obstacle(self, code: [Instruction], traced: Flow) -> Bo
     none => any part in @parts { part.has_words() }
     some(:never_reached) => traced.operands.get(@index) is some(none)
     some(:no_words) => every part in @parts { not part.has_words() }
+    some(:kept) => false
     some(:chosen_words | :shared_join) => any part in @parts {
       part is :blank(value) and is_joined_or_merged(value, code, traced)
     }
@@ -208,9 +221,15 @@ fn message_at(index: Size, code: [Instruction], traced: Flow, hidden: Set<Value>
   claim result.index == index and result.has_fair_obstacle(code, traced)
   claim result.obstacle == :never_reached or result.is_traced_in(code, traced)
 
+  if traced.operands[index] is none { return Message { index, obstacle: :never_reached } }
+  message = trace(index, :message, code, traced)
+  Message { ..message, obstacle: obstacle_in(message.parts, hidden) }
+}
+
+// Takes apart what the instruction at this index shows or joins.
+pub fn trace(index: Size, kind: Kind, code: [Instruction], traced: Flow) -> Message {
   // A chain of joins can be thousands long, so this keeps its own stack.
-  operands = traced.operands[index] else return Message { index, obstacle: :never_reached }
-  var pending = operands.reversed(), parts = List<Part>(), joins = List<Size>()
+  var pending = traced.operands_of(index).reversed(), parts = List<Part>(), joins = List<Size>()
   while pending.pop() is some(value) {
     invariant parts.map(part => part.value()) + pending.reversed()
       == unjoined(traced.operands_at(index), joins, traced)
@@ -249,7 +268,7 @@ fn message_at(index: Size, code: [Instruction], traced: Flow, hidden: Set<Value>
     }
   }
 
-  Message { index, obstacle: obstacle_in(parts, hidden), parts, joins }
+  Message { index, kind, parts, joins }
 }
 
 fn obstacle_in(parts: [Part], hidden: Set<Value>) -> Obstacle? {
@@ -257,7 +276,7 @@ fn obstacle_in(parts: [Part], hidden: Set<Value>) -> Obstacle? {
     none => (any part in parts { part.has_words() }) and every part in parts {
       if part is :blank(value) { not hidden.has(value) }
     }
-    some(:never_reached) => false
+    some(:never_reached | :kept) => false
     some(:no_words) => every part in parts { not part.has_words() }
     some(:chosen_words | :shared_join) => any part in parts {
       part is :blank(value) and hidden.has(value)

@@ -64,7 +64,7 @@ pub fn translate(source: Program, traced: Flow, translated: [Translated]) -> Pro
 fn keeps_its_words(translated: Translated, source: Program) -> Bool {
   claim if result {
     meaning.marks_of_pieces(translated.translation.pieces)
-      == meaning.marks_of_parts(translated.message.parts, source.text)
+      == meaning.marks_of_message(translated.message, source)
   }
 
   translated.translation.pieces == translated.message.template(source)

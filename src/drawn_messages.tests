@@ -159,16 +159,7 @@ fn random_writer(seed: u64) -> Writer {
 
 // Why the catalog should say that the message is left alone.
 fn reason_to_leave(parts: [Part]) -> Str? {
-  for part in parts {
-    if part.kind is :chosen_words | :compared_choice {
-      return "some of its words depend on a branch or a loop."
-    }
-
-    if part.kind is :shared_join | :compared_join {
-      return "some of its words are joined for other code too."
-    }
-  }
-
+  if parts.count(part => not part.kind.is_words) >= 2 { return none }
   if parts.any(part => part.kind.is_words and part.value != "") { return none }
   "it only shows values that come from elsewhere."
 }

@@ -36,7 +36,7 @@ test "traced messages come first, then the others, and then the words that stay"
     """
 }
 
-test "a message that's left alone is shown with all its parts" {
+test "a string that's joined for other code too is a fragment" {
   expect listing_of(`text "Hi " ask join dup store 0 text "!" join show halt`) == """
 
     #. A fragment for 000e
@@ -45,9 +45,10 @@ test "a message that's left alone is shown with all its parts" {
     msgid "Hi \{1}"
     msgstr ""
 
-    # The message at 000e is left alone, as some of its words are joined for other code too.
-    #   "\{1}!"
-    #   \{1} is the string that's joined at 0005
+    #. \{1} is the string that's joined at 0005
+    msgctxt "000e"
+    msgid "\{1}!"
+    msgstr ""
 
     """
 }

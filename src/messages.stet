@@ -17,8 +17,6 @@ pub type Part =
 pub table Obstacle | message: Str {
   never_reached    | "no path leads to it"
   no_words         | "it only shows values that come from elsewhere"
-  chosen_words     | "some of its words depend on a branch or a loop"
-  shared_join      | "some of its words are joined for other code too"
   kept             | "it may be compared or saved, or name a file"
 }
 
@@ -124,52 +122,20 @@ pub spec fn is_among(value: Value, parts: [Part], joins: [Size]) -> Bool {
   (any part in parts { part.value() == value }) or (value is :made(index) and joins.has(index))
 }
 
-// Whether it's only left alone for a reason that NOTES.md gives.
-spec fn Message.has_fair_obstacle(self, code: [Instruction], traced: Flow) -> Bool {
+// Whether a display call's message is left alone just when NOTES.md says that it is.
+pub spec fn Message.has_fair_obstacle(self, traced: Flow) -> Bool {
+  is_worth_an_entry =
+    (any part in @parts { part.has_words() }) or @parts.count(part => part is :blank(_)) >= 2
   match @obstacle {
-    none => any part in @parts { part.has_words() }
+    none => is_worth_an_entry
     some(:never_reached) => traced.operands.get(@index) is some(none)
-    some(:no_words) => every part in @parts { not part.has_words() }
+    some(:no_words) => not is_worth_an_entry
     some(:kept) => false
-    some(:chosen_words | :shared_join) => any part in @parts {
-      part is :blank(value) and is_joined_or_merged(value, code, traced)
-    }
   }
 }
 
 spec fn Part.has_words(self) -> Bool {
   self is :scrap(_, span) | :shared_scrap(_, span) and span.size > 0
-}
-
-spec fn is_joined_or_merged(value: Value, code: [Instruction], traced: Flow) -> Bool {
-  (value is :made(maker) and code.get(maker) == :plain(:join))
-    or any merge in traced.merges { merge.1 == value }
-}
-
-// Whether any of the program's words go into the value, through this many joins and merges.
-spec fn holds_words(value: Value, steps: Int, code: [Instruction], traced: Flow) -> Bool {
-  if steps <= 0 { return is_words(value, code, traced) }
-  any smaller: Value {
-    goes_into(smaller, value, code, traced) and holds_words(smaller, steps - 1, code, traced)
-  }
-}
-
-spec fn is_words(value: Value, code: [Instruction], traced: Flow) -> Bool {
-  value is :made(maker)
-    and traced.operands.get(maker) is some(some(_))
-    and code.get(maker) is some(:text(span))
-    and span.size > 0
-}
-
-spec fn goes_into(value: Value, larger: Value, code: [Instruction], traced: Flow) -> Bool {
-  traced.merges.has((value, larger))
-    or (larger is :made(maker) and meaning.joined_at(maker, code, traced).has(value))
-}
-
-spec fn is_joined_file_name(value: Value, code: [Instruction], traced: Flow) -> Bool {
-  value is :made(maker) and code.get(maker) == :plain(:join) and any index, each in code {
-    each is :plain(:read_file | :write_file) and traced.operands_at(index).first() == value
-  }
 }
 
 // Returns a Message for each display call, in the order of the code.
@@ -185,45 +151,32 @@ pub fn find(code: [Instruction], traced: Flow) -> List<Message> {
     message.obstacle == :never_reached or message.is_traced_in(code, traced)
   }
 
-  claim every message in result { message.has_fair_obstacle(code, traced) }
+  claim every message in result { message.has_fair_obstacle(traced) }
 
-  // No join or branch hides words in a blank, where they'd leave a translation half in English.
-  claim every message in result {
-    every part in message.parts {
-      every steps: Int {
-        if message.obstacle is none
-            and part is :blank(value)
-            and holds_words(value, steps, code, traced) {
-          is_joined_file_name(value, code, traced)
-        }
-      }
-    }
-  }
-
-  hidden = hidden_words(code, traced)
   var messages = List<Message>()
   for index, each in code {
-    if each == :plain(:show) { messages.push(message_at(index, code, traced, hidden)) }
+    if each == :plain(:show) { messages.push(message_at(index, code, traced)) }
   }
 
   messages
 }
 
-fn message_at(index: Size, code: [Instruction], traced: Flow, hidden: Set<Value>) -> Message {
+fn message_at(index: Size, code: [Instruction], traced: Flow) -> Message {
   require code[index] == :plain(:show)
-  proved require every value in hidden { may_hold_words(value, code, traced) }
-  claim if result.obstacle is none {
-    every part in result.parts {
-      if part is :blank(value) { not hidden.has(value) }
-    }
-  }
-
-  claim result.index == index and result.has_fair_obstacle(code, traced)
+  claim result.index == index and result.has_fair_obstacle(traced)
   claim result.obstacle == :never_reached or result.is_traced_in(code, traced)
 
   if traced.operands[index] is none { return Message { index, obstacle: :never_reached } }
   message = trace(index, :message, code, traced)
-  Message { ..message, obstacle: obstacle_in(message.parts, hidden) }
+  has_words =
+    message.parts.any(part => part is :scrap(_, span) | :shared_scrap(_, span) and span.size > 0)
+
+  // Two blanks are worth an entry by themselves, since they may have to change places.
+  if has_words or message.blanks().size >= 2 {
+    message
+  } else {
+    Message { ..message, obstacle: :no_words }
+  }
 }
 
 // Takes apart what the instruction at this index shows or joins.
@@ -269,203 +222,4 @@ pub fn trace(index: Size, kind: Kind, code: [Instruction], traced: Flow) -> Mess
   }
 
   Message { index, kind, parts, joins }
-}
-
-fn obstacle_in(parts: [Part], hidden: Set<Value>) -> Obstacle? {
-  claim match result {
-    none => (any part in parts { part.has_words() }) and every part in parts {
-      if part is :blank(value) { not hidden.has(value) }
-    }
-    some(:never_reached | :kept) => false
-    some(:no_words) => every part in parts { not part.has_words() }
-    some(:chosen_words | :shared_join) => any part in parts {
-      part is :blank(value) and hidden.has(value)
-    }
-  }
-
-  var has_words = false
-  for part in parts {
-    match part {
-      :scrap(_, span) | :shared_scrap(_, span) => has_words = has_words or span.size > 0
-      :blank(value) => if hidden.has(value) {
-        return if value is :merged(_, _) { :chosen_words } else { :shared_join }
-      }
-    }
-  }
-
-  if has_words { none } else { :no_words }
-}
-
-// Returns the values that would hide words from the translator if they were blanks. A file's name
-// that's joined isn't among them, since it's right to show that as it is.
-fn hidden_words(code: [Instruction], traced: Flow) -> Set<Value> {
-  claim every value in result { may_hold_words(value, code, traced) }
-  claim has_all_that_hide_words(result, code, traced)
-
-  var hidden = values_with_words(code, traced)
-  for index, each in code {
-    if each is :plain(:read_file | :write_file)
-        and traced.operands[index] is some([:made(maker), ..])
-        and code[maker] == :plain(:join) {
-      hidden.swap_remove(:made(maker))
-    }
-  }
-
-  hidden
-}
-
-spec fn has_all_that_hide_words(hidden: Set<Value>, code: [Instruction], traced: Flow) -> Bool {
-  every value: Value {
-    every steps: Int {
-      if holds_words(value, steps, code, traced) {
-        hidden.has(value) or is_joined_file_name(value, code, traced)
-      }
-    }
-  }
-}
-
-// Returns the program's words, and all that they're joined or merged into.
-fn values_with_words(code: [Instruction], traced: Flow) -> Set<Value> {
-  claim every value in result { may_hold_words(value, code, traced) }
-  claim every value: Value {
-    every steps: Int {
-      if holds_words(value, steps, code, traced) { result.has(value) }
-    }
-  }
-
-  var pending = List<Value>()
-  for index, each in code {
-    invariant every next in pending { may_hold_words(next, code, traced) }
-    invariant every done in 0..index {
-      if is_words(:made(done), code, traced) { pending.has(:made(done)) }
-    }
-
-    if traced.operands[index] is not none and each is :text(span) and span.size > 0 {
-      pending.push(:made(index))
-    }
-  }
-
-  larger_values = larger_values_of(code, traced)
-  var found = Set<Value>()
-  while pending.pop() is some(value) {
-    invariant every next in pending { may_hold_words(next, code, traced) }
-    invariant every seen in found { may_hold_words(seen, code, traced) }
-    invariant every words: Value {
-      if is_words(words, code, traced) { found.has(words) or pending.has(words) }
-    }
-
-    invariant every seen in found {
-      every larger: Value {
-        if goes_into(seen, larger, code, traced) { found.has(larger) or pending.has(larger) }
-      }
-    }
-
-    if found.add(value) and larger_values.get(value) is some(larger) { pending.extend(larger) }
-  }
-
-  prove every value: Value {
-    every steps: Int {
-      if holds_words(value, steps, code, traced) { found.has(value) }
-    }
-  } by {
-    words_stay_within(found, value, steps, code, traced)
-  }
-
-  found
-}
-
-proof fn words_stay_within(
-  found: Set<Value>,
-  value: Value,
-  steps: Int,
-  code: [Instruction],
-  traced: Flow,
-) {
-  require every words: Value {
-    if is_words(words, code, traced) { found.has(words) }
-  }
-
-  require every seen in found {
-    every larger: Value {
-      if goes_into(seen, larger, code, traced) { found.has(larger) }
-    }
-  }
-
-  claim if holds_words(value, steps, code, traced) { found.has(value) }
-  decreases max(steps, 0)
-
-  if steps > 0 {
-    prove every smaller: Value {
-      if holds_words(smaller, steps - 1, code, traced) { found.has(smaller) }
-    } by {
-      words_stay_within(found, smaller, steps - 1, code, traced)
-    }
-  }
-}
-
-// Returns the values that each value is joined or merged into.
-fn larger_values_of(code: [Instruction], traced: Flow) -> Map<Value, List<Value>> {
-  claim every _, larger in result {
-    every next in larger { may_hold_words(next, code, traced) }
-  }
-
-  claim every value: Value {
-    every larger: Value {
-      if goes_into(value, larger, code, traced) { is_listed(result, value, larger) }
-    }
-  }
-
-  var larger_values = Map<Value, List<Value>>()
-  for at, merge in traced.merges {
-    invariant every _, larger in larger_values {
-      every next in larger { may_hold_words(next, code, traced) }
-    }
-
-    invariant every done in traced.merges[..at] { is_listed(larger_values, done.0, done.1) }
-
-    larger_values.get_or_insert(merge.0, []).push(merge.1)
-  }
-
-  for index, each in code {
-    invariant every _, larger in larger_values {
-      every next in larger { may_hold_words(next, code, traced) }
-    }
-
-    invariant every done in traced.merges { is_listed(larger_values, done.0, done.1) }
-    invariant every done in 0..index {
-      every value in meaning.joined_at(done, code, traced) {
-        is_listed(larger_values, value, :made(done))
-      }
-    }
-
-    if each != :plain(:join) { continue }
-    operands = traced.operands[index] else continue
-    for at, value in operands {
-      invariant every _, larger in larger_values {
-        every next in larger { may_hold_words(next, code, traced) }
-      }
-
-      invariant every done in traced.merges { is_listed(larger_values, done.0, done.1) }
-      invariant every done in 0..index {
-        every operand in meaning.joined_at(done, code, traced) {
-          is_listed(larger_values, operand, :made(done))
-        }
-      }
-
-      invariant every done in operands[..at] { is_listed(larger_values, done, :made(index)) }
-
-      larger_values.get_or_insert(value, []).push(:made(index))
-    }
-  }
-
-  larger_values
-}
-
-spec fn is_listed(larger_values: Map<Value, List<Value>>, value: Value, larger: Value) -> Bool {
-  larger_values.get(value) is some(listed) and listed.has(larger)
-}
-
-spec fn may_hold_words(value: Value, code: [Instruction], traced: Flow) -> Bool {
-  (value is :made(maker) and code.get(maker) is some(:text(_)))
-    or is_joined_or_merged(value, code, traced)
 }

@@ -41,23 +41,26 @@ test "a brace in the words is doubled" {
   expect listed(`text "{1}" ask join show halt`) == `{{1}}{1}`
 }
 
-test "a message whose words aren't all known can't be traced" {
+test "a message is left alone if it isn't reached, or has no words and fewer than two blanks" {
   expect listed(`halt text "Hi" show`) == "never_reached: "
   expect listed(`text "Hi" store 0 load 0 text "" join show halt`) == `no_words: {1}`
   expect listed(`text "Hi" call f 1 halt  f: dup show ret`) == `no_words: {1}`
-  expect listed(`text "coin" load 0 jump_unless b text "s" jump c  b: text ""  c: join show halt`)
-    == `chosen_words: coin{1}`
-  expect listed(`text "Hi" a: load 0 jump_unless b ask join jump a  b: text "." join show halt`)
-    == `chosen_words: {1}.`
-  expect listed(`text "Hi " ask join dup store 0 text "!" join show halt`) == `shared_join: {1}!`
+  expect listed(`text "" show halt`) == "no_words: "
+  expect listed(`load 0 ask join show halt`) == `{1}{2}`
 }
 
-test "comparing a string doesn't turn its words into a blank" {
+test "words that a branch chooses, or that other code shares, are a blank" {
+  expect listed(`text "coin" load 0 jump_unless b text "s" jump c  b: text ""  c: join show halt`)
+    == `coin{1}`
+  expect listed(`text "Hi" a: load 0 jump_unless b ask join jump a  b: text "." join show halt`)
+    == `{1}.`
+  expect listed(`text "Hi " ask join dup store 0 text "!" join show halt`) == `{1}!`
+}
+
+test "they're a blank even if they're compared" {
   chosen = `load 0 jump_unless b text "open" jump c  b: text "shut"  c:`
-  expect listed("text \"It's \" {chosen} dup load 1 equal drop join show halt")
-    == `chosen_words: It's {1}`
-  expect listed("text \"It's \" {chosen} dup read_file drop join show halt")
-    == `chosen_words: It's {1}`
+  expect listed("text \"It's \" {chosen} dup load 1 equal drop join show halt") == `It's {1}`
+  expect listed("text \"It's \" {chosen} dup read_file drop join show halt") == `It's {1}`
   expect listed(`text "I see " text "the rusty " ask join dup load 1 equal drop join show halt`)
-    == `shared_join: I see {1}`
+    == `I see {1}`
 }

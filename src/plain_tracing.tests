@@ -24,32 +24,6 @@ fn Model.place_count(self, value: Value) -> Int {
   count
 }
 
-fn Model.is_joined_file_name(self, value: Value) -> Bool {
-  if @maker(value) != :plain(:join) { return false }
-  for index, each in @code {
-    operands = @traced.operands[index] else continue
-    if each is :plain(:read_file | :write_file) and operands[0] == value { return true }
-  }
-
-  false
-}
-
-// Whether any of the program's words may have been joined or merged into the value.
-fn Model.holds_words(self, value: Value, edit seen: Set<Value>) -> Bool {
-  if not seen.add(value) { return false }
-  if @maker(value) is some(:text(span)) { return span.size > 0 }
-  var sources = @traced.merges.filter(merge => merge.1 == value).map(merge => merge.0)
-  if value is :made(index) and @code[index] == :plain(:join) {
-    sources.extend(@traced.operands_of(index))
-  }
-
-  for source in sources {
-    if @holds_words(source, edit seen) { return true }
-  }
-
-  false
-}
-
 // What's left of a value once each join that serves nothing else is taken apart.
 fn Model.parts(self, value: Value) -> List<Value> {
   if value is :made(index) and @code[index] == :plain(:join) and @place_count(value) == 1 {
@@ -62,15 +36,8 @@ fn Model.parts(self, value: Value) -> List<Value> {
 fn Model.obstacle(self, index: Size) -> Obstacle? {
   operands = @traced.operands[index] else return :never_reached
   parts = @parts(operands[0])
-  for part in parts {
-    if @maker(part) is some(:text(_)) or @is_joined_file_name(part) { continue }
-    var seen = Set<Value>()
-    if @holds_words(part, edit seen) {
-      return if @maker(part) == :plain(:join) { :shared_join } else { :chosen_words }
-    }
-  }
-
-  if parts.any(part => @maker(part) is some(:text(span)) and span.size > 0) {
+  blank_count = parts.count(part => @maker(part) is not some(:text(_)))
+  if blank_count >= 2 or parts.any(part => @maker(part) is some(:text(span)) and span.size > 0) {
     none
   } else {
     :no_words

@@ -73,12 +73,13 @@ test "a scrap that two paths show is translated for each" {
   expect shown(code, ["Ganas", ""], ["l"]) == "You lose"
 }
 
-test "a message that can't be traced is left alone" {
+test "words that a branch chooses fill their blank" {
   code = """
     text "coin" load 0 jump_unless b text "" jump c  b: text "s"  c: join show
     text "coin" show halt
     """
   expect shown(code, ["", "moneda"]) == "coins|moneda"
+  expect shown(code, [`{1}, pieza`, ""]) == "s, pieza|coin"
 }
 
 test "a translation may have no words at all" {

@@ -58,6 +58,19 @@ pub fn code_to_roll(width: Size, passed: Size) -> List<Instruction> {
   List.filled(width, Instruction.roll(u8(width + passed - 1)))
 }
 
+// The code puts each of these texts in place of one of the top values, and leaves a value that has
+// none. It takes no more room on the stack.
+pub fn code_to_replace(texts: [Span?]) -> List<Instruction> {
+  require texts.size <= 2
+
+  match texts {
+    [some(left), some(right)] => [:plain(:drop), :plain(:drop), :text(left), :text(right)]
+    [some(left), none] => [:roll(1), :plain(:drop), :text(left), :roll(1)]
+    [none, some(top)] | [some(top)] => [:plain(:drop), :text(top)]
+    else => []
+  }
+}
+
 pub spec fn rolls(code: [Instruction], width: Int, passed: Int) -> Bool {
   if width < 0 or passed < 0 or width + passed > stack_size { return false }
   stack = singly(range_list(0, width + passed))

@@ -1,4 +1,4 @@
-// Checks a catalog that translators have filled in against the program's messages.
+// Checks a catalog that translators have filled in against the program's messages and fragments.
 import scan
 import ./machine { max_string_size }
 import ./messages { Message }
@@ -15,13 +15,14 @@ pub data Problem { line: Int, reason: Text }
 // This has every entry's problem, so that they can all be mended at once.
 pub data Rejected { problems: List<Problem> }
 
-type Mismatch = no_message | untraced | other_source | repeated | too_long
+type Mismatch = no_message | untraced | kept | other_source | repeated | too_long
 
 Mismatch is Shown {
   fn text(self) -> Text {
     match self {
       :no_message => "msgctxt isn't the address of one of the program's messages"
       :untraced => "this message can't be traced, so it can't be translated"
+      :kept => "this fragment may be compared or saved, or name a file, so it can't be translated"
       :other_source => "msgid isn't the message that the program has at this address"
       :repeated => "this message has already been translated"
       :too_long => "the translation is longer than the machine's longest string"
@@ -90,6 +91,7 @@ fn take_message(entry: po.Entry, edit waiting: Map<Int, Message?>) -> Message {
 }
 
 fn check(entry: po.Entry, take message: Message, source: Program) -> Translated {
+  if message.obstacle == :kept { fail Mismatch.kept }
   if message.obstacle is not none { fail Mismatch.untraced }
   if entry.source != Text.from_latin1(template.write(message.template(source))) {
     fail Mismatch.other_source

@@ -142,7 +142,7 @@ fn translate(file: cli.File, catalog_file: cli.File, out: Path) {
 
   loaded = read_program(file)
   traced = trace_values(file, loaded)
-  found = messages.find(loaded.program.code, traced)
+  found = fragments.with_messages(loaded.program.code, traced)
   text = read_text(catalog_file)
   translated = catalog.accept(text, loaded, found) catch rejected {
     for problem in rejected.problems {
@@ -159,11 +159,13 @@ fn translate(file: cli.File, catalog_file: cli.File, out: Path) {
   bytes = program.encode(rewritten) catch e { fail refusal(catalog_file, "{e}") }
   save_program(out, bytes, inputs: [file.path(), catalog_file.path()])
 
-  traceable = found.count(message => message.obstacle is none)
+  counts = summary(found, (kind, entry_count) => {
+    done = translated.count(each => each.message.kind == kind)
+    "{done} translated, {entry_count - done} still to do"
+  })
+
   io.print_error(
-    "Messages: {translated.size} translated, {traceable - translated.size} still to do, "
-      + "{found.size - traceable} left alone.\n"
-      + "Memory: {bytes.size - program.header_size} of {rewritten.memory} bytes."
+    "{counts}\nMemory: {bytes.size - program.header_size} of {rewritten.memory} bytes."
   )
 }
 

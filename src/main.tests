@@ -191,7 +191,8 @@ test "the demo plays in Spanish, with its English commands" with scenarios {
     write_file("es.po", cellar_catalog)
     expect run_command("assemble cellar.tasm -o cellar.tale") == CommandResult {}
     expect run_command("translate cellar.tale es.po -o es.tale").stderr
-      == "Messages: 8 translated, 1 still to do, 0 left alone.\nMemory: 477 of 512 bytes.\n"
+      == "Messages: 8 translated, 1 still to do, 0 left alone.\n"
+        + "Fragments: 0 translated, 2 still to do, 0 left alone.\nMemory: 477 of 512 bytes.\n"
 
     played = run_command("run es.tale", input: "Inés\ntake\ntake\nopen\nsave\ncoger\nquit\n")
     expect played.stdout.lines().filter(line => not line.starts_with("Escribe take")) == [

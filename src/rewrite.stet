@@ -3,6 +3,8 @@
 // No calculation is moved. A translated message's scraps and joins are removed, which leaves its
 // blanks waiting on the stack, and new code just before the display call joins them with the new
 // words. meaning.stet says what it takes for that to be right, and shorten.stet then saves rolls.
+//
+// A fragment is rewritten in the same way, with the new code in place of its `text` or last `join`.
 part proofs/rewrite
 
 import ./arrange { Item }
@@ -77,12 +79,13 @@ pub fn translate(
   }
 
   widths = after_translating(translated, source.code, traced)
+  reworded = reworded_text(translated, source.code)
   var text = Pool()
-  moved = text.keep(source.text, kept_spans(source.code, widths))
+  moved = text.keep(source.text, kept_spans(source.code, traced, translated, widths, reworded))
   spellings = spell_words(translated, sharing, edit text)
 
   endings = endings_of(translated, spellings, proof_only(text.bytes))
-  plan = Plan { traced, widths, moved, endings }
+  plan = Plan { traced, widths, moved, reworded, endings }
   (replaced, starts) = plan.replace_all(source.code)
   code = repair_targets(replaced, starts)
   proof outline_is_kept(source.code, replaced, starts, code)
@@ -97,7 +100,8 @@ pub fn translate(
   spec changes = Changes { starts, stand_ins: plan.widths.stand_ins }
   proof plan_is_faithful(plan, translated, source, replaced, starts, program)
   proof keys_are_kept(changes, source, traced, translated, program)
-  display_calls = Set.of(translated.map(each => Size(starts[each.message.index + 1] - 1)))
+  shown = translated.filter(each => each.message.kind == :message)
+  display_calls = Set.of(shown.map(each => Size(starts[each.message.index + 1] - 1)))
   Rewritten { program, display_calls, changes: proof_only(changes) }
 }
 
@@ -123,10 +127,31 @@ spec fn count_before(index: Size, code: [Instruction]) -> Int {
   calculations(code[..min(index, code.size)]).size
 }
 
-fn kept_spans(code: [Instruction], widths: Widths) -> List<Span> {
+fn reworded_text(translated: [Translated], code: [Instruction]) -> Map<Value, Span> {
+  var reworded = Map<Value, Span>()
+  for each in translated {
+    if code[each.message.index] is :text(span) { reworded[:made(each.message.index)] = span }
+  }
+
+  reworded
+}
+
+// Returns the spans of the original text that the new code still pushes.
+fn kept_spans(
+  code: [Instruction],
+  traced: Flow,
+  translated: [Translated],
+  widths: Widths,
+  reworded: Map<Value, Span>,
+) -> List<Span> {
+  replaced = Set.of(translated.map(each => each.message.index))
   var spans = List<Span>()
   for index, each in code {
-    if each is :text(span) and not widths.is_removed(index) { spans.push(span) }
+    if widths.is_removed(index) or replaced.has(index) { continue }
+    if each is :text(span) { spans.push(span) }
+    if each is :plain(:join | :show) and traced.operands[index] is some(values) {
+      spans.append(values.filter_map(value => reworded.get(value)))
+    }
   }
 
   spans
@@ -181,7 +206,7 @@ fn spell_each(use_counts: Map<List<u8>, Int>, edit text: Pool) -> Map<List<u8>, 
   spellings
 }
 
-// Returns each translated message's ending, by the index of its display call.
+// Returns the ending of each translated message or fragment, by its index.
 fn endings_of(
   translated: [Translated],
   spellings: Map<List<u8>, List<Span>>,
@@ -196,7 +221,8 @@ fn endings_of(
   endings
 }
 
-// Returns the code that goes just before a translated message's display call.
+// Returns the code that goes just before a translated message's display call, or that makes a
+// translated fragment.
 fn ending(
   translated: Translated,
   spellings: Map<List<u8>, List<Span>>,
@@ -238,7 +264,11 @@ fn ending(
     }
   }
 
-  if items.is_empty() { items.push(:text(empty_text)) }
+  // A fragment has to be a string, even if it's only a blank that holds a number.
+  if items.is_empty() or (translated.message.kind == :fragment and items is [:value(_)]) {
+    items.push(:text(empty_text))
+  }
+
   arrange.code_for(items, value_count)
 }
 
@@ -247,6 +277,8 @@ type Plan {
   widths: Widths,
   // Where each span of the original text that's still used has gone.
   moved: Map<Span, Span>,
+  // The original text of each translated fragment that one `text` makes.
+  reworded: Map<Value, Span>,
   endings: Map<Size, List<Instruction>>,
 }
   claim every _, code in @endings {
@@ -265,15 +297,27 @@ fn Plan.replace(self, original: Instruction, index: Size) -> List<Instruction> {
 
   match original {
     :text(_) | :plain(:join) if @widths.is_removed(index) => []
-    :text(span) => [:text(@moved.get(span) else panic("all text that isn't removed is kept"))]
+    :text(_) | :plain(:join) if @endings.get(index) is some(code) => code
+    :text(span) => [:text(@kept(span))]
     :roll(_) if @traced.operands[index] is some(values) => {
       (width, passed) = (@widths.of(values[0]), @widths.total(values[1..]))
       if width + passed > stack_size { fail NoRoom.on_stack(index) }
       arrange.code_to_roll(width, passed)
     }
     :plain(:show) if @endings.get(index) is some(before) => before + [original]
+
+    // A fragment's translation only fills blanks, so whatever has it as its own words gets them
+    // back.
+    :plain(:join | :show) if @traced.operands[index] is some(values) => {
+      texts = values.map(value => @reworded.get(value).map(span => @kept(span)))
+      arrange.code_to_replace(texts) + [original]
+    }
     else => [original]
   }
+}
+
+fn Plan.kept(self, span: Span) -> Span {
+  @moved.get(span) else panic("all text that's still pushed is kept")
 }
 
 // Returns the new code, and the index in it at which each of the original's replacements starts,

@@ -1,5 +1,6 @@
 import random
 import ./assembly
+import ./machine
 import ./quoted
 import ./samples { translated_with }
 
@@ -78,8 +79,8 @@ test "words that a branch chooses fill their blank" {
     text "coin" load 0 jump_unless b text "" jump c  b: text "s"  c: join show
     text "coin" show halt
     """
-  expect shown(code, ["", "moneda"]) == "coins|moneda"
-  expect shown(code, [`{1}, pieza`, ""]) == "s, pieza|coin"
+  expect shown(code, ["", "", "", "moneda"]) == "coins|moneda"
+  expect shown(code, ["", "", `{1}, pieza`, ""]) == "s, pieza|coin"
 }
 
 test "a translation may have no words at all" {
@@ -151,4 +152,51 @@ test "blanks take no more code than they would by hand" {
   )
   expect translated_with(code, [translation]).size()
     == samples.load("{by_hand} show halt").program.size()
+}
+
+test "a translated fragment fills its blanks, even in a message that isn't translated" {
+  code = `text "lamp" store 0  text "A " load 0 join call say 1 drop halt  say: dup show ret`
+  expect shown(code, ["farol", "", ""]) == "A farol"
+  expect shown(code, ["farol", `¡Un {1}!`, ""]) == "¡Un farol!"
+  expect shown(code, [`{}`, `Un{1}`, ""]) == "Un"
+}
+
+test "a fragment's blanks change places, and are still calculated in the original order" {
+  code = `ask text " " join ask join store 0  load 0 show halt`
+  expect shown(code, [`{2} {1}`, ""], ["rojo", "coche"]) == "coche rojo"
+}
+
+test "text that's a fragment and another entry's own words follows each entry" {
+  (use, own_words) = each(
+    ("", "key"),
+    (`text "!" join`, "key!"),
+    (`text "A " roll 1 join`, "A key"),
+    ("dup join", "keykey"),
+  )
+  code = "text \"key\" dup store 0 {use} show  load 0 show halt"
+  expect shown(code, ["llave", "", ""]) == "{own_words}|llave"
+  expect shown(code, ["", "clave", ""]) == "clave|key"
+  expect shown(code, ["llave", "clave", ""]) == "clave|llave"
+}
+
+test "a fragment's own words stay too, and so do a message's that has none" {
+  code = `text "key" dup store 0 text "s" join store 1  load 1 show  load 0 show halt`
+  expect shown(code, ["llave", "", "", ""]) == "keys|llave"
+  expect shown(`text "" dup store 0 show  load 0 show halt`, ["vez", "", ""]) == "|vez"
+}
+
+test "a message that isn't translated needs no more of the stack, whatever its words are" {
+  code = `text "key" dup store 1 ` + "load 0 join ".repeat(70) + "show  load 1 show halt"
+  expect shown(code, ["llave", "", ""]) == "key" + "0".repeat(70) + "|llave"
+}
+
+test "a fragment is still a string, if it's only a blank that holds a number" {
+  code = `number 7 text " coins" join store 0  load 0 show  load 0 number 1 add halt`
+  expect shown(code, [`{1}`, ""]) fails machine.Fault.not_a_number
+}
+
+test "fragments share text with messages, and their original words are dropped" {
+  code = `text "the rusty key" dup store 0 text " is here" join show  load 0 show halt`
+  expect translated_with(code, ["la llave oxidada", "Ves la llave oxidada", ""]).text
+    == "Ves la llave oxidada".bytes
 }

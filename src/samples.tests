@@ -3,8 +3,8 @@ import random { Rng }
 import ./assembly
 import ./catalog
 import ./flow
+import ./fragments
 import ./machine { Machine }
-import ./messages
 import ./po
 import ./program { Loaded, Program }
 import ./quoted
@@ -16,11 +16,11 @@ pub fn load(code: Str) -> Loaded {
   program.decode(program.encode(assembly.parse("memory 65535 {code}")))
 }
 
-// Gives the messages these translations, in order. An empty one leaves its message as it is.
+// Gives the messages and fragments these translations, in order. An empty one changes nothing.
 pub fn translated_with(code: Str, translations: [Str]) -> Program {
   loaded = load(code)
   traced = flow.trace(loaded.program.code)
-  found = messages.find(loaded.program.code, traced)
+  found = fragments.with_messages(loaded.program.code, traced)
   var entries = ""
   for position, message in found {
     entries.add("msgctxt \"{loaded.addresses[message.index].hex(4)}\" ")

@@ -31,7 +31,7 @@ not_open:
 not_save:
   drop
   load 1  text "quit"  equal  jump_unless unknown
-  ; The ending of "turn" is chosen by a branch, so this message can't be traced.
+  ; The ending of "turn" is chosen by a branch, so each ending is a fragment.
   load 3  text " turn"  join
   load 3  number 1  equal  jump_unless many  text ""  jump counted
 many:

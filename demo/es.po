@@ -36,16 +36,27 @@ msgctxt "0095"
 msgid "saved your game."
 msgstr "Partida guardada."
 
+#. A fragment for 00bd
+msgctxt "00b2"
+msgid ""
+msgstr "turno"
+
+#. A fragment for 00bd
+msgctxt "00b8"
+msgid "s"
+msgstr "turnos"
+
+#. {1} is variable 3
+#. {2} is one of several values
+msgctxt "00bd"
+msgid "{1} turn{2}"
+msgstr "{1} {2}"
+
 #. {1} is variable 1
 #. {2} is variable 0
 msgctxt "00d3"
 msgid "I don't know \"{1}\", {2}."
 msgstr "{2}, no entiendo «{1}»."
-
-# The message at 00bd is left alone, as some of its words depend on a branch or a loop.
-#   "{1} turn{2}"
-#   {1} is variable 3
-#   {2} is one of several values
 
 # These stay as they are wherever they're compared or name a file:
 #   "take"

@@ -191,8 +191,8 @@ test "the demo plays in Spanish, with its English commands" with scenarios {
     write_file("es.po", cellar_catalog)
     expect run_command("assemble cellar.tasm -o cellar.tale") == CommandResult {}
     expect run_command("translate cellar.tale es.po -o es.tale").stderr
-      == "Messages: 8 translated, 1 still to do, 0 left alone.\n"
-        + "Fragments: 0 translated, 2 still to do, 0 left alone.\nMemory: 477 of 512 bytes.\n"
+      == "Messages: 9 translated, 0 still to do, 0 left alone.\n"
+        + "Fragments: 2 translated, 0 still to do, 0 left alone.\nMemory: 480 of 512 bytes.\n"
 
     played = run_command("run es.tale", input: "Inés\ntake\ntake\nopen\nsave\ncoger\nquit\n")
     expect played.stdout.lines().filter(line => not line.starts_with("Escribe take")) == [
@@ -204,7 +204,7 @@ test "the demo plays in Spanish, with its English commands" with scenarios {
       "La trampilla de hierro está cerrada con llave por el otro lado.",
       "Partida guardada.",
       "Inés, no entiendo «coger».",
-      "2 turns",
+      "2 turnos",
     ]
   })
 }
@@ -387,5 +387,258 @@ test "a message that's translated to its own words still fits a full memory" wit
     expect run_command("assemble full.tasm -o full.tale") == CommandResult {}
     expect run_command("translate full.tale en.po -o en.tale").stderr
       == "Messages: 1 translated, 0 still to do, 0 left alone.\nMemory: 14 of 14 bytes.\n"
+  })
+}
+
+const door = """
+  memory 600
+  ; Variables: 0 the thing, 1 the knocks, 2 the password.
+    text "lamp"  store 0
+    text "plugh"  store 2
+    text "It is dark."  call say 1  drop
+  turn:
+    text "You see the "  call color 0  join  load 0  join  text "."  join  call say 1  drop
+    load 1  number 1  add  store 1
+    text "You knock "  load 1  join  text " time"  join
+    load 1  number 1  equal  jump_unless many  text ""  jump counted
+  many:
+    text "s"
+  counted:
+    join  text "."  join  show
+    text "Say "  load 2  join  text "."  join  show
+    text "The door, at knock "  load 1  join
+    ask  load 2  equal  jump_unless shut
+    text ", opens."  join  show
+    text "diary"  text "Knocks: "  load 1  join  write_file
+    text "diary"  read_file  show
+    halt
+  shut:
+    text ", stays shut."  join  show
+    text "key"  dup  store 0  text " found!"  join  show
+    call color 0  load 0  join  show
+    jump turn
+  say:
+    show  number 0  ret
+  color:
+    text "red "  ret
+  """
+
+const door_listing = """
+  # Write each translation after msgstr, or leave it empty to keep the original.
+  # Use each blank, such as \{1}, exactly once and in any order. Write a brace twice.
+  # Write \{} for a translation that has no words at all.
+  msgid ""
+  msgstr "Content-Type: text/plain; charset=UTF-8\\n"
+
+  #. A fragment for 0025, 00a5
+  msgctxt "0000"
+  msgid "lamp"
+  msgstr ""
+
+  #. A fragment for 00a9
+  msgctxt "000c"
+  msgid "It is dark."
+  msgstr ""
+
+  #. A fragment for 00a9
+  #. \{1} is the result of the routine at 00ae
+  #. \{2} is variable 0
+  msgctxt "0025"
+  msgid "You see the \{1}\{2}."
+  msgstr ""
+
+  #. A fragment for 0057
+  msgctxt "0047"
+  msgid ""
+  msgstr ""
+
+  #. A fragment for 0057
+  msgctxt "004d"
+  msgid "s"
+  msgstr ""
+
+  #. \{1} is variable 1
+  #. \{2} is one of several values
+  msgctxt "0057"
+  msgid "You knock \{1} time\{2}."
+  msgstr ""
+
+  #. \{1} is variable 2
+  msgctxt "0064"
+  msgid "Say \{1}."
+  msgstr ""
+
+  #. A fragment for 0077, 0090
+  #. \{1} is variable 1
+  msgctxt "006b"
+  msgid "The door, at knock \{1}"
+  msgstr ""
+
+  #. \{1} is the string that's joined at 006b
+  msgctxt "0077"
+  msgid "\{1}, opens."
+  msgstr ""
+
+  #. \{1} is the string that's joined at 006b
+  msgctxt "0090"
+  msgid "\{1}, stays shut."
+  msgstr ""
+
+  #. A fragment for 0025, 00a5
+  msgctxt "0091"
+  msgid "key"
+  msgstr ""
+
+  msgctxt "009d"
+  msgid "key found!"
+  msgstr ""
+
+  #. \{1} is the result of the routine at 00ae
+  #. \{2} is variable 0
+  msgctxt "00a5"
+  msgid "\{1}\{2}"
+  msgstr ""
+
+  #. A fragment for 0025, 00a5
+  msgctxt "00ae"
+  msgid "red "
+  msgstr ""
+
+  # The fragment at 0006 is left alone, as it may be compared or saved, or name a file.
+  #   "plugh"
+
+  # The fragment at 0082 is left alone, as it may be compared or saved, or name a file.
+  #   "Knocks: \{1}"
+  #   \{1} is variable 1
+
+  # The message at 0089 is left alone, as it only shows values that come from elsewhere.
+  #   "\{1}"
+  #   \{1} is what a file holds
+
+  # The message at 00a9 is left alone, as it only shows values that come from elsewhere.
+  #   "\{1}"
+  #   \{1} is an argument of this routine
+
+  # These stay as they are wherever they're compared or name a file:
+  #   "plugh"
+  #   "diary"
+
+  """
+
+const door_catalog = """
+  msgctxt "0000" msgid "lamp" msgstr "lámpara"
+  msgctxt "000c" msgid "It is dark." msgstr "Está oscuro."
+  msgctxt "0025" msgid "You see the \{1}\{2}." msgstr "Ves la \{2}\{1}."
+  msgctxt "0047" msgid "" msgstr "vez"
+  msgctxt "004d" msgid "s" msgstr "veces"
+  msgctxt "0057" msgid "You knock \{1} time\{2}." msgstr "Llamas \{1} \{2}."
+  msgctxt "0064" msgid "Say \{1}." msgstr "Di \{1}."
+  msgctxt "006b" msgid "The door, at knock \{1}" msgstr "Tras el golpe \{1}, la puerta"
+  msgctxt "0077" msgid "\{1}, opens." msgstr "¡\{1} se abre!"
+  msgctxt "0090" msgid "\{1}, stays shut." msgstr "\{1} sigue cerrada."
+  msgctxt "0091" msgid "key" msgstr "llave"
+  msgctxt "009d" msgid "key found!" msgstr "¡Has encontrado una llave!"
+  msgctxt "00a5" msgid "\{1}\{2}" msgstr "\{2}\{1}"
+  msgctxt "00ae" msgid "red " msgstr " roja"
+  """
+
+// Starts with door.tale, and es.po that has this catalog.
+fn with_door(entries: Str, scene: fn()) {
+  with_tool(() => {
+    write_file("door.tasm", door)
+    write_file("es.po", entries)
+    expect run_command("assemble door.tasm -o door.tale") == CommandResult {}
+    scene()
+  })
+}
+
+const translate_door = "translate door.tale es.po -o es.tale"
+
+test "a game's fragments are listed among its messages" with scenarios {
+  with_door("", () => {
+    expect run_command("list door.tale") == CommandResult {
+      stdout: door_listing,
+      stderr: "Messages: 6 traced, 2 left alone.\nFragments: 8 traced, 2 left alone.\n",
+    }
+  })
+}
+
+test "a game plays with its fragments translated, but for its password and its diary"
+    with scenarios {
+  with_door(door_catalog, () => {
+    expect run_command(translate_door).stderr.starts_with(
+      "Messages: 6 translated, 0 still to do, 2 left alone.\n"
+        + "Fragments: 8 translated, 0 still to do, 2 left alone.\nMemory: "
+    )
+
+    expect run_command("run es.tale", input: "no\nplugh\n").stdout.lines() == [
+      "Está oscuro.",
+      "Ves la lámpara roja.",
+      "Llamas 1 vez.",
+      "Di plugh.",
+      "Tras el golpe 1, la puerta sigue cerrada.",
+      "¡Has encontrado una llave!",
+      "llave roja",
+      "Ves la llave roja.",
+      "Llamas 2 veces.",
+      "Di plugh.",
+      "¡Tras el golpe 2, la puerta se abre!",
+      "Knocks: 2",
+    ]
+  })
+}
+
+test "a catalog from before there were fragments plays as it did" with scenarios {
+  with_door(`msgctxt "009d" msgid "key found!" msgstr "¡Una llave!"`, () => {
+    expect run_command(translate_door).exit_code == 0
+    expect run_command("run es.tale", input: "no\nplugh\n").stdout
+      == run_command("run door.tale", input: "no\nplugh\n").stdout
+        .replace("key found!", "¡Una llave!")
+  })
+}
+
+const some_of_door = """
+  msgctxt "004d" msgid "s" msgstr "\{}"
+  msgctxt "0091" msgid "key" msgstr "llave"
+  msgctxt "00ae" msgid "red " msgstr "\{}"
+  """
+
+test "a game plays with only some of its fragments translated" with scenarios {
+  with_door(some_of_door, () => {
+    expect run_command(translate_door).stderr
+      .contains("\nFragments: 3 translated, 5 still to do, 2 left alone.\n")
+    expect run_command("run es.tale", input: "no\nplugh\n").stdout.lines() == [
+      "It is dark.",
+      "You see the lamp.",
+      "You knock 1 time.",
+      "Say plugh.",
+      "The door, at knock 1, stays shut.",
+      "key found!",
+      "llave",
+      "You see the llave.",
+      "You knock 2 time.",
+      "Say plugh.",
+      "The door, at knock 2, opens.",
+      "Knocks: 2",
+    ]
+  })
+}
+
+test "a fragment's entry is refused if it's left alone, or as a message's would be" with scenarios {
+  (entry, reason) = each(
+    (
+      `msgctxt "0006" msgid "plugh" msgstr "ábrete"`,
+      "this fragment may be compared or saved, or name a file, so it can't be translated",
+    ),
+    (`msgctxt "006b" msgid "The door, at knock {1}" msgstr "{}"`, `the blank {1} is missing`),
+    (
+      `msgctxt "0047" msgid "s" msgstr "vez"`,
+      "msgid isn't the message that the program has at this address",
+    ),
+  )
+  with_door(entry, () => {
+    expect run_command(translate_door)
+      == refused("es.po:1: {reason}\nreword: the catalog has mistakes, so nothing was written")
+    expect read_file_bytes("es.tale") is none
   })
 }

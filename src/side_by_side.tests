@@ -1,16 +1,18 @@
 // Translates tangled random programs, and runs each beside its original.
 //
-// The two have to make the same calculations on the same operands. At a translated message, the
-// values that fill the original's template to give what it shows have to fill the translation to
-// give what the other shows. And each operand has to come from where the tracer said that it would.
+// The two have to make the same calculations, comparisons and branches on the same operands, and
+// keep the same files. As the original runs, each value is also worked out in the translator's
+// words, and that's what the other has to show, store, pass and return. And each operand has to
+// come from where the tracer said that it would.
 import random { Rng }
 import ./catalog
 import ./flow { Flow }
+import ./fragments
 import ./instruction { Instruction }
 import ./machine { Machine }
 import ./messages { Message }
 import ./po
-import ./program
+import ./program { Program }
 import ./quoted
 import ./smallest
 import ./samples { pick }
@@ -19,6 +21,7 @@ import ./template { Piece }
 
 // Blanks may come first, last and side by side.
 fn random_translation(edit rng: Rng, blank_count: Size) -> List<Piece> {
+  if blank_count == 0 and rng.below(8) == 0 { return [] }
   var order = List.filled_by(blank_count, at => Size(at + 1)), pieces = List<Piece>()
   rng.shuffle(edit order)
   phrases: List<Text> = ["¡", "el farol ", "pesa demasiado para ti", "ñ".repeat(200)]
@@ -51,26 +54,59 @@ fn filled_in(pieces: [Piece], values: [List<u8>]) -> List<u8> {
   })
 }
 
+// A value in the original's words, and in the translator's.
+data Twin { original: machine.Value, translated: machine.Value }
+
 // What has been seen of one call of a routine, as the original runs.
 type Frame {
   // Where each value on its stack really came from.
   origins: List<flow.Value> = [],
+  // Each value on its stack, in the translator's words.
+  translated: List<machine.Value> = [],
   // The operands that each instruction last had.
-  taken: Map<Size, List<machine.Value>> = Map(),
+  taken: Map<Size, List<Twin>> = Map(),
 }
 
-// Returns the values of the blanks that went into a message's display call or one of its joins.
-fn Frame.blanks(self, index: Size, message: Message, traced: Flow) -> List<List<u8>> {
-  var values = List<List<u8>>()
+fn Frame.operands(self, index: Size) -> [Twin] { @taken.get(index) else panic("it has run") }
+
+// Returns the values of the blanks that went into a message or a fragment at this instruction.
+fn Frame.blanks(self, index: Size, message: Message, traced: Flow) -> List<Twin> {
+  var values = List<Twin>()
   for position, operand in traced.operands_of(index) {
     if operand is :made(maker) and message.joins.has(maker) {
       values.append(@blanks(maker, message, traced))
     } else if message.parts.has(:blank(operand)) {
-      values.push(as_shown((@taken.get(index) else panic("it has run"))[position]))
+      values.push(@operands(index)[position])
     }
   }
 
   values
+}
+
+// Returns what a `text`, a `join` or a `show` should give, in the translator's words.
+fn Frame.reworded(
+  self,
+  index: Size,
+  source: Program,
+  traced: Flow,
+  translations: Map<Size, (Message, List<Piece>)>,
+) -> List<u8> {
+  pushed = if source.code[index] is :text(span) { copy source.text_at(span) } else { [] }
+  if translations.get(index) is some((message, pieces)) {
+    blanks = @blanks(index, message, traced)
+    expect filled_in(message.template(source), blanks.map(blank => as_shown(blank.original)))
+      == pushed + @operands(index).flat_map(operand => as_shown(operand.original))
+    return filled_in(pieces, blanks.map(blank => as_shown(blank.translated)))
+  }
+
+  // Its own words stay, even if they're a translated fragment too.
+  var words = pushed
+  for position, operand in @operands(index) {
+    is_own = traced.operands_of(index)[position] is :made(maker) and source.code[maker] is :text(_)
+    words.append(as_shown(if is_own { operand.original } else { operand.translated }))
+  }
+
+  words
 }
 
 // Whether the tracer allows that a value which came from `origin` is the one that it calls `named`.
@@ -100,32 +136,38 @@ fn Frame.watch(edit self, step: Instruction, player: Machine, traced: Flow) {
     expect may_be(origin, named[position], traced)
   }
 
-  @taken[player.next] = player.stack.last_items(named.size)
+  (originals, translated) =
+    (player.stack.last_items(named.size), @translated.last_items(named.size))
+  @taken[player.next] =
+    List.filled_by(named.size, at => Twin { original: originals[at], translated: translated[at] })
   apply(step, edit @origins, :made(player.next))
 }
 
 fn only_arranges(step: Instruction) -> Bool { step is :text(_) | :roll(_) | :plain(:join | :drop) }
 
 // A translated string's length differs, so it wouldn't reach the machine's limit at the same time.
-fn is_near_a_limit(player: Machine) -> Bool {
-  player.stack.any(value => value is :string(bytes) and bytes.size > 10_000)
+fn is_near_a_limit(stack: [machine.Value]) -> Bool {
+  stack.sum(value => if value is :string(bytes) { bytes.size } else { 0 }) > 30_000
 }
 
-// Returns how many translated messages with reordered blanks were shown.
-fn compare(seed: u64) -> Int {
+// How often a run came to each thing that's hard to get right.
+data Tally { reordered: Int = 0, fragments_shown: Int = 0, own_words_kept: Int = 0 }
+
+fn compare(seed: u64, has_fragments: Bool) -> Tally {
   var rng = random.new(seed)
-  loaded = program.decode(program.encode(random_program(edit rng)))
+  loaded = program.decode(program.encode(random_program(edit rng, has_fragments)))
   source = loaded.program
   traced = flow.trace(source.code)
-  found = messages.find(source.code, traced)
+  found = fragments.with_messages(source.code, traced)
 
   var translations = Map<Size, (Message, List<Piece>)>(), entries = ""
   for message in found {
     if message.obstacle is not none or rng.below(5) == 0 { continue }
     pieces = random_translation(edit rng, message.blanks().size)
+    wording = if pieces.is_empty() { copy `{}`.bytes } else { template.write(pieces) }
     entries.add("msgctxt \"{loaded.addresses[message.index].hex(4)}\" ")
     entries.add("msgid {po.quote(template.write(message.template(source)))} ")
-    entries.add("msgstr {po.quote(template.write(pieces))}\n")
+    entries.add("msgstr {po.quote(wording)}\n")
     translations[message.index] = (message, pieces)
   }
 
@@ -133,34 +175,58 @@ fn compare(seed: u64) -> Int {
   translated = program.decode(program.encode(rewritten)).program
 
   // So few steps can't nest calls too deeply.
-  var before = Machine(), after = Machine(), frames: List<Frame> = [Frame {}], reordered = 0
+  var before = Machine(), after = Machine(), frames: List<Frame> = [Frame {}], tally = Tally {}
+  var variables = copy before.variables
   for _ in 0..250 {
-    if is_near_a_limit(before) { break }
     index = before.next
     step = source.code[index]
-    frames[frames.size - 1].watch(step, before, traced)
+    edit frame = frames[frames.size - 1]
+    if is_near_a_limit(before.stack) or is_near_a_limit(frame.translated) { break }
+    frame.watch(step, before, traced)
+    operands = frame.translated.split_off(frame.translated.size - pops_and_pushes(step).0)
+    if step is :plain(:join | :show) and not translations.has(index) {
+      tally.own_words_kept += traced.operands_of(index).count(value => {
+        value is :made(maker) and source.code[maker] is :text(_) and translations.has(maker)
+      })
+    }
+
     if only_arranges(step) {
       _ = before.step(source)
+      if step is :roll(_) { frame.translated.append(operands[1..] + operands[..1]) }
+      if step is :text(_) | :plain(:join) {
+        frame.translated.push(:string(frame.reworded(index, source, traced, translations)))
+      }
+
       continue
     }
 
     while only_arranges(translated.code[after.next]) { _ = after.step(translated) }
     expect translated.code[after.next].with_target(0) == step.with_target(0)
-    if translations.get(index) is some((message, pieces)) {
-      values = frames[frames.size - 1].blanks(index, message, traced)
-      expect before.step(source) == :shows(filled_in(message.template(source), values))
-      expect after.step(translated) == :shows(filled_in(pieces, values))
-      reordered += Int(is_reordered(pieces))
+    if step == :plain(:show) {
+      expect after.step(translated) == :shows(frame.reworded(index, source, traced, translations))
+      _ = before.step(source)
+      if translations.get(index) is some((message, pieces)) {
+        tally.reordered += Int(is_reordered(pieces))
+        tally.fragments_shown += frame.blanks(index, message, traced)
+          .count(blank => blank.translated != blank.original)
+      }
+
       continue
     }
 
-    (operand_count, _) = pops_and_pushes(step)
-    expect after.stack.last_items(operand_count) == before.stack.last_items(operand_count)
+    expect after.stack.last_items(operands.size) == operands
 
     // A jump may bring a string to where the path that falls through has a number.
-    event = before.step(source) catch :not_a_number { break }
+    originals = copy before.stack.last_items(operands.size)
+    event = before.step(source) catch :not_a_number {
+      expect after.step(translated) fails :not_a_number
+      break
+    }
+
+    if step is not :store(_) | :call(_, _) | :plain(:dup | :ret) { expect operands == originals }
     expect after.step(translated) == event
-    expect before.variables == after.variables and before.files == after.files
+    if step is :store(variable) { variables[variable] = operands[0] }
+    expect after.variables == variables and before.files == after.files
     if event is some(:halts) { break }
     if event is some(:asks) {
       line = if rng.below(2) == 0 { "a" } else { "<{rng.below(1000)}>" }
@@ -168,24 +234,40 @@ fn compare(seed: u64) -> Int {
       after.answer(line.bytes)
     }
 
-    if step is :call(target, count) {
-      frames.push(Frame {
+    match step {
+      :load(variable) => frame.translated.push(variables[variable])
+      :plain(:dup) => frame.translated.grow_by(2, operands[0])
+      :call(target, count) => frames.push(Frame {
         origins: List.filled_by(count, slot => flow.Value.argument(target, slot)),
+        translated: operands,
       })
+      :plain(:ret) => {
+        frames.pop()
+        frames[frames.size - 1].translated.append(operands)
+      }
+      else => frame.translated.extend(before.stack.last_items(pops_and_pushes(step).1))
     }
-
-    if step is :plain(:ret) { frames.pop() }
   }
 
-  reordered
+  tally
 }
 
-test "a translated program does what its original does, in other words" (seed: u64) {
-  _ = compare(seed)
+test "a translated program does what its original does, in other words" (
+  seed: u64,
+  has_fragments: Bool,
+) {
+  _ = compare(seed, has_fragments)
 }
 
 test "3,000 programs agree, and many of them show reordered blanks" {
   set_time_limit(120s)
-  counts = List.filled_by(3000, seed => compare(u64(seed)))
-  expect counts.count(count => count != 0) >= 600
+  tallies = List.filled_by(3000, seed => compare(u64(seed), has_fragments: false))
+  expect tallies.count(tally => tally.reordered != 0) >= 600
+}
+
+test "2,000 programs of fragments agree, and many show them, or keep them as their own words" {
+  set_time_limit(120s)
+  tallies = List.filled_by(2000, seed => compare(u64(seed), has_fragments: true))
+  expect tallies.count(tally => tally.fragments_shown != 0) >= 400
+  expect tallies.count(tally => tally.own_words_kept != 0) >= 200
 }

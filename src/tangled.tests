@@ -12,7 +12,7 @@ const long_text_size = 1000
 const max_parts = 60
 
 // A deep program has no `jump` or `ret`, so the path that falls through it bounds its parts.
-data Shape { is_deep: Bool, has_long_text: Bool }
+data Shape { is_deep: Bool, has_long_text: Bool, has_fragments: Bool }
 
 // What the path that falls through has in one slot of the stack.
 data Slot { is_number: Bool = false, part_count: Int = 1 }
@@ -22,11 +22,29 @@ fn random_text(edit rng: Rng, shape: Shape) -> Instruction {
   :text(Span { offset: rng.below(offsets), size: u8(rng.below(sizes)) })
 }
 
+// These leave one more value on the stack at most.
+fn steps_for_a_fragment(edit rng: Rng, depth: Size, shape: Shape) -> List<Instruction> {
+  text = random_text(edit rng, shape)
+  variable = u8(3 + rng.below(6))
+  match rng.below(8) {
+    0 => [text, :store(variable)]
+    1 => [text, :plain(:dup), :store(variable)]
+    2 => [text, :call(0, 1)]
+    3 if depth > 0 => [text, :plain(:join), :store(variable)]
+    4 => [:load(variable), text, :plain(:join), :plain(:show)]
+    else => [:load(variable)]
+  }
+}
+
 // Returns a few instructions that suit this stack. Their targets are chosen later. Variable 2 only
 // holds numbers.
 fn random_steps(edit rng: Rng, stack: [Slot], shape: Shape) -> List<Instruction> {
   depth = stack.size
   has_room = if shape.is_deep { stack.sum(slot => slot.part_count) < max_parts } else { depth < 7 }
+  if shape.has_fragments and has_room and rng.below(5) == 0 {
+    return steps_for_a_fragment(edit rng, depth, shape)
+  }
+
   has_number = stack.last()?.is_number == true
   letter_a = Instruction.text(Span { offset: 0, size: 1 })
   arithmetic = Instruction.plain(pick(edit rng, [Op.add, :subtract, :multiply, :less]))
@@ -84,8 +102,9 @@ pub fn apply<T: Plain>(step: Instruction, edit stack: List<T>, made: T) {
   }
 }
 
-pub fn random_program(edit rng: Rng) -> Program {
-  shape = Shape { is_deep: rng.below(4) == 0, has_long_text: rng.below(4) == 0 }
+// With `has_fragments`, much more of its text is stored, passed and copied.
+pub fn random_program(edit rng: Rng, has_fragments: Bool = false) -> Program {
+  shape = Shape { is_deep: rng.below(4) == 0, has_long_text: rng.below(4) == 0, has_fragments }
   var code = List<Instruction>(), depths: List<Int> = [0], starts = List<Size>()
   var stack = List<Slot>()
   for _ in 0..pick(edit rng, [30, 80, 200]) {

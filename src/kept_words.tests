@@ -1,9 +1,9 @@
 // Runs tangled programs with a note of the text that each value was made from. The catalog has to
-// list all the text that's really compared, or names a file.
+// list all the text that's really compared, or names a file, and all that's really shown.
 import random
+import ./fragments
 import ./listing
 import ./machine { Machine }
-import ./messages
 import ./po
 import ./program { Program }
 import ./tangled { pops_and_pushes, random_program }
@@ -15,6 +15,7 @@ type Shadow {
   variables: List<Set<Text>> = List.filled(256, Set<Text>()),
   files: Map<List<u8>, Set<Text>> = Map(),
   keys: Set<Text> = Set(),
+  shown: Set<Text> = Set(),
 }
 
 fn file_name(value: machine.Value) -> List<u8> {
@@ -31,6 +32,7 @@ fn Shadow.step(edit self, step: Instruction, player: Machine, source: Program) {
   taken = @stack.split_off(@stack.size - pops)
   if step == :plain(:equal) { @keys.add_all(taken[1]) }
   if step is :plain(:equal | :read_file | :write_file) { @keys.add_all(taken[0]) }
+  if step == :plain(:show) { @shown.add_all(taken[0]) }
   match step {
     :text(span) if span.size > 0 => @stack.push(Set.of([po.quote(source.text_at(span))]))
     :plain(:join) => @stack.push(taken[0].union(taken[1]))
@@ -47,9 +49,9 @@ fn Shadow.step(edit self, step: Instruction, player: Machine, source: Program) {
 }
 
 // Returns how many words were compared or named a file.
-fn check_program(seed: u64) -> Int {
+fn check_program(seed: u64, has_fragments: Bool = false) -> Int {
   var rng = random.new(seed)
-  loaded = program.decode(program.encode(random_program(edit rng)))
+  loaded = program.decode(program.encode(random_program(edit rng, has_fragments)))
   source = loaded.program
   var player = Machine(), shadow = Shadow {}
   for _ in 0..250 {
@@ -60,9 +62,18 @@ fn check_program(seed: u64) -> Int {
   }
 
   traced = flow.trace(source.code)
-  printed = listing.write(loaded, traced, messages.find(source.code, traced))
+  printed = listing.write(loaded, traced, fragments.with_messages(source.code, traced))
   listed = printed.cut_text("\n# These stay as they are").1 else ""
   for word in shadow.keys { expect listed.contains("\n#   {word}\n") }
+
+  templates = printed.cut_text("\n# These stay as they are").0
+    .lines()
+    .filter(line => line.starts_with("msgid ") or line.starts_with(`#   "`))
+  for word in shadow.shown {
+    written = word[1..word.size - 1].replace(`{`, `{{`).replace(`}`, `}}`)
+    expect templates.any(line => line.contains(written))
+  }
+
   shadow.keys.size
 }
 
@@ -72,4 +83,9 @@ test "the catalog lists all text that a run compares, or names a file with" (see
 
 test "3,000 programs have their words listed, and many have several" {
   expect List.filled_by(3000, seed => check_program(u64(seed))).count(count => count > 2) >= 400
+}
+
+test "the catalog has all the words that 2,000 programs of fragments show" {
+  set_time_limit(120s)
+  for seed in 0..2000 { _ = check_program(u64(seed), has_fragments: true) }
 }

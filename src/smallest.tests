@@ -1,25 +1,26 @@
 import random
-import ./messages
+import ./fragments
 import ./po
 import ./samples
 import ./tangled { random_program }
 import ./template
 
-// Returns how many messages were given their own words.
-fn check_own_words(seed: u64) -> Int {
+// Returns how many messages and fragments were given their own words.
+fn check_own_words(seed: u64, has_fragments: Bool = false) -> Int {
   var rng = random.new(seed)
-  file = program.encode(random_program(edit rng))
+  file = program.encode(random_program(edit rng, has_fragments))
   loaded = program.decode(file)
   traced = flow.trace(loaded.program.code)
-  found = messages.find(loaded.program.code, traced)
+  found = fragments.with_messages(loaded.program.code, traced)
 
   var entries = ""
   chance = samples.pick(edit rng, [0.0, 0.5, 1.0, 1.0])
   for message in found {
     if message.obstacle is none and rng.chance(chance) {
       words = po.quote(template.write(message.template(loaded.program)))
+      translation: Text = if words == `""` { `"{}"` } else { words }
       entries.add("msgctxt \"{loaded.addresses[message.index].hex(4)}\" ")
-      entries.add("msgid {words} msgstr {words}\n")
+      entries.add("msgid {words} msgstr {translation}\n")
     }
   }
 
@@ -28,8 +29,11 @@ fn check_own_words(seed: u64) -> Int {
   accepted.size
 }
 
-test "a catalog that changes no words never makes a program larger" (seed: u64) {
-  _ = check_own_words(seed)
+test "a catalog that changes no words never makes a program larger" (
+  seed: u64,
+  has_fragments: Bool,
+) {
+  _ = check_own_words(seed, has_fragments)
 }
 
 test "2,000 programs grow no larger, and many have their own words several times" {

@@ -80,12 +80,14 @@ pub fn translate(
 
   widths = after_translating(translated, source.code, traced)
   reworded = reworded_text(translated, source.code)
+  spent = spent_text(translated, source.code, traced, widths)
   var text = Pool()
-  moved = text.keep(source.text, kept_spans(source.code, traced, translated, widths, reworded))
+  moved =
+    text.keep(source.text, kept_spans(source.code, traced, translated, widths, reworded, spent))
   spellings = spell_words(translated, sharing, edit text)
 
   endings = endings_of(translated, spellings, proof_only(text.bytes))
-  plan = Plan { traced, widths, moved, reworded, endings }
+  plan = Plan { traced, widths, moved, reworded, spent, endings }
   (replaced, starts) = plan.replace_all(source.code)
   code = repair_targets(replaced, starts)
   proof outline_is_kept(source.code, replaced, starts, code)
@@ -136,6 +138,40 @@ fn reworded_text(translated: [Translated], code: [Instruction]) -> Map<Value, Sp
   reworded
 }
 
+fn indexes_of(translated: [Translated]) -> Set<Size> {
+  Set.of(translated.map(each => each.message.index))
+}
+
+// Returns the shared scraps that only go to translations, which drop them. They still have to be
+// pushed, but they needn't have any words.
+fn spent_text(
+  translated: [Translated],
+  code: [Instruction],
+  traced: Flow,
+  widths: Widths,
+) -> Set<Value> {
+  var spent = Set<Value>()
+  for each in translated {
+    for part in each.message.parts {
+      if part is :shared_scrap(index, _) { spent.add(:made(index)) }
+    }
+  }
+
+  for merge in traced.merges { spent.swap_remove(merge.0) }
+
+  replaced = indexes_of(translated)
+  for index, each in code {
+    if each is :roll(_) | :plain(:dup | :drop) or widths.is_removed(index) or replaced.has(index) {
+      continue
+    }
+
+    operands = traced.operands[index] else continue
+    for value in operands { spent.swap_remove(value) }
+  }
+
+  spent
+}
+
 // Returns the spans of the original text that the new code still pushes.
 fn kept_spans(
   code: [Instruction],
@@ -143,12 +179,13 @@ fn kept_spans(
   translated: [Translated],
   widths: Widths,
   reworded: Map<Value, Span>,
+  spent: Set<Value>,
 ) -> List<Span> {
-  replaced = Set.of(translated.map(each => each.message.index))
+  replaced = indexes_of(translated)
   var spans = List<Span>()
   for index, each in code {
     if widths.is_removed(index) or replaced.has(index) { continue }
-    if each is :text(span) { spans.push(span) }
+    if each is :text(span) and not spent.has(:made(index)) { spans.push(span) }
     if each is :plain(:join | :show) and traced.operands[index] is some(values) {
       spans.append(values.filter_map(value => reworded.get(value)))
     }
@@ -279,6 +316,7 @@ type Plan {
   moved: Map<Span, Span>,
   // The original text of each translated fragment that one `text` makes.
   reworded: Map<Value, Span>,
+  spent: Set<Value>,
   endings: Map<Size, List<Instruction>>,
 }
   claim every _, code in @endings {
@@ -298,6 +336,7 @@ fn Plan.replace(self, original: Instruction, index: Size) -> List<Instruction> {
   match original {
     :text(_) | :plain(:join) if @widths.is_removed(index) => []
     :text(_) | :plain(:join) if @endings.get(index) is some(code) => code
+    :text(_) if @spent.has(:made(index)) => [:text(empty_text)]
     :text(span) => [:text(@kept(span))]
     :roll(_) if @traced.operands[index] is some(values) => {
       (width, passed) = (@widths.of(values[0]), @widths.total(values[1..]))

@@ -200,3 +200,14 @@ test "fragments share text with messages, and their original words are dropped" 
   expect translated_with(code, ["la llave oxidada", "Ves la llave oxidada", ""]).text
     == "Ves la llave oxidada".bytes
 }
+
+test "shared words are dropped once every place that they go to is translated" {
+  code = """
+    text "You " ask text "w" equal jump_unless b  text "win" join show halt
+    b: text "lose" join call say 1 halt  say: show halt
+    """
+  game = translated_with(code, ["Ganas", "Pierdes", ""])
+  expect samples.play(game, ["w"]) + samples.play(game, ["l"]) == ["Ganas", "Pierdes"]
+  expect not game.text.contains("You")
+  expect shown(code, ["", "Pierdes", ""], ["w"]) == "You win"
+}

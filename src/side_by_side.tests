@@ -54,6 +54,10 @@ fn filled_in(pieces: [Piece], values: [List<u8>]) -> List<u8> {
   })
 }
 
+fn is_text(value: flow.Value, source: Program) -> Bool {
+  value is :made(maker) and source.code[maker] is :text(_)
+}
+
 // A value in the original's words, and in the translator's.
 data Twin { original: machine.Value, translated: machine.Value }
 
@@ -102,7 +106,7 @@ fn Frame.reworded(
   // Its own words stay, even if they're a translated fragment too.
   var words = pushed
   for position, operand in @operands(index) {
-    is_own = traced.operands_of(index)[position] is :made(maker) and source.code[maker] is :text(_)
+    is_own = is_text(traced.operands_of(index)[position], source)
     words.append(as_shown(if is_own { operand.original } else { operand.translated }))
   }
 
@@ -214,7 +218,11 @@ fn compare(seed: u64, has_fragments: Bool) -> Tally {
       continue
     }
 
-    expect after.stack.last_items(operands.size) == operands
+    // Text that only goes to translations has no words left. Any other is compared where it's used.
+    is_spent = step == :plain(:dup)
+      and is_text(traced.operands_of(index)[0], source)
+      and after.stack.last() == :string([])
+    expect is_spent or after.stack.last_items(operands.size) == operands
 
     // A jump may bring a string to where the path that falls through has a number.
     originals = copy before.stack.last_items(operands.size)

@@ -91,3 +91,35 @@ BEGIN {
 "$PROGRAM" assemble prose.tasm -o prose.tale
 timeout 2 "$PROGRAM" translate prose.tale prose.po -o prose-es.tale
 "$PROGRAM" run prose-es.tale | cmp - expected
+
+# 1,400 rooms, each with a noun in a variable, a plural that a branch chooses, and a line that a
+# routine prints. Any noun may fill any room's line. It has two seconds to be listed, and two to be
+# translated.
+awk 'BEGIN {
+  print "memory 65535"
+  for (n = 1; n <= 1400; n++) {
+    print "text \"box " n "\" store 0 text \"You see the \" load 0 join"
+    print "number " (n % 2) " jump_unless many" n " text \"\" jump counted" n
+    print "many" n ": text \"es\" counted" n ": join text \" here.\" join call say 1 drop"
+    print (n % 2 ? "Una" : "Varias") " de caja " n > "expected"
+  }
+  print "halt  say: dup show ret"
+}' > rooms.tasm
+"$PROGRAM" assemble rooms.tasm -o rooms.tale
+timeout 2 "$PROGRAM" list rooms.tale > listed.po
+test "$(grep -c '^#\. A fragment for .* and others$' listed.po)" = 1400
+sed -e '/^msgstr ""$/d' -e '1,5d' -e '/^msgid/{p;s/^msgid/msgstr/;s/""/"Una"/;s/"es"/"Varias"/;s/box/caja/;s/You see.*\./{2} de {1}/;}' listed.po > rooms.po
+timeout 2 "$PROGRAM" translate rooms.tale rooms.po -o rooms-es.tale
+"$PROGRAM" run rooms-es.tale | cmp - expected
+
+# One line of 7,000 fragments, each of which fills the next.
+awk 'BEGIN {
+  print "memory 65535 text \"a\" store 0"
+  for (n = 1; n < 7000; n++) print "load 0 text \"a\" join store 0"
+  print "load 0 show halt"
+}' > nested.tasm
+"$PROGRAM" assemble nested.tasm -o nested.tale
+"$PROGRAM" list nested.tale | fill_in 's/a/be/' > nested.po
+"$PROGRAM" translate nested.tale nested.po -o nested-es.tale
+"$PROGRAM" run nested-es.tale > shown
+awk 'BEGIN { for (n = 0; n < 7000; n++) printf "be"; print "" }' | cmp - shown

@@ -63,12 +63,23 @@ pub fn code_to_roll(width: Size, passed: Size) -> List<Instruction> {
 pub fn code_to_replace(texts: [Span?]) -> List<Instruction> {
   require texts.size <= 2
 
+  claim replaces(result, texts)
+  claim every each in result { only_arranges(each) }
+
   match texts {
     [some(left), some(right)] => [:plain(:drop), :plain(:drop), :text(left), :text(right)]
     [some(left), none] => [:roll(1), :plain(:drop), :text(left), :roll(1)]
     [none, some(top)] | [some(top)] => [:plain(:drop), :text(top)]
     else => []
   }
+}
+
+pub spec fn replaces(code: [Instruction], texts: [Span?]) -> Bool {
+  after_running(code, singly(range_list(0, texts.size))) is some(stack)
+    and stack.size == texts.size
+    and every slot, text in texts {
+      stack[slot] == if text is some(span) { [Item.text(span)] } else { [Item.value(slot)] }
+    }
 }
 
 pub spec fn rolls(code: [Instruction], width: Int, passed: Int) -> Bool {

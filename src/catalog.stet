@@ -1,5 +1,8 @@
 // Checks a catalog that translators have filled in against the program's messages and fragments.
 import scan
+import ./flow { Flow }
+import ./fragments
+import ./instruction { Instruction }
 import ./machine { max_string_size }
 import ./messages { Message }
 import ./po
@@ -72,6 +75,13 @@ pub spec fn has_no_message_twice(translated: [Translated]) -> Bool {
     every earlier in 0..later {
       translated[earlier].message.index != translated[later].message.index
     }
+  }
+}
+
+// Whether no translated fragment may be compared, be saved or name a file.
+pub spec fn are_only_shown(translated: [Translated], code: [Instruction], traced: Flow) -> Bool {
+  every each in translated {
+    if each.message.kind == :fragment { fragments.is_only_shown(each.message.index, code, traced) }
   }
 }
 

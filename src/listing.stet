@@ -22,6 +22,12 @@ pub fn write(loaded: Loaded, traced: Flow, found: [Message]) -> Text {
     lists(result, message.kind, loaded.addresses[message.index], message.obstacle is none)
   }
 
+  claim if every index, each in loaded.program.code {
+    if each == :plain(:show) { fragments.has(found, :message, index) }
+  } {
+    lists_every_display_call(result, loaded)
+  }
+
   var entries = copy header, untraced = ""
   for at, message in found {
     invariant every done in found[..at] {

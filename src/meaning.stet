@@ -18,7 +18,8 @@ pub spec fn Changes.at(self, index: Int, rewritten: Program) -> [Instruction] {
   if start <= end <= rewritten.code.size { rewritten.code[start..end] } else { [] }
 }
 
-// Whether the message's parts are waiting at its display call, and are joined there as translated.
+// Whether the parts of a message or a fragment are waiting at its instruction, and are joined there
+// as translated. A message is then shown, and a fragment goes wherever the original went.
 pub spec fn Changes.show_translation(
   self,
   translated: Translated,
@@ -26,13 +27,16 @@ pub spec fn Changes.show_translation(
   rewritten: Program,
 ) -> Bool {
   code = @at(translated.message.index, rewritten)
-  has_its_parts_waiting(translated.message, @stand_ins, traced)
-    and code.last() == :plain(:show)
-    and joins_translation(code[..code.size - 1], translated, rewritten.text)
+  has_its_parts_waiting(translated.message, @stand_ins, traced) and match translated.message.kind {
+    :message => code.last() == :plain(:show)
+      and joins_translation(code[..code.size - 1], translated, rewritten.text)
+    :fragment => not @stand_ins.is_removed(:made(translated.message.index))
+      and joins_translation(code, translated, rewritten.text)
+  }
 }
 
-// Whether the new code has nothing but the replacements, and all that aren't translated display
-// calls do what their instructions did.
+// Whether the new code has nothing but the replacements, and all that aren't translated
+// do what their instructions did.
 pub spec fn Changes.keep_the_rest(
   self,
   source: Program,
@@ -65,11 +69,70 @@ pub spec fn Changes.keep_instruction(
   }
 
   match original {
+    :text(_) | :plain(:join | :show) if is_translated(index, translated) => true
     :text(span) => pushes_the_same(code, span, source, rewritten)
+      or (code is [:text(_)]
+        and is_only_dropped(:made(index), @stand_ins, translated, source.code, traced))
+    :plain(:join | :show) => code.last() == original
+      and restores_words(
+        code[..code.size - 1],
+        traced.operands_at(index),
+        translated,
+        source,
+        rewritten,
+      )
     :roll(_) if traced.operands.get(index) is some(some(values)) =>
       rolls_stand_ins(code, values, @stand_ins)
-    else => is_translated(index, translated) or code == [retargeted(original, @starts)]
+    else => code == [retargeted(original, @starts)]
   }
+}
+
+// Whether the value goes nowhere but to translations, which have words of their own in its place.
+pub spec fn is_only_dropped(
+  value: Value,
+  stand_ins: StandIns,
+  translated: [Translated],
+  code: [Instruction],
+  traced: Flow,
+) -> Bool {
+  (every merge in traced.merges { merge.0 != value }) and every index in 0..code.size {
+    if flow.taken_at(index, code, traced.operands).has(value) {
+      code[index] is :plain(:dup | :drop)
+        or stand_ins.is_removed(:made(index))
+        or is_translated(index, translated)
+    }
+  }
+}
+
+// The original's text, if the value is a translated fragment that one `text` makes.
+pub spec fn reworded_span(value: Value, translated: [Translated], code: [Instruction]) -> Span? {
+  if value is :made(index)
+      and is_translated(index, translated)
+      and code.get(index) is some(:text(span)) {
+    span
+  } else {
+    none
+  }
+}
+
+// Whether the code gives each such fragment among these top values its original words back, and
+// leaves the others.
+pub spec fn restores_words(
+  code: [Instruction],
+  values: [Value],
+  translated: [Translated],
+  source: Program,
+  rewritten: Program,
+) -> Bool {
+  arrange.after_running(code, arrange.singly(range_list(0, values.size))) is some(stack)
+    and stack.size == values.size
+    and every slot, value in values {
+      if reworded_span(value, translated, source.code) is some(span) {
+        stack[slot] is [:text(now)] and pushes_the_same([:text(now)], span, source, rewritten)
+      } else {
+        stack[slot] == [Item.value(slot)]
+      }
+    }
 }
 
 // Whether the starts divide all of the code into this many stretches.
@@ -141,7 +204,7 @@ pub spec fn is_translated(index: Int, translated: [Translated]) -> Bool {
   any each in translated { each.message.index == index }
 }
 
-// Whether a value that's removed only goes to a join that's removed, or a translated display call.
+// Whether a value that's removed only goes to a join that's removed, or to what's translated.
 // So nothing that's compared, names a file, is stored or is shown by another message is removed.
 pub spec fn leaves_the_rest(
   stand_ins: StandIns,
@@ -215,10 +278,12 @@ pub spec fn marks_of_item(item: Item, stack: [Part], text: [u8]) -> [Mark] {
 }
 
 // Whether the code turns a message's waiting parts into one string, which has the translator's
-// words, and each blank's own value where the translator put its number.
+// words, and each blank's own value where the translator put its number. A fragment is never a bare
+// blank, which might be a number.
 pub spec fn joins_translation(code: [Instruction], translated: Translated, text: [u8]) -> Bool {
   stack = waiting(translated.message.parts)
   arrange.after_running(code, arrange.singly(range_list(0, stack.size))) is some([items])
     and items.flat_map(item => marks_of_item(item, stack, text))
       == marks_of_pieces(translated.translation.pieces)
+    and (translated.message.kind == :message or items is not [:value(_)])
 }

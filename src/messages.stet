@@ -1,5 +1,6 @@
 // Traces the joins that lead to each display call, or to a fragment.
 import ./flow { Flow, Value }
+import ./fragments
 import ./instruction { Instruction, Span }
 import ./meaning
 import ./program { Program }
@@ -79,7 +80,7 @@ pub spec fn is_removable(value: Value, code: [Instruction], traced: Flow) -> Boo
     and not traced.is_shared(value)
 }
 
-spec fn Part.is_right(self, code: [Instruction], traced: Flow) -> Bool {
+pub spec fn Part.is_right(self, code: [Instruction], traced: Flow) -> Bool {
   match self {
     :scrap(index, span) => code.get(index) == :text(span) and not traced.is_shared(:made(index))
     :shared_scrap(index, span) => code.get(index) == :text(span) and traced.is_shared(:made(index))
@@ -96,9 +97,17 @@ pub spec fn unjoined(values: [Value], joins: [Size], traced: Flow) -> [Value] {
   before[..at] + traced.operands_at(last) + before[at + 1..]
 }
 
-// Whether the display call shows just these parts, in this order, put together by these joins.
+// Whether the instruction at this index is a display call, or makes a fragment.
+pub spec fn Kind.is_at(self, index: Size, code: [Instruction], traced: Flow) -> Bool {
+  match self {
+    :message => code.get(index) == :plain(:show)
+    :fragment => fragments.is_made_at(index, code, traced)
+  }
+}
+
+// Whether its instruction takes just these parts, in this order, put together by these joins.
 pub spec fn Message.is_traced_in(self, code: [Instruction], traced: Flow) -> Bool {
-  code.get(@index) == :plain(:show)
+  @kind.is_at(@index, code, traced)
     and @parts.map(part => part.value()) == unjoined(traced.operands_at(@index), @joins, traced)
     and (every part in @parts { part.is_right(code, traced) })
     and (every index in @joins {
@@ -112,10 +121,9 @@ pub spec fn Message.is_traced_in(self, code: [Instruction], traced: Flow) -> Boo
     }
 }
 
-// Whether the display call or one of these joins takes the value.
-pub spec fn is_taken(value: Value, display_call: Size, joins: [Size], traced: Flow) -> Bool {
-  traced.operands_at(display_call).has(value)
-    or any index in joins { traced.operands_at(index).has(value) }
+// Whether the instruction at `last`, or one of these joins, takes the value.
+pub spec fn is_taken(value: Value, last: Size, joins: [Size], traced: Flow) -> Bool {
+  traced.operands_at(last).has(value) or any index in joins { traced.operands_at(index).has(value) }
 }
 
 pub spec fn is_among(value: Value, parts: [Part], joins: [Size]) -> Bool {
@@ -128,7 +136,7 @@ pub spec fn Message.has_fair_obstacle(self, traced: Flow) -> Bool {
     (any part in @parts { part.has_words() }) or @parts.count(part => part is :blank(_)) >= 2
   match @obstacle {
     none => is_worth_an_entry
-    some(:never_reached) => traced.operands.get(@index) is some(none)
+    some(:never_reached) => traced.operands.get(@index) is some(none) and @parts.is_empty()
     some(:no_words) => not is_worth_an_entry
     some(:kept) => false
   }
@@ -151,7 +159,9 @@ pub fn find(code: [Instruction], traced: Flow) -> List<Message> {
     message.obstacle == :never_reached or message.is_traced_in(code, traced)
   }
 
-  claim every message in result { message.has_fair_obstacle(traced) }
+  claim every message in result {
+    message.kind == :message and message.has_fair_obstacle(traced)
+  }
 
   var messages = List<Message>()
   for index, each in code {
@@ -163,7 +173,7 @@ pub fn find(code: [Instruction], traced: Flow) -> List<Message> {
 
 fn message_at(index: Size, code: [Instruction], traced: Flow) -> Message {
   require code[index] == :plain(:show)
-  claim result.index == index and result.has_fair_obstacle(traced)
+  claim result.index == index and result.kind == :message and result.has_fair_obstacle(traced)
   claim result.obstacle == :never_reached or result.is_traced_in(code, traced)
 
   if traced.operands[index] is none { return Message { index, obstacle: :never_reached } }
@@ -181,6 +191,10 @@ fn message_at(index: Size, code: [Instruction], traced: Flow) -> Message {
 
 // Takes apart what the instruction at this index shows or joins.
 pub fn trace(index: Size, kind: Kind, code: [Instruction], traced: Flow) -> Message {
+  proved require kind.is_at(index, code, traced)
+  claim result.index == index and result.kind == kind and result.obstacle is none
+  claim result.is_traced_in(code, traced)
+
   // A chain of joins can be thousands long, so this keeps its own stack.
   var pending = traced.operands_of(index).reversed(), parts = List<Part>(), joins = List<Size>()
   while pending.pop() is some(value) {

@@ -50,6 +50,7 @@ pub fn translate(
 ) -> Rewritten fails NoRoom {
   proved require traced.knows_what_is_shared(source.code), catalog.has_no_message_twice(translated)
   proved require every each in translated { each.message.is_traced_in(source.code, traced) }
+  proved require catalog.are_only_shown(translated, source.code, traced)
   claim if succeeds { result.program.memory == source.memory }
 
   // No calculation, call, jump, input or output is added, lost or moved past another, and each jump
@@ -66,7 +67,7 @@ pub fn translate(
     }
   }
 
-  // A translated message shows the translator's words, with its own value in each blank.
+  // A translated message or fragment has the translator's words, with its own value in each blank.
   claim if succeeds {
     every each in translated {
       result.changes.show_translation(each, traced, result.program)
@@ -130,8 +131,16 @@ spec fn count_before(index: Size, code: [Instruction]) -> Int {
 }
 
 fn reworded_text(translated: [Translated], code: [Instruction]) -> Map<Value, Span> {
+  claim every value: Value {
+    result.get(value) == meaning.reworded_span(value, translated, code)
+  }
+
   var reworded = Map<Value, Span>()
-  for each in translated {
+  for at, each in translated {
+    invariant every value: Value {
+      reworded.get(value) == meaning.reworded_span(value, translated[..at], code)
+    }
+
     if code[each.message.index] is :text(span) { reworded[:made(each.message.index)] = span }
   }
 
@@ -139,6 +148,10 @@ fn reworded_text(translated: [Translated], code: [Instruction]) -> Map<Value, Sp
 }
 
 fn indexes_of(translated: [Translated]) -> Set<Size> {
+  claim every index: Size {
+    result.has(index) == meaning.is_translated(index, translated)
+  }
+
   Set.of(translated.map(each => each.message.index))
 }
 
@@ -150,6 +163,10 @@ fn spent_text(
   traced: Flow,
   widths: Widths,
 ) -> Set<Value> {
+  claim every value in result {
+    meaning.is_only_dropped(value, widths.stand_ins, translated, code, traced)
+  }
+
   var spent = Set<Value>()
   for each in translated {
     for part in each.message.parts {
@@ -157,19 +174,43 @@ fn spent_text(
     }
   }
 
-  for merge in traced.merges { spent.swap_remove(merge.0) }
+  needed = needed_values(translated, code, traced, widths)
+  spent.retain(value => not needed.has(value))
+  spent
+}
+
+// Returns the values whose words may still matter once these are translated.
+fn needed_values(
+  translated: [Translated],
+  code: [Instruction],
+  traced: Flow,
+  widths: Widths,
+) -> Set<Value> {
+  claim every value: Value {
+    result.has(value) or meaning.is_only_dropped(value, widths.stand_ins, translated, code, traced)
+  }
 
   replaced = indexes_of(translated)
+  var needed = Set.of(traced.merges.map(merge => merge.0))
   for index, each in code {
+    invariant every merge in traced.merges { needed.has(merge.0) }
+    invariant every done in 0..index {
+      every value in flow.taken_at(done, code, traced.operands) {
+        needed.has(value)
+          or code[done] is :plain(:dup | :drop)
+          or widths.stand_ins.is_removed(:made(done))
+          or replaced.has(done)
+      }
+    }
+
     if each is :roll(_) | :plain(:dup | :drop) or widths.is_removed(index) or replaced.has(index) {
       continue
     }
 
-    operands = traced.operands[index] else continue
-    for value in operands { spent.swap_remove(value) }
+    if traced.operands[index] is some(operands) { needed.extend(operands) }
   }
 
-  spent
+  needed
 }
 
 // Returns the spans of the original text that the new code still pushes.

@@ -17,6 +17,7 @@ const sharings: List<Sharing> = [
 pub fn translate(source: Program, traced: Flow, translated: [Translated]) -> Program fails NoRoom {
   proved require traced.knows_what_is_shared(source.code), catalog.has_no_message_twice(translated)
   proved require every each in translated { each.message.is_traced_in(source.code, traced) }
+  proved require catalog.are_only_shown(translated, source.code, traced)
   claim if succeeds { result.memory == source.memory }
 
   // A catalog that changes no message's words is never refused, and never makes a program larger.

@@ -7,6 +7,7 @@ import ./flow { Flow, Value }
 import ./instruction { Instruction }
 import ./meaning { StandIns }
 import ./messages { Message }
+import ./places
 
 // Has an entry for the value of each scrap and join that's removed.
 pub type Widths {
@@ -51,6 +52,7 @@ pub fn after_translating(translated: [Translated], code: [Instruction], traced: 
     meaning.has_its_parts_waiting(each.message, result.stand_ins, traced)
   }
 
+  claim every each in translated { not result.stand_ins.is_removed(:made(each.message.index)) }
   claim meaning.leaves_the_rest(result.stand_ins, translated, code, traced)
 
   var widths = Widths {}
@@ -76,6 +78,13 @@ pub fn after_translating(translated: [Translated], code: [Instruction], traced: 
   } by {
     if translated.first_where(each => removes(each.message, value)) is some(each) {
       taken_once(value, each.message, code, traced)
+    }
+  }
+
+  prove every each in translated { not widths.stand_ins.is_removed(:made(each.message.index)) } by {
+    if translated.first_where(other => removes(other.message, :made(each.message.index)))
+        is some(other) {
+      never_removed(each.message, other.message, code, traced)
     }
   }
 

@@ -40,14 +40,31 @@ proof fn spans_have_the_marks(spans: [Span], words: [u8], stack: [Part], text: [
 spec fn Plan.replaces(self, original: Instruction, index: Size, code: [Instruction]) -> Bool {
   match original {
     :text(_) | :plain(:join) if @widths.stand_ins.is_removed(:made(index)) => code.is_empty()
+    :text(_) | :plain(:join) if @endings.get(index) is some(ending) => code == ending
+    :text(_) if @spent.has(:made(index)) => code is [:text(_)]
     :text(span) => @moved.get(span) is some(now) and code == [Instruction.text(now)]
     :roll(_) if @traced.operands.get(index) is some(some(values)) => {
       meaning.rolls_stand_ins(code, values, @widths.stand_ins)
         and every each in code { arrange.only_arranges(each) }
     }
     :plain(:show) if @endings.get(index) is some(before) => code == before + [original]
+    :plain(:join | :show) =>
+      code.last() == original and @restores(code[..code.size - 1], @traced.operands_at(index))
     else => code == [original]
   }
+}
+
+spec fn Plan.restores(self, code: [Instruction], values: [Value]) -> Bool {
+  (every each in code { arrange.only_arranges(each) })
+    and arrange.after_running(code, arrange.singly(range_list(0, values.size))) is some(stack)
+    and stack.size == values.size
+    and every slot, value in values {
+      if @reworded.get(value) is some(span) {
+        @moved.get(span) is some(now) and stack[slot] == [Item.text(now)]
+      } else {
+        stack[slot] == [Item.value(slot)]
+      }
+    }
 }
 
 spec fn Plan.replaces_all(
@@ -107,8 +124,17 @@ proof fn plan_is_faithful(
   require are_endings(plan.endings, translated, rewritten.text)
   require add_up(changes.stand_ins, source.code, plan.traced)
   require every each in translated {
-    source.code.get(each.message.index) == :plain(:show)
+    each.message.kind.is_at(each.message.index, source.code, plan.traced)
+      and not changes.stand_ins.is_removed(:made(each.message.index))
       and meaning.has_its_parts_waiting(each.message, changes.stand_ins, plan.traced)
+  }
+
+  require every value: Value {
+    plan.reworded.get(value) == meaning.reworded_span(value, translated, source.code)
+  }
+
+  require every value in plan.spent {
+    meaning.is_only_dropped(value, changes.stand_ins, translated, source.code, plan.traced)
   }
 
   claim every index in 0..source.code.size {
@@ -131,7 +157,8 @@ proof fn plan_is_faithful(
     prove plan.replaces(source.code[index], index, planned)
     prove changes.at(index, rewritten) == planned.map(step => retargeted(step, starts))
     prove changes.at(index, rewritten) == planned
-    prove plan.endings.get(index) == planned[..planned.size - 1]
+    prove plan.endings.get(index)
+      == if each.message.kind == :message { planned[..planned.size - 1] } else { planned }
   }
 }
 
@@ -144,7 +171,11 @@ proof fn keys_are_kept(
   rewritten: Program,
 ) {
   require changes.keep_the_rest(source, traced, translated, rewritten)
-  require every each in translated { source.code.get(each.message.index) == :plain(:show) }
+  require every each in translated {
+    each.message.kind.is_at(each.message.index, source.code, traced)
+  }
+
+  require catalog.are_only_shown(translated, source.code, traced)
   claim every index, each in source.code {
     if each is :text(span) and meaning.is_key(:made(index), source.code, traced) {
       meaning.pushes_the_same(changes.at(index, rewritten), span, source, rewritten)

@@ -50,6 +50,22 @@ proof fn taken_once(value: Value, message: Message, code: [Instruction], traced:
   }
 }
 
+// A fragment goes somewhere besides a join or a display call, or is shared, so it's no one's scrap.
+proof fn never_removed(message: Message, other: Message, code: [Instruction], traced: Flow) {
+  require traced.knows_what_is_shared(code),
+    message.kind.is_at(message.index, code, traced),
+    other.is_traced_in(code, traced)
+  claim not removes(other, :made(message.index))
+
+  if removes(other, :made(message.index)) {
+    taken_once(:made(message.index), other, code, traced)
+    prove messages.is_removable(:made(message.index), code, traced)
+    prove every to: places.Place {
+      not places.leads_to(:value(:made(message.index)), to, code, traced)
+    }
+  }
+}
+
 proof fn parts_are_waiting(
   message: Message,
   stand_ins: StandIns,

@@ -131,19 +131,7 @@ pub fn Routes.new(code: [Instruction], traced: Flow) -> Routes {
 
   var routes = Routes {}
   routes.add(traced.merges.map(merge => (Place.value(merge.0), Place.value(merge.1))))
-  for index, each in code {
-    invariant every from: Place {
-      every to: Place {
-        routes.has(from, to)
-          == ((from is :value(value)
-              and to is :value(merged)
-              and traced.merges.has((value, merged)))
-            or any done in 0..index { leads_at(done, from, to, code[done], traced) })
-      }
-    }
-
-    routes.add(steps_at(index, each, traced))
-  }
+  for index, each in code { routes.add(steps_at(index, each, traced)) }
 
   routes
 }

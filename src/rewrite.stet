@@ -136,11 +136,7 @@ fn reworded_text(translated: [Translated], code: [Instruction]) -> Map<Value, Sp
   }
 
   var reworded = Map<Value, Span>()
-  for at, each in translated {
-    invariant every value: Value {
-      reworded.get(value) == meaning.reworded_span(value, translated[..at], code)
-    }
-
+  for each in translated {
     if code[each.message.index] is :text(span) { reworded[:made(each.message.index)] = span }
   }
 

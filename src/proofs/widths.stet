@@ -57,13 +57,7 @@ proof fn never_removed(message: Message, other: Message, code: [Instruction], tr
     other.is_traced_in(code, traced)
   claim not removes(other, :made(message.index))
 
-  if removes(other, :made(message.index)) {
-    taken_once(:made(message.index), other, code, traced)
-    prove messages.is_removable(:made(message.index), code, traced)
-    prove every to: places.Place {
-      not places.leads_to(:value(:made(message.index)), to, code, traced)
-    }
-  }
+  if removes(other, :made(message.index)) { taken_once(:made(message.index), other, code, traced) }
 }
 
 proof fn parts_are_waiting(

@@ -1,7 +1,7 @@
 # Notes
 
 ## Open questions about the spec
-None.
+- Should a general entry be refused if all that have its template are left alone? It is, since it would translate nothing, and an entry at any of their addresses is refused too. The ticket only says to refuse one whose template nothing has.
 
 ## Rules that must always hold
 1. Each blank appears exactly once in a translation that's accepted.
@@ -16,6 +16,8 @@ None.
 10. The same program and catalog always give the same file.
 11. Translating fragments changes only what's shown. Every calculation, comparison, branch, file name and saved value is as in the original.
 12. Any of the program's own words that a run can show are in the catalog, in an entry or as left alone.
+13. The program plays just as if a general entry's translation had been written out at each address that it translates.
+14. A catalog without general entries gives the same file as it did before there were any.
 
 ## Other rules that a user would notice
 - Where translations are made of recurring phrases, the result takes at most 5% more memory than the plain program that stores each phrase once and pushes it with one `text`. That doesn't cover fragments, or blanks that a branch chooses or that are arguments. Other text never takes more than if each string only reused what it could of those before it.
@@ -35,6 +37,10 @@ None.
 - Fragments and messages share text. The original's words are freed once translations have replaced them in every place that they go.
 - If any fragments are listed, `list` and `translate` count them on a line after the messages'.
 - The catalog's list of words that stay has all the text that may reach a comparison or a file's name, even through a join, a branch, a variable, a routine or a file. It can have more than any run compares, as when a variable is used for two things.
+- An entry without msgctxt is *general*. It translates each message and fragment whose whole template is exactly its msgid, and each of those counts as translated. It's ignored if it's empty or fuzzy, and one with an empty msgid is the catalog's heading, so an empty fragment needs an entry with its address.
+- An entry with an address wins over a general one, in either order, unless it's empty or fuzzy.
+- A general entry passes over whatever is left alone, since rules 4, 5 and 11 come first. So a word that's shown in one place and compared in another is only translated in the first.
+- A general entry is checked as any other is, even if every place has a translation of its own, and a mistake is reported once, at its line. It's refused if nothing has its template, or if an earlier general entry that isn't ignored has the same msgid.
 - An entry is refused if its msgid isn't what the program has at its address, as when the catalog was made for another version.
 - A translation has to be in Latin-1. Combining accents are composed first, and other characters, such as curly quotes, are refused and not replaced.
 - A catalog's escapes are gettext's, so an octal or a hex one is a byte of UTF-8, where in assembly it's a character. gettext's own tools can't keep a message that has the character 0 or 4, so such a catalog has to be edited as plain text.

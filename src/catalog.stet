@@ -18,16 +18,26 @@ pub data Problem { line: Int, reason: Text }
 // This has every entry's problem, so that they can all be mended at once.
 pub data Rejected { problems: List<Problem> }
 
-type Mismatch = no_message | untraced | kept | other_source | repeated | too_long
+type Mismatch =
+  | no_message
+  | no_template
+  | untraced
+  | kept
+  | other_source
+  | repeated
+  | repeated_general
+  | too_long
 
 Mismatch is Shown {
   fn text(self) -> Text {
     match self {
       :no_message => "msgctxt isn't the address of one of the program's messages"
+      :no_template => "msgid isn't the whole of any of the program's messages or fragments"
       :untraced => "this message can't be traced, so it can't be translated"
       :kept => "this fragment may be compared or saved, or name a file, so it can't be translated"
       :other_source => "msgid isn't the message that the program has at this address"
       :repeated => "this message has already been translated"
+      :repeated_general => "this msgid already has a general translation"
       :too_long => "the translation is longer than the machine's longest string"
     }
   }
@@ -50,6 +60,7 @@ pub fn accept(text: Str, loaded: Loaded, found: [Message]) -> List<Translated> f
   lines = scan.LineIndex.new(text)
   var waiting = Map<Int, Message?>(), accepted = List<Translated>(), problems = List<Problem>()
   for message in found { waiting[loaded.addresses[message.index]] = message }
+  var examples = examples_by_msgid(found, loaded.program), general = Map<Text, Translation>()
 
   for entry in entries {
     invariant are_waiting(waiting, found, loaded) and has_no_message_twice(accepted)
@@ -61,13 +72,22 @@ pub fn accept(text: Str, loaded: Loaded, found: [Message]) -> List<Translated> f
 
     is_header = entry.context is none and entry.source.is_empty()
     if is_header or entry.is_fuzzy or entry.translation.is_empty() { continue }
-    accepted.push(check(entry, take_message(entry, edit waiting), loaded.program)) catch e {
+    {
+      if entry.context is none {
+        example = take_example(entry, edit examples)
+        general[entry.source] = check(entry, example, loaded.program).translation
+      } else {
+        accepted.push(check(entry, take_message(entry, edit waiting), loaded.program))
+      }
+    } catch e {
       problems.push(Problem { line: lines.line_at(entry.offset), reason: "{e}" })
     }
   }
 
   if not problems.is_empty() { fail Rejected { problems } }
-  accepted
+
+  // The order decides how text is shared, so entries with addresses stay in the catalog's order.
+  accepted + translate_the_rest(waiting, general, loaded.program)
 }
 
 pub spec fn has_no_message_twice(translated: [Translated]) -> Bool {
@@ -100,12 +120,50 @@ fn take_message(entry: po.Entry, edit waiting: Map<Int, Message?>) -> Message {
   slot.take() else fail Mismatch.repeated
 }
 
+fn msgid_of(message: Message, source: Program) -> Text {
+  Text.from_latin1(template.write(message.template(source)))
+}
+
+// Returns one message or fragment for each msgid, to check a general entry against. It's only one
+// that's left alone if all of them are.
+fn examples_by_msgid(found: [Message], source: Program) -> Map<Text, Message?> {
+  var examples = Map<Text, Message?>()
+  for message in found {
+    edit example = examples.get_or_insert(msgid_of(message, source), none)
+    if example is none or message.obstacle is none { example = message }
+  }
+
+  examples
+}
+
+// `examples` has each msgid's example, until a general entry takes it.
+fn take_example(entry: po.Entry, edit examples: Map<Text, Message?>) -> Message {
+  edit slot = examples.get(entry.source) else fail Mismatch.no_template
+  slot.take() else fail Mismatch.repeated_general
+}
+
+// Gives the general translations to the messages and fragments that have none of their own.
+fn translate_the_rest(
+  waiting: Map<Int, Message?>,
+  general: Map<Text, Translation>,
+  source: Program,
+) -> List<Translated> {
+  var translated = List<Translated>()
+  for _, slot in waiting {
+    message = slot else continue
+    if message.obstacle is not none { continue }
+    translation = general.get(msgid_of(message, source)) else continue
+    if translation.blank_count != message.blanks().size { panic("a msgid shows all its blanks") }
+    translated.push(Translated { message, translation })
+  }
+
+  translated
+}
+
 fn check(entry: po.Entry, take message: Message, source: Program) -> Translated {
   if message.obstacle == :kept { fail Mismatch.kept }
   if message.obstacle is not none { fail Mismatch.untraced }
-  if entry.source != Text.from_latin1(template.write(message.template(source))) {
-    fail Mismatch.other_source
-  }
+  if entry.source != msgid_of(message, source) { fail Mismatch.other_source }
 
   wording = if entry.translation == no_words { "" } else { entry.translation[..] }
   pieces = template.parse(quoted.to_latin1(wording))

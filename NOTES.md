@@ -21,7 +21,7 @@
 
 ## Other rules that a user would notice
 - Where translations are made of recurring phrases, the result takes at most 5% more memory than the plain program that stores each phrase once and pushes it with one `text`. That doesn't cover fragments, or blanks that a branch chooses or that are arguments. Other text never takes more than if each string only reused what it could of those before it.
-- An ordinary game of nearly 64 KB is translated within two seconds. A catalog with megabytes of words takes longer, up to two minutes if they're all one character. One with over 4.2 MB can't fit, and isn't searched for phrases.
+- An ordinary game of nearly 64 KB is translated within two seconds. A catalog with megabytes of words takes longer, up to two minutes if they're all one character. One with over 4.2 MB can't fit, and isn't searched for phrases. A general entry's words take time for each place that they go, so the longest string in 13,000 places takes some 15 seconds and 1 GB to be refused.
 - A message or a fragment that's translated to its own words counts as translated, though its code may stay as it was.
 - Each display call has its own entry, even if another has the same words, since the two may need different translations.
 - Blanks are numbered in the order that the original shows them.

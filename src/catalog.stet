@@ -10,7 +10,8 @@ import ./program { Loaded, Program }
 import ./quoted
 import ./template { Translation }
 
-pub type Translated { pub readonly message: Message, pub readonly translation: Translation }
+// All the places that a general entry translates share one copy of its words.
+pub type Translated { pub readonly message: Message, pub readonly translation: Frozen<Translation> }
   claim @message.obstacle is none and @translation.blank_count == @message.blanks().size
 
 pub data Problem { line: Int, reason: Text }
@@ -60,7 +61,8 @@ pub fn accept(text: Str, loaded: Loaded, found: [Message]) -> List<Translated> f
   lines = scan.LineIndex.new(text)
   var waiting = Map<Int, Message?>(), accepted = List<Translated>(), problems = List<Problem>()
   for message in found { waiting[loaded.addresses[message.index]] = message }
-  var examples = examples_by_msgid(found, loaded.program), general = Map<Text, Translation>()
+  var examples = examples_by_msgid(found, loaded.program)
+  var general = Map<Text, Frozen<Translation>>()
 
   for entry in entries {
     invariant are_waiting(waiting, found, loaded) and has_no_message_twice(accepted)
@@ -145,7 +147,7 @@ fn take_example(entry: po.Entry, edit examples: Map<Text, Message?>) -> Message 
 // Gives the general translations to the messages and fragments that have none of their own.
 fn translate_the_rest(
   waiting: Map<Int, Message?>,
-  general: Map<Text, Translation>,
+  general: Map<Text, Frozen<Translation>>,
   source: Program,
 ) -> List<Translated> {
   var translated = List<Translated>()
@@ -169,5 +171,5 @@ fn check(entry: po.Entry, take message: Message, source: Program) -> Translated 
   pieces = template.parse(quoted.to_latin1(wording))
   size = pieces.sum(piece => if piece is :words(words) { words.size } else { 0 })
   if size > max_string_size { fail Mismatch.too_long }
-  Translated { translation: Translation.of(pieces, message.blanks().size), message }
+  Translated { translation: Frozen.of(Translation.of(pieces, message.blanks().size)), message }
 }

@@ -123,3 +123,35 @@ awk 'BEGIN {
 "$PROGRAM" translate nested.tale nested.po -o nested-es.tale
 "$PROGRAM" run nested-es.tale > shown
 awk 'BEGIN { for (n = 0; n < 7000; n++) printf "be"; print "" }' | cmp - shown
+
+# 13,000 messages in 19 wordings, with a general entry for each after the catalog that's listed.
+# They only fit if each wording is stored once. Written out, they give the same file.
+awk 'BEGIN {
+  print "memory 65535"
+  for (n = 0; n < 13000; n++) {
+    print "text \"Door " n % 19 " is shut.\" show"
+    print "La puerta " n % 19 " no se abre." > "expected"
+  }
+  print "halt"
+  for (n = 0; n < 19; n++) {
+    print "msgid \"Door " n " is shut.\" msgstr \"La puerta " n " no se abre.\"" > "general.po"
+  }
+}' > doors.tasm
+"$PROGRAM" assemble doors.tasm -o doors.tale
+"$PROGRAM" list doors.tale > listed.po
+cat listed.po general.po > doors.po
+timeout 2 "$PROGRAM" translate doors.tale doors.po -o doors-es.tale
+"$PROGRAM" run doors-es.tale | cmp - expected
+fill_in 's/Door/La puerta/;s/is shut/no se abre/' < listed.po > doors.po
+"$PROGRAM" translate doors.tale doors.po -o again.tale
+cmp doors-es.tale again.tale
+
+# One general entry that comes to 26 MB of words, in all its places, is refused for want of memory.
+awk 'BEGIN { print "memory 65535"; for (n = 0; n < 13000; n++) print "text \"a\" show"; print "halt" }' > same.tasm
+awk 'BEGIN { printf "msgid \"a\" msgstr \""; for (n = 0; n < 1000; n++) printf "be"; print "\"" }' > same.po
+"$PROGRAM" assemble same.tasm -o same.tale
+status=0
+"$PROGRAM" translate same.tale same.po -o same-es.tale 2> refusal || status=$?
+test "$status" = 1
+grep -q 'more than the machine has$' refusal
+test ! -e same-es.tale

@@ -1,4 +1,6 @@
 // Checks a catalog that translators have filled in against the program's messages and fragments.
+part proofs/catalog
+
 import scan
 import ./flow { Flow }
 import ./fragments
@@ -8,7 +10,7 @@ import ./messages { Message }
 import ./po
 import ./program { Loaded, Program }
 import ./quoted
-import ./template { Translation }
+import ./template { Piece, Translation }
 
 // All the places that a general entry translates share one copy of its words.
 pub type Translated { pub readonly message: Message, pub readonly translation: Frozen<Translation> }
@@ -54,6 +56,34 @@ pub fn accept(text: Str, loaded: Loaded, found: [Message]) -> List<Translated> f
 
   claim if succeeds { has_no_message_twice(result) }
 
+  // Each translation has the words of an entry for just its template. That's an entry with its
+  // address if there is one, and otherwise a general one.
+  claim if succeeds {
+    every each in result {
+      loaded.addresses.get(each.message.index) is some(address) and any entry in po.parse(text) {
+        gives(entry, msgid_of(each.message, loaded.program), each.translation)
+          and applies_at(entry, address, po.parse(text))
+      }
+    }
+  }
+
+  // No entry with an address is lost.
+  claim if succeeds {
+    every entry in po.parse(text) {
+      if counts(entry) and entry.context is not none { is_used(entry, result, loaded) }
+    }
+  }
+
+  // A general entry misses no place that has its template, unless that's left alone.
+  claim if succeeds {
+    every message in found {
+      if message.obstacle is none
+          and has_general(msgid_of(message, loaded.program), po.parse(text)) {
+        loaded.addresses.get(message.index) is some(address) and has_one_at(address, result, loaded)
+      }
+    }
+  }
+
   entries = po.parse(text) catch e {
     fail Rejected { problems: [Problem { line: e.line, reason: e.message }] }
   }
@@ -64,12 +94,33 @@ pub fn accept(text: Str, loaded: Loaded, found: [Message]) -> List<Translated> f
   var examples = examples_by_msgid(found, loaded.program)
   var general = Map<Text, Frozen<Translation>>()
 
-  for entry in entries {
+  for at, entry in entries {
     invariant are_waiting(waiting, found, loaded) and has_no_message_twice(accepted)
     invariant every each in accepted {
       found.has(each.message)
         and loaded.addresses.get(each.message.index) is some(address)
         and waiting.get(address) is some(none)
+    }
+
+    invariant every each in accepted {
+      any done in entries {
+        gives(done, msgid_of(each.message, loaded.program), each.translation)
+          and is_at(done, loaded.addresses[each.message.index])
+      }
+    }
+
+    invariant every msgid, translation in general {
+      any done in entries { gives(done, msgid, translation) and done.context is none }
+    }
+
+    invariant every done in entries[..at] {
+      if counts(done) and problems.is_empty() {
+        if done.context is none {
+          general.has(done.source)
+        } else {
+          is_used(done, accepted, loaded)
+        }
+      }
     }
 
     is_header = entry.context is none and entry.source.is_empty()
@@ -89,7 +140,7 @@ pub fn accept(text: Str, loaded: Loaded, found: [Message]) -> List<Translated> f
   if not problems.is_empty() { fail Rejected { problems } }
 
   // The order decides how text is shared, so entries with addresses stay in the catalog's order.
-  accepted + translate_the_rest(waiting, general, loaded.program)
+  accepted + translate_the_rest(accepted, general, loaded, found)
 }
 
 pub spec fn has_no_message_twice(translated: [Translated]) -> Bool {
@@ -146,20 +197,46 @@ fn take_example(entry: po.Entry, edit examples: Map<Text, Message?>) -> Message 
 
 // Gives the general translations to the messages and fragments that have none of their own.
 fn translate_the_rest(
-  waiting: Map<Int, Message?>,
+  own: [Translated],
   general: Map<Text, Frozen<Translation>>,
-  source: Program,
+  loaded: Loaded,
+  found: [Message],
 ) -> List<Translated> {
-  var translated = List<Translated>()
-  for _, slot in waiting {
-    message = slot else continue
-    if message.obstacle is not none { continue }
-    translation = general.get(msgid_of(message, source)) else continue
-    if translation.blank_count != message.blanks().size { panic("a msgid shows all its blanks") }
-    translated.push(Translated { message, translation })
+  claim has_no_message_twice(result)
+  claim every each in result {
+    found.has(each.message)
+      and loaded.addresses.get(each.message.index) is some(address)
+      and not has_one_at(address, own, loaded)
+      and general.get(msgid_of(each.message, loaded.program)) == each.translation
   }
 
-  translated
+  claim every message in found {
+    if message.obstacle is none and general.has(msgid_of(message, loaded.program)) {
+      loaded.addresses.get(message.index) is some(address)
+        and has_one_at(address, own + result, loaded)
+    }
+  }
+
+  var taken = Set.of(own.map(each => loaded.addresses[each.message.index]))
+  var rest = List<Translated>()
+  for message in found {
+    invariant has_no_message_twice(rest)
+    invariant every address: Size {
+      taken.has(address) == has_one_at(address, own + rest, loaded)
+    }
+
+    invariant every each in rest {
+      loaded.addresses.get(each.message.index) is some(address) and taken.has(address)
+    }
+
+    if message.obstacle is not none { continue }
+    translation = general.get(msgid_of(message, loaded.program)) else continue
+    if not taken.add(loaded.addresses[message.index]) { continue }
+    if translation.blank_count != message.blanks().size { panic("a msgid shows all its blanks") }
+    rest.push(Translated { message, translation })
+  }
+
+  rest
 }
 
 fn check(entry: po.Entry, take message: Message, source: Program) -> Translated {
@@ -167,9 +244,13 @@ fn check(entry: po.Entry, take message: Message, source: Program) -> Translated 
   if message.obstacle is not none { fail Mismatch.untraced }
   if entry.source != msgid_of(message, source) { fail Mismatch.other_source }
 
-  wording = if entry.translation == no_words { "" } else { entry.translation[..] }
-  pieces = template.parse(quoted.to_latin1(wording))
+  pieces = wording_of(entry)
   size = pieces.sum(piece => if piece is :words(words) { words.size } else { 0 })
   if size > max_string_size { fail Mismatch.too_long }
   Translated { translation: Frozen.of(Translation.of(pieces, message.blanks().size)), message }
+}
+
+fn wording_of(entry: po.Entry) -> List<Piece> {
+  wording = if entry.translation == no_words { "" } else { entry.translation[..] }
+  template.parse(quoted.to_latin1(wording))
 }

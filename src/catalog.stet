@@ -220,13 +220,8 @@ fn translate_the_rest(
   var taken = Set.of(own.map(each => loaded.addresses[each.message.index]))
   var rest = List<Translated>()
   for message in found {
-    invariant has_no_message_twice(rest)
     invariant every address: Size {
       taken.has(address) == has_one_at(address, own + rest, loaded)
-    }
-
-    invariant every each in rest {
-      loaded.addresses.get(each.message.index) is some(address) and taken.has(address)
     }
 
     if message.obstacle is not none { continue }

@@ -29,6 +29,13 @@ Words that reach a blank through a variable, a routine or a branch are *fragment
 
 A fragment that may be compared or saved, or name a file, is left alone, so commands still work and saved games pass between languages. The catalog ends with the messages and fragments that are left alone, and the words that stay as they are because the program compares them or names a file with them.
 
+An entry without msgctxt is *general*. It translates every message and fragment whose whole template is exactly its msgid, and each fills the blanks with its own values:
+
+    msgid "You see the {1}."
+    msgstr "Ves {1}."
+
+An entry with an address wins there, unless it's empty or fuzzy, so you can add general entries to a catalog just as `list` printed it. A general entry passes over whatever is left alone. It's refused if nothing else has its template, or if it's the second for its msgid. One with an empty msgid is the catalog's heading, so an empty fragment needs its address.
+
 `translate` reports each faulty entry by its line, or how many bytes too large the program would be, and then writes nothing. `run` plays a program, and `dump` prints its instructions. The exit code is 1 if what a file holds is refused, and 2 for a wrong command line or a file that can't be read or written.
 
 ## How small the result is
@@ -52,6 +59,7 @@ The table gives the result's memory as a share of the plain program's, which sto
 A claim is about the calls that return, so only the decoder is proved never to crash.
 
 - An accepted translation has each of its entry's blanks exactly once, and no others, and the test of the blanks refuses no translation that does. No message or fragment is translated twice. Reading the catalog's text is only tested.
+- Each translation comes from an entry for just that template, which isn't empty, fuzzy or the heading. An entry with an address is always used there, and a general one only where there's no such entry. A general entry misses no place that has its template, apart from those left alone, which nothing translates. Spelling a template as a msgid, reading a msgstr's words, and which general entries are refused, are only tested.
 - A routine is taken to come back if a path leads from its start to a `ret`, and only then. That the tracer stops at just the calls that can't, and that no run goes past one, is only tested.
 - If a catalog changes no words, the program is never larger than the original is with its jumps laid out afresh, and never refused for want of room on the stack. That laying them out adds nothing is only tested.
 - The program that's chosen does what a rewrite does that has every translation which changes any words. If none does, it may be the original. A last pass moves words in among the blanks, and it's checked on every call that each calculation, jump, input and output still gets the same values. That check is itself only tested. The rest of these claims are about a rewrite before that pass, however its text is shared.
@@ -75,10 +83,11 @@ The claims on the rewrite are about one instruction at a time, and src/meaning.s
 ## What's only tested
 - That the tracer is right, and that a whole translated program does what its original does. Thousands of tangled random programs are run beside their translations, and compared at the operands of every calculation, input and output. What's shown, stored, passed or returned has to be in the translator's words, and all else as in the original. Each operand is also checked against where the tracer said that it would come from.
 - That no more fragments are listed or left alone than the rules say, and which messages each is for. That's compared with a slow reading of the rules. Messages are too, and with programs that are written from drawn messages, whose templates and values are known beforehand.
+- That general entries give the translations that they would if they were written out. Thousands of random catalogs are compared with their written-out forms.
 - That the catalog lists all the words that stay, and all that a run shows. Random programs are run with a note of the text that each value was made from.
 - That a good translation isn't refused for want of room in the largest memory, with drawn messages of up to 62 parts, and examples at the limits of the stack and the memory. The rewritten code is checked against the stack's size on every run.
 - Which code is reached, and which programs are refused. That's compared with a slow reading of the rules, and with runs.
 - How much room sharing saves, how long it takes, and that it gives the same file each time. Drawn games are held to 5% more than the plain program.
 - The catalog's format, the assembler and the emulator, that the opcodes are MACHINE.md's, and that `translate` never leaves half a file.
 
-test/largest.sh takes programs of nearly 64 KB through every command, in about a second.
+test/largest.sh takes programs of nearly 64 KB through every command, in a few seconds.

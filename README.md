@@ -34,7 +34,7 @@ An entry without msgctxt is *general*. It translates every message and fragment 
     msgid "You see the {1}."
     msgstr "Ves {1}."
 
-An entry with an address wins there, unless it's empty or fuzzy, so you can add general entries to a catalog just as `list` printed it. A general entry passes over whatever is left alone. It's refused if nothing else has its template, or if it's the second for its msgid. One with an empty msgid is the catalog's heading, so an empty fragment needs its address.
+An entry with an address wins there, unless it's empty or fuzzy, so you can add general entries to a catalog just as `list` printed it. A general entry passes over whatever is left alone. It's refused if nothing that can be translated has its template, or if it's the second for its msgid. One with an empty msgid is the catalog's heading, so an empty fragment needs its address.
 
 `translate` reports each faulty entry by its line, or how many bytes too large the program would be, and then writes nothing. `run` plays a program, and `dump` prints its instructions. The exit code is 1 if what a file holds is refused, and 2 for a wrong command line or a file that can't be read or written.
 
@@ -59,7 +59,7 @@ The table gives the result's memory as a share of the plain program's, which sto
 A claim is about the calls that return, so only the decoder is proved never to crash.
 
 - An accepted translation has each of its entry's blanks exactly once, and no others, and the test of the blanks refuses no translation that does. No message or fragment is translated twice. Reading the catalog's text is only tested.
-- Each translation comes from an entry for just that template, which isn't empty, fuzzy or the heading. An entry with an address is always used there, and a general one only where there's no such entry. A general entry misses no place that has its template, apart from those left alone, which nothing translates. Spelling a template as a msgid, reading a msgstr's words, and which general entries are refused, are only tested.
+- Each translation comes from an entry for just that template, which isn't empty, fuzzy or the heading. A place that has such an entry with its address is always translated, and never by a general one. A general entry misses no place that has its template, apart from those left alone, which nothing translates. Spelling a template as a msgid, reading a msgstr's words, and which general entries are refused, are only tested.
 - A routine is taken to come back if a path leads from its start to a `ret`, and only then. That the tracer stops at just the calls that can't, and that no run goes past one, is only tested.
 - If a catalog changes no words, the program is never larger than the original is with its jumps laid out afresh, and never refused for want of room on the stack. That laying them out adds nothing is only tested.
 - The program that's chosen does what a rewrite does that has every translation which changes any words. If none does, it may be the original. A last pass moves words in among the blanks, and it's checked on every call that each calculation, jump, input and output still gets the same values. That check is itself only tested. The rest of these claims are about a rewrite before that pass, however its text is shared.

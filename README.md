@@ -56,29 +56,40 @@ The table gives the result's memory as a share of the plain program's, which sto
 - A game of nearly 64 KB takes about 0.3 s, or 0.9 s if it's all long phrases and some messages keep their own words.
 
 ## What's proved
-A claim is about the calls that return, so only the decoder is proved never to crash.
+The proofs say that a result is right if there is one. That a good catalog is accepted, and that `reword` doesn't crash, are only tested, though decoding a program's file is proved never to crash.
 
-- An accepted translation has each of its entry's blanks exactly once, and no others, and the test of the blanks refuses no translation that does. No message or fragment is translated twice. Reading the catalog's text is only tested.
-- Each translation comes from an entry for just that template, which isn't empty, fuzzy or the heading. A place that has such an entry with its address is always translated, and never by a general one. A general entry misses no place that has its template, apart from those left alone, which nothing translates. Spelling a template as a msgid, reading a msgstr's words, and which general entries are refused, are only tested.
-- A routine is taken to come back if a path leads from its start to a `ret`, and only then. That the tracer stops at just the calls that can't, and that no run goes past one, is only tested.
-- If a catalog changes no words, the program is never larger than the original is with its jumps laid out afresh, and never refused for want of room on the stack. That laying them out adds nothing is only tested.
-- The program that's chosen does what a rewrite does that has every translation which changes any words. If none does, it may be the original. A last pass moves words in among the blanks, and it's checked on every call that each calculation, jump, input and output still gets the same values. That check is itself only tested. The rest of these claims are about a rewrite before that pass, however its text is shared.
-- The rewritten code has the original's calculations, calls, jumps, input and output, in the same order, and each jump and call lands between the same two of them.
-- Every display call in the file is in the catalog that `list` prints, by its address, as an entry or as a message that's left alone. The rest of the catalog's text is only tested.
-- The file that `translate` saves reads back as the program that was chosen, and fits the original's memory. Whether a near jump reaches is checked at run time.
+Of a catalog that's accepted:
+
+- Each translation has each of its entry's blanks exactly once, and no others. The check of the blanks never refuses one that does.
+- Each translation comes from an entry for just that template, which isn't empty, fuzzy or the heading. No message or fragment is translated twice.
+- Every such entry with an address is used, and wins over a general one.
+- A general entry reaches every other place that has its template, apart from those left alone, which nothing translates.
+
+Reading the catalog's text, and spelling a template as a msgid, are only tested.
+
+Of the files:
+
+- Every display call in the program is in the catalog that `list` prints, by its address, as an entry or as left alone. The rest of what it prints is only tested.
+- The file that `translate` saves reads back as the translated program, and fits the original's memory. That each near jump reaches its target is checked whenever a file is written.
 - `translate` only saves once the system has said that the output is neither the program nor the catalog.
 
-The tracer works out which instruction made each operand. These are proved of what it found, and that it's true of every run is only tested:
+Of the translated program:
+
+- It has every translation that changes any words.
+- It has the original's calculations, calls, jumps, input and output, in the same order, and each jump and call lands between the same two of them.
+- If a catalog changes no words, the program is never larger than the original, and never refused for want of room on the stack. Two steps in that are only tested: recognizing that the words are the same, and that laying out the original's jumps again adds no bytes.
+- A routine is taken to come back if a path leads from its start to a `ret`, and only then. That tracing stops at just the calls that can't come back, and that no run goes past one, is only tested.
+
+The rest rely on the *tracer*, which works out where each value on the stack comes from. They're proved of what it found. **That the tracer is right about every run is only tested.**
 
 - A template has just the words that its message or fragment joins, in order, with its blanks numbered in that order.
-- At a translated display call or fragment, its blanks are waiting on the stack. The new code joins the translator's words, byte for byte, with each blank's own value where its number stands, and touches nothing below them. A fragment is never left as a bare blank, which might be a number. Each repeat that the search for shared text proposes is checked on every call.
-- Text that's compared, is saved or names a file, is still pushed there with its original bytes.
-- No fragment is translated if any route leads from it, alone or inside another string, to a comparison, a saved value or a file's name.
-- The only text and joins that are removed go nowhere but into a translated message or fragment, and so does shared text that loses its words. All other text keeps its bytes, unless it's a translated fragment, and a join or a display call that isn't translated gets even that text's original bytes. A roll moves whatever now stands for its values, and every other instruction stays, apart from its target.
-- Every `text` or `join` whose string has a route to a blank, in a message or in a listed fragment, is listed as a fragment. The routes are those in NOTES.md. That `list` then prints it, with its words, is only tested.
-- A message that's reached gets an entry just if it has words of its own, or two or more blanks. That the tracer doesn't take a value for shared or chosen when it isn't is only tested.
+- A message that's reached gets an entry if its template has words, or two or more blanks, and only then.
+- Every string of the program's that may fill a blank is found as a fragment, by the routes in NOTES.md. That `list` then prints it is only tested.
+- A translated message or fragment has the translator's words, byte for byte, with each blank's own value where its number stands. A fragment is always a string, even if it's only a blank that holds a number. Each repeat that the search for shared text proposes is checked before it's used.
+- Text that's compared, is saved or names a file keeps its original bytes there. No fragment is translated if it may get to one of those places, alone or inside another string.
+- Text and joins are only removed or emptied if nothing but translations used them. A message or a fragment that isn't translated keeps its own words, even if they're also a fragment that is. Every other instruction still does the same to the same values.
 
-The claims on the rewrite are about one instruction at a time, and src/meaning.stet has their terms. No proof runs a whole program.
+The proofs about translated code take one instruction at a time, and none runs a whole program. src/meaning.stet has their terms. They also stop short of a last pass, which saves bytes by moving words in among the blanks. Each time that pass runs, `translate` checks that every calculation, jump, input and output still gets the same values. That check is itself only tested.
 
 ## What's only tested
 - That the tracer is right, and that a whole translated program does what its original does. Thousands of tangled random programs are run beside their translations, and compared at the operands of every calculation, input and output. What's shown, stored, passed or returned has to be in the translator's words, and all else as in the original. Each operand is also checked against where the tracer said that it would come from.

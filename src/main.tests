@@ -793,3 +793,38 @@ test "a general entry's mistake is reported once, at its line" with scenarios {
     expect read_file_bytes("es.tale") is none
   })
 }
+
+const ways = """
+  memory 100
+  text "North." show  text "South." show  text "East." show  text "West." show  halt
+  """
+
+const ways_catalog = """
+  #, fuzzy c-format
+  msgid "North."
+  msgstr "Sur."
+
+  #! fuzzy
+  msgid "South."
+  msgstr "Norte."
+
+  #, c-format fuzzy
+  msgid "East."
+  msgstr "Oeste."
+
+  # fuzzy
+  #, fuzzyish
+  msgid "West."
+  msgstr "Oeste."
+  """
+
+test "an entry that gettext takes as fuzzy keeps its original words" with scenarios {
+  with_tool(() => {
+    write_file("ways.tasm", ways)
+    write_file("es.po", ways_catalog)
+    expect run_command("assemble ways.tasm -o ways.tale") == CommandResult {}
+    expect run_command("translate ways.tale es.po -o es.tale").stderr
+      .starts_with("Messages: 1 translated, 3 still to do")
+    expect run_command("run es.tale").stdout == "North.\nSouth.\nEast.\nOeste.\n"
+  })
+}

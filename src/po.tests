@@ -19,6 +19,43 @@ test "a fuzzy flag belongs to the next entry alone" {
   expect entries.map(entry => entry.is_fuzzy) == [true, false, false]
 }
 
+// Returns a comment's line, and whether gettext finds the fuzzy flag in it.
+fn random_comment(edit rng: Rng) -> (Text, Bool) {
+  start = pick(edit rng, ["#,", "#,", "#!", " #,", "#~ #,", "#", "#.", "#:", "# ,", "#~ #"])
+  flags = List.filled_by(rng.below(4), _ => {
+    pick(edit rng, ["fuzzy", "fuzzy", "c-format", "fuzzyish", "no-fuzzy", "Fuzzy", `"fuzzy"`])
+  })
+
+  var line = start + pick(edit rng, ["", " "])
+  for flag in flags {
+    line.add(flag + pick(edit rng, [",", ", ", " ", " , ", "\t", "\r", "\u{B}", "\u{C}"]))
+  }
+
+  has_flags = start.ends_with("#,") or start == "#!"
+  (line + pick(edit rng, ["\n", "\r\n"]), has_flags and flags.has("fuzzy"))
+}
+
+test "an entry is fuzzy if a flag since the entry before it says so, and only then" {
+  var rng = random.new(1), written = "", expected = List<Bool>()
+  for _ in 0..2000 {
+    var is_fuzzy = false
+    for _ in 0..rng.below(4) {
+      (line, has_flag) = random_comment(edit rng)
+      written.add(line + pick(edit rng, ["", "", "\n", "#~\n"]))
+      is_fuzzy = is_fuzzy or has_flag
+    }
+
+    is_obsolete = rng.below(4) == 0
+    written.add(
+      if is_obsolete { "#~ msgid \"a\"\n#~ msgstr \"b\"" } else { `msgid "a" msgstr "b"` }
+    )
+    written.add(pick(edit rng, ["\n", "\n\n"]))
+    if not is_obsolete { expected.push(is_fuzzy) }
+  }
+
+  expect parse(written).map(entry => entry.is_fuzzy) == expected
+}
+
 test "a malformed entry is refused, with its line" {
   expect parse(
     each(

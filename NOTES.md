@@ -18,6 +18,7 @@
 12. Any of the program's own words that a run can show are in the catalog, in an entry or as left alone.
 13. The program plays just as if a general entry's translation had been written out at each address that it translates.
 14. A catalog without general entries gives the same file as it did before there were any.
+15. An entry that gettext takes as fuzzy never changes the game.
 
 ## Other rules that a user would notice
 - Where translations are made of recurring phrases, the result takes at most 5% more memory than the plain program that stores each phrase once and pushes it with one `text`. That doesn't cover fragments, or blanks that a branch chooses or that are arguments. Other text never takes more than if each string only reused what it could of those before it.
@@ -38,6 +39,7 @@
 - If any fragments are listed, `list` and `translate` count them on a line after the messages'.
 - The catalog's list of words that stay has all the text that may reach a comparison or a file's name, even through a join, a branch, a variable, a routine or a file. It can have more than any run compares, as when a variable is used for two things.
 - An entry without msgctxt is *general*. It translates each message and fragment whose whole template is exactly its msgid, and each of those counts as translated. It's ignored if it's empty or fuzzy, and one with an empty msgid is the catalog's heading, so an empty fragment needs an entry with its address.
+- An entry is *fuzzy* if any line before it that starts with `#,` or `#!` has the flag `fuzzy`. Commas or white space separate the flags. An obsolete (`#~`) entry keeps its flags to itself. A comment ends with its line, even after a backslash.
 - An entry with an address wins over a general one, in either order, unless it's empty or fuzzy.
 - A general entry passes over whatever is left alone, since rules 4, 5 and 11 come first. So a word that's shown in one place and compared in another is only translated in the first.
 - A general entry is checked as any other is, even if every place has a translation of its own, and a mistake is reported once, at its line. It's refused if nothing has its template, or if an earlier general entry that isn't ignored has the same msgid.

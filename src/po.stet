@@ -14,6 +14,7 @@ pub data Entry {
 }
 
 const keyword_bytes = ascii_set_where(c => c is 'a'..='z' | '_')
+const flag_separators = ascii_set(", \t\r\u{B}\u{C}")
 const octal_digits = ascii_set("01234567")
 const hex_digits = ascii_set("0123456789abcdefABCDEF")
 
@@ -33,13 +34,15 @@ pub fn parse(text: Str) -> List<Entry> fails scan.ParseError {
   var scanner = scan.new(text), entries = List<Entry>(), is_fuzzy = false
   while scanner.skip_to_token() is some(first) {
     if first == '#' {
-      comment = scanner.eat_until('\n')
-      if comment.strip_prefix("#,") is some(flags) {
-        is_fuzzy = is_fuzzy or flags.split(',').any(flag => flag.trim() == "fuzzy")
+      var comment = scanner.eat_until('\n').trim_prefix("#~").trim_start()
+
+      // An obsolete entry is commented out by #~, and takes the flags before it with it.
+      if not comment.starts_with("#") and comment.cut_last('"').1 is some(after_entry) {
+        is_fuzzy = false
+        comment = after_entry.trim_start()
       }
 
-      // An obsolete entry is commented out, but its flags aren't.
-      if comment.starts_with("#~") { is_fuzzy = false }
+      is_fuzzy = is_fuzzy or flags_in(comment).has("fuzzy")
       continue
     }
 
@@ -52,6 +55,11 @@ pub fn parse(text: Str) -> List<Entry> fails scan.ParseError {
   }
 
   entries
+}
+
+fn flags_in(comment: Str) -> List<Str> {
+  flags = comment.strip_prefix("#,") else comment.strip_prefix("#!") else return []
+  flags.split_in(flag_separators)
 }
 
 // A field's value may be split into several strings.

@@ -19,6 +19,8 @@ test "a fuzzy flag belongs to the next entry alone" {
   expect entries.map(entry => entry.is_fuzzy) == [true, false, false]
 }
 
+expect parse("#~ msgid \"a\" msgstr \"b\" #, fuzzy\nmsgid \"c\" msgstr \"d\"")[0].is_fuzzy
+
 // Returns a comment's line, and whether gettext finds the fuzzy flag in it.
 fn random_comment(edit rng: Rng) -> (Text, Bool) {
   start = pick(edit rng, ["#,", "#,", "#!", " #,", "#~ #,", "#", "#.", "#:", "# ,", "#~ #"])

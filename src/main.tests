@@ -209,6 +209,27 @@ test "the demo plays in Spanish, with its English commands" with scenarios {
   })
 }
 
+test "the demo's commands are listed at the heading, where gettext's tools keep them"
+    with scenarios {
+  with_tool(() => {
+    write_file("cellar.tasm", cellar_source)
+    expect run_command("assemble cellar.tasm -o cellar.tale") == CommandResult {}
+    listed = run_command("list cellar.tale").stdout
+    expect listed.lines()[2..10] == [
+      `# Write {} for a translation that has no words at all.`,
+      "# These stay as they are wherever they're compared or name a file:",
+      `#   "take"`,
+      `#   "open"`,
+      `#   "save"`,
+      `#   "game"`,
+      `#   "quit"`,
+      `msgid ""`,
+    ]
+
+    expect listed.ends_with("msgstr \"\"\n")
+  })
+}
+
 test "a catalog that was saved in Latin-1 is refused, with the line" with scenarios {
   with_tool(() => {
     write_file("es.po", concat([

@@ -63,12 +63,14 @@ fn check_program(seed: u64, has_fragments: Bool = false) -> Int {
 
   traced = flow.trace(source.code)
   printed = listing.write(loaded, traced, fragments.with_messages(source.code, traced))
-  listed = printed.cut_text("\n# These stay as they are").1 else ""
+
+  // gettext's tools drop the comments that close a catalog, and keep those on its heading.
+  (on_heading, some(rest)) = printed.cut_text("\nmsgid \"\"\n") else panic("it has a heading")
+  expect on_heading.lines().all(line => line.starts_with("# "))
+  listed = (on_heading.cut_text("\n# These stay as they are").1 else "") + "\n"
   for word in shadow.keys { expect listed.contains("\n#   {word}\n") }
 
-  templates = printed.cut_text("\n# These stay as they are").0
-    .lines()
-    .filter(line => line.starts_with("msgid ") or line.starts_with(`#   "`))
+  templates = rest.lines().filter(line => line.starts_with("msgid ") or line.starts_with(`#   "`))
   for word in shadow.shown {
     written = word[1..word.size - 1].replace(`{`, `{{`).replace(`}`, `}}`)
     expect templates.any(line => line.contains(written))

@@ -27,7 +27,7 @@ Words that reach a blank through a variable, a routine or a branch are *fragment
     msgid "s"
     msgstr "turnos"
 
-A fragment that may be compared or saved, or name a file, is left alone, so commands still work and saved games pass between languages. The catalog ends with the messages and fragments that are left alone, and the words that stay as they are because the program compares them or names a file with them.
+A fragment that may be compared or saved, or name a file, is left alone, so commands still work and saved games pass between languages. The comments on the catalog's heading list the words that stay as they are, because the program compares them or names a file with them. `msginit`, `msgcat` and `msgmerge` keep those. The catalog ends with the messages and fragments that are left alone, which those tools drop.
 
 An entry without msgctxt is *general*. It translates every message and fragment whose whole template is exactly its msgid, and each fills the blanks with its own values:
 
@@ -35,6 +35,10 @@ An entry without msgctxt is *general*. It translates every message and fragment 
     msgstr "Ves {1}."
 
 An entry with an address wins there, unless it's empty or fuzzy, so you can add general entries to a catalog just as `list` printed it. A general entry passes over whatever is left alone. It's refused if nothing that can be translated has its template, or if it's the second for its msgid. One with an empty msgid is the catalog's heading, so an empty fragment needs its address.
+
+**`msgmerge` makes general entries obsolete** (`#~`), so that they translate nothing. Keep them in a file of their own, and join it on after each merge:
+
+    msgcat --use-first es.po general.po -o all.po
 
 `translate` reports each faulty entry by its line, or how many bytes too large the program would be, and then writes nothing. `run` plays a program, and `dump` prints its instructions. The exit code is 1 if what a file holds is refused, and 2 for a wrong command line or a file that can't be read or written.
 

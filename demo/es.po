@@ -1,6 +1,12 @@
 # Write each translation after msgstr, or leave it empty to keep the original.
 # Use each blank, such as {1}, exactly once and in any order. Write a brace twice.
 # Write {} for a translation that has no words at all.
+# These stay as they are wherever they're compared or name a file:
+#   "take"
+#   "open"
+#   "save"
+#   "game"
+#   "quit"
 msgid ""
 msgstr "Content-Type: text/plain; charset=UTF-8\n"
 
@@ -57,10 +63,3 @@ msgstr "{1} {2}"
 msgctxt "00d3"
 msgid "I don't know \"{1}\", {2}."
 msgstr "{2}, no entiendo «{1}»."
-
-# These stay as they are wherever they're compared or name a file:
-#   "take"
-#   "open"
-#   "save"
-#   "game"
-#   "quit"

@@ -8,10 +8,14 @@ import ./po
 import ./program { Loaded }
 import ./template
 
-const header = """
+const advice = """
   # Write each translation after msgstr, or leave it empty to keep the original.
   # Use each blank, such as \{1}, exactly once and in any order. Write a brace twice.
   # Write \{} for a translation that has no words at all.
+
+  """
+
+const heading = """
   msgid ""
   msgstr "Content-Type: text/plain; charset=UTF-8\\n"
 
@@ -28,7 +32,8 @@ pub fn write(loaded: Loaded, traced: Flow, found: [Message]) -> Text {
     lists_every_display_call(result, loaded)
   }
 
-  var entries = copy header, untraced = ""
+  // gettext's tools keep the comments on the heading, and drop those that close a catalog.
+  var entries = advice + comment_on_kept_words(loaded, traced) + heading, untraced = ""
   for at, message in found {
     invariant every done in found[..at] {
       if done.obstacle is none {
@@ -45,7 +50,7 @@ pub fn write(loaded: Loaded, traced: Flow, found: [Message]) -> Text {
     }
   }
 
-  entries + untraced + comment_on_kept_words(loaded, traced)
+  entries + untraced
 }
 
 // Whether the catalog has an entry for the message or the fragment at this address, or else
@@ -129,7 +134,7 @@ fn comment_on_kept_words(loaded: Loaded, traced: Flow) -> Text {
   spans = kept_words.find(loaded.program.code, traced)
   words = Set.of(spans.map(span => po.quote(loaded.program.text_at(span))))
   if words.is_empty() { return "" }
-  var comment = "\n# These stay as they are wherever they're compared or name a file:\n"
+  var comment = "# These stay as they are wherever they're compared or name a file:\n"
   for word in words { comment.add("#   {word}\n") }
   comment
 }

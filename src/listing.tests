@@ -1,12 +1,14 @@
 import ./samples
 
+// Leaves out the lines that every catalog has.
 fn listing_of(code: Str) -> Text {
   loaded = samples.load(code)
   traced = flow.trace(loaded.program.code)
-  write(loaded, traced, fragments.with_messages(loaded.program.code, traced)).trim_prefix(header)
+  printed = write(loaded, traced, fragments.with_messages(loaded.program.code, traced))
+  printed.trim_prefix(advice).replace(heading, "")
 }
 
-test "traced messages come first, then the others, and then the words that stay" {
+test "the words that stay come first, then the traced messages, and then the others" {
   listing = listing_of("""
     load 3 show
     text "Say \\"" ask join text "\\" to " join call f 0 join show
@@ -16,6 +18,9 @@ test "traced messages come first, then the others, and then the words that stay"
     """)
 
   expect listing == """
+    # These stay as they are wherever they're compared or name a file:
+    #   "yes"
+    #   "SAVE"
 
     #. \{1} is a line that the player types
     #. \{2} is the result of the routine at 0021
@@ -28,10 +33,6 @@ test "traced messages come first, then the others, and then the words that stay"
     #   \{1} is variable 3
 
     # The message at 0020 is left alone, as no path leads to it.
-
-    # These stay as they are wherever they're compared or name a file:
-    #   "yes"
-    #   "SAVE"
 
     """
 }
@@ -55,7 +56,6 @@ test "a string that's joined for other code too is a fragment" {
 
 test "both sides of a comparison stay, and a file's name, but not what's saved" {
   expect listing_of(`text "y" text "n" equal  text "GAME" text "Level 1" write_file  halt`) == """
-
     # These stay as they are wherever they're compared or name a file:
     #   "y"
     #   "n"
@@ -77,6 +77,8 @@ test "a fragment's note names the lowest five messages that it's for" {
 
 test "a fragment that's left alone stands among the messages that are" {
   expect listing_of(`load 0 show  text "go" dup store 0 ask equal show  halt`) == """
+    # These stay as they are wherever they're compared or name a file:
+    #   "go"
 
     # The message at 0002 is left alone, as it only shows values that come from elsewhere.
     #   "\{1}"
@@ -88,9 +90,6 @@ test "a fragment that's left alone stands among the messages that are" {
     # The message at 000c is left alone, as it only shows values that come from elsewhere.
     #   "\{1}"
     #   \{1} is a number
-
-    # These stay as they are wherever they're compared or name a file:
-    #   "go"
 
     """
 }
@@ -120,7 +119,6 @@ test "words stay however they get to a comparison or a file's name" {
       `number 1 text "take" write_file  number 1 read_file ask equal halt`,
     )
   ) == """
-
     # These stay as they are wherever they're compared or name a file:
     #   "take"
 

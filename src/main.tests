@@ -274,6 +274,8 @@ const cliff_listing = """
   # Write each translation after msgstr, or leave it empty to keep the original.
   # Use each blank, such as \{1}, exactly once and in any order. Write a brace twice.
   # Write \{} for a translation that has no words at all.
+  # These stay as they are wherever they're compared or name a file:
+  #   "yes"
   msgid ""
   msgstr "Content-Type: text/plain; charset=UTF-8\\n"
 
@@ -295,9 +297,6 @@ const cliff_listing = """
   msgstr ""
 
   # The message at 0030 is left alone, as no path leads to it.
-
-  # These stay as they are wherever they're compared or name a file:
-  #   "yes"
 
   """
 
@@ -448,6 +447,9 @@ const door_listing = """
   # Write each translation after msgstr, or leave it empty to keep the original.
   # Use each blank, such as \{1}, exactly once and in any order. Write a brace twice.
   # Write \{} for a translation that has no words at all.
+  # These stay as they are wherever they're compared or name a file:
+  #   "plugh"
+  #   "diary"
   msgid ""
   msgstr "Content-Type: text/plain; charset=UTF-8\\n"
 
@@ -539,10 +541,6 @@ const door_listing = """
   # The message at 00a9 is left alone, as it only shows values that come from elsewhere.
   #   "\{1}"
   #   \{1} is an argument of this routine
-
-  # These stay as they are wherever they're compared or name a file:
-  #   "plugh"
-  #   "diary"
 
   """
 

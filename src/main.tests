@@ -847,3 +847,36 @@ test "an entry that gettext takes as fuzzy keeps its original words" with scenar
     expect run_command("run es.tale").stdout == "North.\nSouth.\nEast.\nOeste.\n"
   })
 }
+
+// Translates a game of 50 rounds of this code, for a machine with this much memory, and plays it.
+// Each round has its own number in place of a %.
+fn played_in(memory: Int, start: Str, round: Str, entries: Str) -> Text {
+  rounds = List.filled_by(50, at => round.replace("%", "{at}")).join("\n")
+  write_file("game.tasm", "memory {memory}\n{start}\n{rounds}\nhalt")
+  write_file("es.po", entries)
+  expect run_command("assemble game.tasm -o game.tale") == CommandResult {}
+  expect run_command("translate game.tale es.po -o es.tale").stderr.starts_with("Messages: ")
+  run_command("run es.tale").stdout
+}
+
+test "long descriptions of recurring sentences fit in 5% more than by hand" with scenarios {
+  room = "You are in a damp, dark hall cut from the living rock, "
+    + "where water drips without end from a roof too high to see. "
+  way = "A narrow passage leads north, "
+    + "and a worn spiral stair goes down to the dungeons of the castle."
+  noise = "Far away you hear chains dragged over the stone floor, "
+    + "and a cold draft makes your torch flicker."
+  sala = "Estás en una sala húmeda y oscura, excavada en la roca viva, "
+    + "donde el agua gotea sin cesar desde un techo que no alcanzas a ver. "
+  paso = "Un pasadizo estrecho se aleja hacia el norte, "
+    + "y una escalera de caracol con los peldaños gastados baja a las mazmorras del castillo."
+  ruido = "Oyes a lo lejos el ruido de unas cadenas que se arrastran por el suelo de piedra, "
+    + "y una corriente de aire frío agita tu antorcha."
+  round = "text \"{room}\" text \"{way}\" join show  text \"{room}\" text \"{noise}\" join show"
+  entries = "msgid \"{room}{way}\" msgstr \"{sala}{paso}\"\n"
+    + "msgid \"{room}{noise}\" msgstr \"{sala}{ruido}\""
+
+  with_tool(() => {
+    expect played_in(1460, "", round, entries) == "{sala}{paso}\n{sala}{ruido}\n".repeat(50)
+  })
+}

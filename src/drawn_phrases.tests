@@ -1,16 +1,9 @@
 // Draws games whose translations are made of recurring phrases, and compares the memory that each
 // takes with the plain program's, which stores each phrase once and pushes it with one `text`.
 import random { Rng }
-import ./samples { pick, translated_with }
+import ./samples { pick, random_words, translated_with }
 
 data Shape { message_count: Size, phrase_count: Size, most_blanks: Size }
-
-fn random_words(edit rng: Rng, count: Size) -> List<Text> {
-  List.filled_by(count, _ => {
-    letters = List.filled_by(rng.between(2, 7), _ => pick(edit rng, "aeioulnrstdcmp".bytes))
-    Text.from_latin1(letters) + " "
-  })
-}
 
 // The fewer the words, the harder it is to tell where one phrase ends and the next begins.
 fn random_stock(edit rng: Rng, count: Size) -> List<Text> {

@@ -48,3 +48,10 @@ pub fn play(game: Program, answers: [Str] = []) -> List<Text> {
 }
 
 pub fn pick<T: Copy>(edit rng: Rng, choices: [T]) -> T { choices[rng.below(choices.size)] }
+
+pub fn random_words(edit rng: Rng, count: Size) -> List<Text> {
+  List.filled_by(count, _ => {
+    letters = List.filled_by(rng.between(2, 7), _ => pick(edit rng, "aeioulnrstdcmp".bytes))
+    Text.from_latin1(letters) + " "
+  })
+}

@@ -10,10 +10,17 @@ pub data Search {
   is_backward: Bool = false,
   // The first round takes a split to cost half as much, so that it doesn't settle on pairs.
   starts_finer: Bool = false,
+  // No phrase is longer than a span, so a string that has to be split anyway is split at a repeat.
+  // A phrase may also overlap the one that's stored before it, as the halves of such a string can.
+  fits_spans: Bool = false,
 }
 
 // More rounds than this gain very little.
 const round_count = 3
+
+// With `fits_spans`, a long string's splits are charged for no more places than this. If they cost
+// more than a sentence, the search cuts it in the fewest spans, and never finds its sentences.
+const max_places_of_long = 10
 
 // No machine has the room to push more, since each span takes a four-byte instruction.
 const max_total_size = max_address / 4 * max_span_size
@@ -22,9 +29,9 @@ const max_total_size = max_address / 4 * max_span_size
 pub fn cut(use_counts: Map<List<u8>, Int>, search: Search) -> Map<List<u8>, Int> {
   if use_counts.keys().sum(words => words.size) > max_total_size { return use_counts }
   if search.is_backward {
-    mirrored(cut_forward(mirrored(use_counts), search.starts_finer))
+    mirrored(cut_forward(mirrored(use_counts), search))
   } else {
-    cut_forward(use_counts, search.starts_finer)
+    cut_forward(use_counts, search)
   }
 }
 
@@ -35,11 +42,11 @@ fn mirrored(use_counts: Map<List<u8>, Int>) -> Map<List<u8>, Int> {
 // A repeat is stored once, so each string that uses it is charged a share of its bytes. At first
 // it's shared among all the places that have it. Each round moves that number halfway to how many
 // chose it.
-fn cut_forward(use_counts: Map<List<u8>, Int>, starts_finer: Bool) -> Map<List<u8>, Int> {
+fn cut_forward(use_counts: Map<List<u8>, Int>, search: Search) -> Map<List<u8>, Int> {
   found = repeats.find(use_counts.keys())
   var sharers = found.all.map(repeat => F64(repeat.count)), phrases = Map<List<u8>, Int>()
   for round in 0..round_count {
-    split_cost = F64(bytes_per_split) / if starts_finer and round == 0 { 2.0 } else { 1.0 }
+    split_cost = F64(bytes_per_split) / if search.starts_finer and round == 0 { 2.0 } else { 1.0 }
     var chosen = List.filled(found.all.size, 0), start: Size = 0
     prices = List.filled_by(found.all.size, at => Price {
       size: u8(found.all[at].size),
@@ -50,7 +57,9 @@ fn cut_forward(use_counts: Map<List<u8>, Int>, starts_finer: Bool) -> Map<List<u
     phrases.clear()
     for words, use_count in use_counts {
       longest_at = found.longest_at[start..start + words.size]
-      cuts = cheapest_cuts(longest_at, prices, split_cost * F64(use_count))
+      is_long = search.fits_spans and words.size > max_span_size
+      places = if is_long { min(use_count, max_places_of_long) } else { use_count }
+      cuts = cheapest_cuts(longest_at, prices, split_cost * F64(places), is_long)
       var at: Size = 0
       while at < words.size {
         phrases.get_or_insert(words[at..cuts[at].end], 0) += use_count
@@ -76,7 +85,12 @@ type Price { size: u8, shorter: u32, share: F64 }
 type Cut { cost: F64, end: Size, repeat: Size? = none }
 
 // Returns a Cut for each position in a string, which has these longest repeats.
-fn cheapest_cuts(longest_at: [Size], prices: [Price], split_cost: F64) -> List<Cut> {
+fn cheapest_cuts(
+  longest_at: [Size],
+  prices: [Price],
+  split_cost: F64,
+  fits_spans: Bool,
+) -> List<Cut> {
   size = longest_at.size
   var cuts = List.filled(size + 1, Cut { cost: 0.0, end: size })
   var unshared = Cut { cost: split_cost, end: size }
@@ -84,6 +98,10 @@ fn cheapest_cuts(longest_at: [Size], prices: [Price], split_cost: F64) -> List<C
     cost_if_split = cuts[at + 1].cost + split_cost
     if cost_if_split <= unshared.cost { unshared = Cut { cost: cost_if_split, end: at + 1 } }
     unshared.cost += 1.0
+    if fits_spans and unshared.end - at > max_span_size {
+      unshared = cheapest_span(at, cuts, split_cost)
+    }
+
     cuts[at] = unshared
 
     var repeat = longest_at[at]
@@ -97,4 +115,15 @@ fn cheapest_cuts(longest_at: [Size], prices: [Price], split_cost: F64) -> List<C
   }
 
   cuts
+}
+
+// Returns the cheapest Cut that stores one span for this string alone, given all the later Cuts.
+fn cheapest_span(at: Size, cuts: [Cut], split_cost: F64) -> Cut {
+  var best = Cut { cost: F64.infinity(), end: at }
+  for size in 1..=max_span_size {
+    cost = split_cost + F64(size) + cuts[at + size].cost
+    if cost < best.cost { best = Cut { cost, end: at + size } }
+  }
+
+  best
 }

@@ -97,7 +97,13 @@ pub spec fn has_moved(moved: Map<Span, Span>, original: [u8], text: [u8]) -> Boo
 
 // Returns spans that spell the words when they're joined. `use_count` places in the code will
 // each push those spans, so a repeat is only shared if it saves more than splitting costs them.
-pub fn Pool.spell(edit self, words: [u8], use_count: Size) -> List<Span> {
+// With `may_overlap`, words that start with the pool's last bytes go on from those.
+pub fn Pool.spell(
+  edit self,
+  words: [u8],
+  use_count: Size,
+  may_overlap: Bool = false,
+) -> List<Span> {
   claim @bytes.starts_with(old @bytes)
   claim spells(result, @bytes, words)
 
@@ -111,7 +117,8 @@ pub fn Pool.spell(edit self, words: [u8], use_count: Size) -> List<Span> {
       and last.size < max_span_size
 
     is_at_end = found.offset + found.size == @bytes.size
-    if is_worth_sharing(words[at..], found.size, use_count, can_grow, is_at_end) {
+    overlaps = may_overlap and at == 0 and is_at_end and found.size > 0
+    if overlaps or is_worth_sharing(words[at..], found.size, use_count, can_grow, is_at_end) {
       spans.push(Span { offset: found.offset, size: u8(found.size) })
       at += found.size
     } else {

@@ -33,6 +33,13 @@ test "a run repeats a part of itself that's long enough to pay" {
   expect cost(["-=".repeat(12_750)]).1 <= 101
 }
 
+test "a string may go on from the end of the text" {
+  var pool = Pool()
+  _ = pool.spell("la llave", 9)
+  expect pool.spell("llave vieja", 9, may_overlap: true) == [Span { offset: 3, size: 11 }]
+  expect pool.bytes == "la llave vieja".bytes
+}
+
 test "a long string takes several spans" {
   var rng = random.new(1), pool = Pool()
   words = List.filled_by(600, _ => u8(rng.below(256)))

@@ -247,7 +247,7 @@ fn spell_words(
   }
 
   if sharing is :by_phrases(search) {
-    _ = spell_each(phrases.cut(use_counts, search), edit text)
+    _ = spell_each(phrases.cut(use_counts, search), edit text, may_overlap: search.fits_spans)
 
     // All the text is there now, so each string takes the fewest spans, however short they are.
     use_counts = Map.of(use_counts.keys(), words => (words, 0))
@@ -257,7 +257,11 @@ fn spell_words(
 }
 
 // The longest words go first, so that shorter ones can be found inside them.
-fn spell_each(use_counts: Map<List<u8>, Int>, edit text: Pool) -> Map<List<u8>, List<Span>> {
+fn spell_each(
+  use_counts: Map<List<u8>, Int>,
+  edit text: Pool,
+  may_overlap: Bool = false,
+) -> Map<List<u8>, List<Span>> {
   claim text.bytes.starts_with(old text.bytes)
   claim if succeeds { are_spelled(result, text.bytes) }
 
@@ -266,7 +270,7 @@ fn spell_each(use_counts: Map<List<u8>, Int>, edit text: Pool) -> Map<List<u8>, 
     invariant text.bytes.starts_with(old text.bytes) and are_spelled(spellings, text.bytes)
 
     spec before = text.bytes
-    spelled = text.spell(entry.key, entry.value)
+    spelled = text.spell(entry.key, entry.value, may_overlap)
     prove every words, spans in spellings { pool.spells(spans, text.bytes, words) } by {
       pool.more_text_spells_the_same(spans, before, words, text.bytes[before.size..])
     }

@@ -3,16 +3,28 @@ import ./catalog { Translated }
 import ./flow { Flow }
 import ./meaning
 import ./phrases { Search }
+import ./pool { max_span_size }
 import ./program { Program }
 import ./rewrite { NoRoom, Sharing }
 import ./shorten
 
-const sharings: List<Sharing> = [
-  :as_it_comes,
-  :by_phrases(Search {}),
-  :by_phrases(Search { starts_finer: true }),
-  :by_phrases(Search { is_backward: true }),
-]
+fn sharings_for(translated: [Translated]) -> List<Sharing> {
+  claim not result.is_empty()
+
+  var sharings: List<Sharing> = [
+    :as_it_comes,
+    :by_phrases(Search {}),
+    :by_phrases(Search { starts_finer: true }),
+    :by_phrases(Search { is_backward: true }),
+  ]
+
+  has_long_words = translated.any(each => {
+    each.translation.pieces.any(piece => piece is :words(words) and words.size > max_span_size)
+  })
+
+  if has_long_words { sharings.push(:by_phrases(Search { fits_spans: true })) }
+  sharings
+}
 
 pub fn translate(source: Program, traced: Flow, translated: [Translated]) -> Program fails NoRoom {
   proved require traced.knows_what_is_shared(source.code), catalog.has_no_message_twice(translated)
@@ -48,7 +60,7 @@ pub fn translate(source: Program, traced: Flow, translated: [Translated]) -> Pro
 
   var best: Program? = if changed.is_empty() { source } else { none }, refusal: NoRoom? = none
   for chosen in choices {
-    for sharing in sharings {
+    for sharing in sharings_for(chosen) {
       rewritten = rewrite.translate(source, traced, chosen, sharing) catch no_room {
         refusal = no_room
         continue

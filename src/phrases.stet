@@ -2,7 +2,7 @@
 // what's worth storing, so a poor cut can cost memory, but can't change what a message shows.
 import ./instruction { max_address }
 import ./pool { bytes_per_split, max_span_size }
-import ./repeats
+import ./repeats { Repeat, Repeats }
 
 // A search settles near where it starts, and any one start sometimes misses, so there are several.
 pub data Search {
@@ -25,14 +25,29 @@ const max_places_of_long = 10
 // No machine has the room to push more, since each span takes a four-byte instruction.
 const max_total_size = max_address / 4 * max_span_size
 
-// Takes strings, and returns phrases, each with the number of places in the code that push it.
-pub fn cut(use_counts: Map<List<u8>, Int>, search: Search) -> Map<List<u8>, Int> {
-  if use_counts.keys().sum(words => words.size) > max_total_size { return use_counts }
-  if search.is_backward {
-    mirrored(cut_forward(mirrored(use_counts), search))
-  } else {
-    cut_forward(use_counts, search)
+// What a search found. Each phrase has the number of places in the code that push it.
+pub data Phrases { search: Search, use_counts: Map<List<u8>, Int> }
+
+// Takes strings with their use counts, and returns what each search makes of them. Finding the
+// repeats is half the work, so the forward searches share that.
+pub fn cut(use_counts: Map<List<u8>, Int>, searches: [Search]) -> List<Phrases> {
+  if use_counts.keys().sum(words => words.size) > max_total_size {
+    return searches.map(search => Phrases { search, use_counts })
   }
+
+  forward =
+    repeats.find(if searches.all(search => search.is_backward) { [] } else { use_counts.keys() })
+  searches.map(search => {
+    if not search.is_backward {
+      return Phrases { search, use_counts: cut_forward(use_counts, forward, search) }
+    }
+
+    backward = mirrored(use_counts)
+    Phrases {
+      search,
+      use_counts: mirrored(cut_forward(backward, repeats.find(backward.keys()), search)),
+    }
+  })
 }
 
 fn mirrored(use_counts: Map<List<u8>, Int>) -> Map<List<u8>, Int> {
@@ -42,18 +57,16 @@ fn mirrored(use_counts: Map<List<u8>, Int>) -> Map<List<u8>, Int> {
 // A repeat is stored once, so each string that uses it is charged a share of its bytes. At first
 // it's shared among all the places that have it. Each round moves that number halfway to how many
 // chose it.
-fn cut_forward(use_counts: Map<List<u8>, Int>, search: Search) -> Map<List<u8>, Int> {
-  found = repeats.find(use_counts.keys())
+fn cut_forward(
+  use_counts: Map<List<u8>, Int>,
+  found: Repeats,
+  search: Search,
+) -> Map<List<u8>, Int> {
   var sharers = found.all.map(repeat => F64(repeat.count)), phrases = Map<List<u8>, Int>()
   for round in 0..round_count {
     split_cost = F64(bytes_per_split) / if search.starts_finer and round == 0 { 2.0 } else { 1.0 }
     var chosen = List.filled(found.all.size, 0), start: Size = 0
-    prices = List.filled_by(found.all.size, at => Price {
-      size: u8(found.all[at].size),
-      shorter: u32(found.all[at].shorter),
-      share: F64(found.all[at].size) / sharers[at],
-    })
-
+    prices = prices_of(found.all, sharers)
     phrases.clear()
     for words, use_count in use_counts {
       longest_at = found.longest_at[start..start + words.size]
@@ -79,6 +92,14 @@ fn cut_forward(use_counts: Map<List<u8>, Int>, search: Search) -> Map<List<u8>, 
 // A repeat, and the share of its bytes that each use is charged. It's small, since reading these is
 // most of a search's work.
 type Price { size: u8, shorter: u32, share: F64 }
+
+fn prices_of(found: [Repeat], sharers: [F64]) -> List<Price> {
+  List.filled_by(found.size, at => Price {
+    size: u8(found[at].size),
+    shorter: u32(found[at].shorter),
+    share: F64(found[at].size) / sharers[at],
+  })
+}
 
 // The start of the cheapest way found to spell the rest of a string. It has no repeat if it's
 // stored for this string alone.

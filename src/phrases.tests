@@ -1,6 +1,6 @@
 fn phrases_of(strings: [(Str, Int)], search: Search = Search {}) -> List<(Text, Int)> {
   use_counts = Map.of(strings, ((words, count)) => (copy words.bytes, count))
-  cut(use_counts, search).map((phrase, count) => (Text.from_latin1(phrase), count))
+  cut(use_counts, [search])[0].use_counts.map((phrase, count) => (Text.from_latin1(phrase), count))
 }
 
 // "You can see the brass " repeats too, but would leave the things in pieces.

@@ -35,8 +35,20 @@ pub fn NoRoom.describe(self, addresses: [Size]) -> Text {
 
 // How to find the text that's stored once. No one way is always the best.
 pub type Sharing =
-  | as_it_comes                 // each string reuses what it can of those before it
-  | by_phrases(phrases.Search)  // the phrases that recur are chosen first, from all the strings
+  | as_it_comes                  // each string reuses what it can of those before it
+  | by_phrases(phrases.Phrases)  // the phrases that recur are stored first
+
+// Returns the translations' strings, each with the number of places in the code that push it.
+pub fn use_counts_of(translated: [Translated]) -> Map<List<u8>, Int> {
+  var use_counts = Map<List<u8>, Int>()
+  for each in translated {
+    for piece in each.translation.pieces {
+      if piece is :words(words) { use_counts.increment(words) }
+    }
+  }
+
+  use_counts
+}
 
 // `display_calls` has the new index of each one that's translated. `changes` lets claims say what
 // took the place of each of the original's instructions.
@@ -239,15 +251,9 @@ fn spell_words(
   claim text.bytes.starts_with(old text.bytes)
   claim if succeeds { are_spelled(result, text.bytes) }
 
-  var use_counts = Map<List<u8>, Int>()
-  for each in translated {
-    for piece in each.translation.pieces {
-      if piece is :words(words) { use_counts.increment(words) }
-    }
-  }
-
-  if sharing is :by_phrases(search) {
-    _ = spell_each(phrases.cut(use_counts, search), edit text, may_overlap: search.fits_spans)
+  var use_counts = use_counts_of(translated)
+  if sharing is :by_phrases(found) {
+    _ = spell_each(found.use_counts, edit text, may_overlap: found.search.fits_spans)
 
     // All the text is there now, so each string takes the fewest spans, however short they are.
     use_counts = Map.of(use_counts.keys(), words => (words, 0))

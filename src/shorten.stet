@@ -29,6 +29,7 @@ pub fn messages(game: Program, display_calls: Set<Size>) -> Program {
     if each.target() is some(target) { each = each.with_target(starts[target]) }
   }
 
+  if code == game.code { return game }
   if effects.of_code(code) != effects.of_code(game.code) { panic("shortening changes no effect") }
 
   // Words now wait under a blank while it's calculated, which a full stack has no room for.

@@ -11,19 +11,17 @@ import ./shorten
 fn sharings_for(translated: [Translated]) -> List<Sharing> {
   claim not result.is_empty()
 
-  var sharings: List<Sharing> = [
-    :as_it_comes,
-    :by_phrases(Search {}),
-    :by_phrases(Search { starts_finer: true }),
-    :by_phrases(Search { is_backward: true }),
+  use_counts = rewrite.use_counts_of(translated)
+  var searches: List<Search> = [
+    Search {},
+    Search { starts_finer: true },
+    Search { is_backward: true },
   ]
+  if use_counts.any((words, _) => words.size > max_span_size) {
+    searches.push(Search { fits_spans: true })
+  }
 
-  has_long_words = translated.any(each => {
-    each.translation.pieces.any(piece => piece is :words(words) and words.size > max_span_size)
-  })
-
-  if has_long_words { sharings.push(:by_phrases(Search { fits_spans: true })) }
-  sharings
+  [Sharing.as_it_comes] + phrases.cut(use_counts, searches).map(found => Sharing.by_phrases(found))
 }
 
 pub fn translate(source: Program, traced: Flow, translated: [Translated]) -> Program fails NoRoom {

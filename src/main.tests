@@ -880,3 +880,15 @@ test "long descriptions of recurring sentences fit in 5% more than by hand" with
     expect played_in(1460, "", round, entries) == "{sala}{paso}\n{sala}{ruido}\n".repeat(50)
   })
 }
+
+test "messages that show a value from the stack fit in 5% more than by hand" with scenarios {
+  round = `dup text " coins, " join load 1 join text " gems and " join load 2 join `
+    + `text " keys." join show`
+  entries =
+    `msgid "{1} coins, {2} gems and {3} keys." msgstr "{1} monedas, {2} gemas y {3} llaves."`
+
+  with_tool(() => {
+    expect played_in(1240, "number 7", round, entries)
+      == "7 monedas, 0 gemas y 0 llaves.\n".repeat(50)
+  })
+}

@@ -65,3 +65,59 @@ test "a long sentence that's said three times over" {
   stock = random_stock(edit rng, 1, 160, 160)
   check(List.filled(50, "@0 @0 join @0 join show"), stock)
 }
+
+// Each A in a shape is a phrase from one stock, and each B from another. Variable 0 changes now and
+// then, so that the branches go both ways.
+fn check_shapes(shapes: [Str], seed: u64) {
+  var rng = random.new(seed)
+  (a_count, b_count) = (pick(edit rng, [1, 2, 5, 20, 60]), pick(edit rng, [2, 5, 20, 60]))
+  (shortest, longest) = pick(edit rng, [(4, 14), (6, 40), (25, 40)])
+  stock = random_stock(edit rng, a_count + b_count, shortest, longest)
+  lines = List.filled_by(50, _ => {
+    words = pick(edit rng, shapes).words().map(word => match word {
+      "A" => "@{rng.below(a_count)}"
+      "B" => "@{a_count + rng.below(b_count)}"
+      else => copy word
+    })
+
+    words.join(" ") + if rng.below(20) == 0 { " load 0 number 0 equal store 0" } else { "" }
+  })
+
+  check(lines, stock)
+}
+
+fn check_each_and_all(shapes: [Str]) {
+  for seed in 0..20 {
+    for shape in shapes { check_shapes([shape], u64(seed)) }
+    check_shapes(shapes, u64(seed))
+  }
+}
+
+const blanks_in_order: List<Str> = [
+  // A value that's kept on the stack comes first, or after words, or after another blank.
+  "dup B join load 1 join B join load 2 join B join show",
+  "dup A roll 1 join B join load 2 join B join show",
+  "load 1 A join roll 1 dup roll 2 roll 1 join B join show",
+  // A value is shown twice, or is stored afterwards.
+  "load 1 dup B join roll 1 join B join show",
+  "ask dup B join load 2 join B join show store 1",
+  // A branch comes partway through a message, or chooses a blank.
+  "A load 1 join load 0 jump_unless a% number 3 store 1 a%: B join load 2 join B join show",
+  "A load 0 jump_unless a% B jump b% a%: B b%: join B join load 1 join B join show",
+  // Two lines are built before either is shown.
+  "A load 0 join B join load 1 join A load 2 join B join load 3 join roll 1 show show",
+  // A fragment has blanks.
+  "A load 0 join B join load 1 join B join store 5 A load 5 join B join show",
+  "dup A join B join store 5 A A load 5 join join store 6 load 6 B join show",
+]
+
+test "messages whose blanks keep their order, wherever their values come from" {
+  set_time_limit(120s)
+  check_each_and_all(blanks_in_order)
+}
+
+test "one message whose calculation fills the stack makes no other larger" {
+  sum = "load 0 ".repeat(63) + "add ".repeat(62)
+  lines: List<Text> = List.filled(50, "@0 load 0 join @1 join load 2 join @2 join show")
+  check(lines + ["{sum} @0 roll 1 join show"], ["Tienes ", " monedas y ", " llaves."])
+}

@@ -13,6 +13,8 @@ pub fn code_for(items: [Item], value_count: Size) -> List<Instruction> {
   claim after_running(result, singly(range_list(0, value_count))) == [items]
   claim every each in result { only_arranges(each) }
 
+  if value_count == 2 and items is [:value(0), :value(1)] { return [:plain(:join)] }
+
   // The stack has the waiting values, and above them all that's been joined so far.
   var code = List<Instruction>(), waiting = List.filled_by(value_count, slot => Size(slot))
   spec start = singly(range_list(0, value_count))

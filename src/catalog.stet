@@ -16,6 +16,12 @@ import ./template { Piece, Translation }
 pub type Translated { pub readonly message: Message, pub readonly translation: Frozen<Translation> }
   claim @message.obstacle is none and @translation.blank_count == @message.blanks().size
 
+pub fn Translated.of(take message: Message, translation: Frozen<Translation>) -> Translated {
+  require message.obstacle is none, translation.blank_count == message.blanks().size
+
+  Translated { message, translation }
+}
+
 pub data Problem { line: Int, reason: Text }
 
 // This has every entry's problem, so that they can all be mended at once.

@@ -27,6 +27,8 @@ pub type Flow {
   // Whether a routine that starts at each instruction can come back.
   pub readonly can_return: List<Bool>,
   use_counts: Map<Value, Int>,
+  // The indexes of the instructions whose values are pinned.
+  pinned: Set<Size> = Set(),
 }
 
 pub fn Flow.operands_of(self, index: Size) -> [Value] {
@@ -38,9 +40,16 @@ pub spec fn Flow.operands_at(self, index: Int) -> [Value] {
   if @operands.get(index) is some(some(values)) { values } else { [] }
 }
 
-// Whether more than one place takes the value, through a `dup` or on different paths.
+// Whether more than one place takes the value, through a `dup` or on different paths, or it's
+// pinned.
 pub fn Flow.is_shared(self, value: Value) -> Bool {
-  @use_counts.get(value) is some(count) and count > 1
+  (@use_counts.get(value) is some(count) and count > 1)
+    or (value is :made(index) and @pinned.has(index))
+}
+
+// A value that's pinned counts as shared, so no message takes it apart or removes it.
+pub fn Flow.with_pinned(self, indexes: Set<Size>) -> Flow {
+  Flow { ..self, pinned: @pinned.union(indexes) }
 }
 
 // The values that the instruction at this index uses or copies. A roll only moves its operands.

@@ -192,7 +192,7 @@ test "the demo plays in Spanish, with its English commands" with scenarios {
     expect run_command("assemble cellar.tasm -o cellar.tale") == CommandResult {}
     expect run_command("translate cellar.tale es.po -o es.tale").stderr
       == "Messages: 9 translated, 0 still to do, 0 left alone.\n"
-        + "Fragments: 2 translated, 0 still to do, 0 left alone.\nMemory: 480 of 512 bytes.\n"
+        + "Fragments: 2 translated, 0 still to do, 0 left alone.\nMemory: 478 of 512 bytes.\n"
 
     played = run_command("run es.tale", input: "Inés\ntake\ntake\nopen\nsave\ncoger\nquit\n")
     expect played.stdout.lines().filter(line => not line.starts_with("Escribe take")) == [

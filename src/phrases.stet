@@ -23,7 +23,7 @@ const round_count = 3
 const max_places_of_long = 10
 
 // No machine has the room to push more, since each span takes a four-byte instruction.
-const max_total_size = max_address / 4 * max_span_size
+pub const max_total_size = max_address / 4 * max_span_size
 
 // What a search found. Each phrase has the number of places in the code that push it.
 pub data Phrases { search: Search, use_counts: Map<List<u8>, Int> }

@@ -188,7 +188,7 @@ fn spent_text(
 }
 
 // Returns the values whose words may still matter once these are translated.
-fn needed_values(
+pub fn needed_values(
   translated: [Translated],
   code: [Instruction],
   traced: Flow,

@@ -1,6 +1,7 @@
 // Tries each way to write a translated program, and picks the one that takes the least memory.
 import ./catalog { Translated }
 import ./flow { Flow }
+import ./in_place
 import ./meaning
 import ./phrases { Search }
 import ./pool { max_span_size }
@@ -58,15 +59,47 @@ pub fn translate(source: Program, traced: Flow, translated: [Translated]) -> Pro
 
   var best: Program? = if changed.is_empty() { source } else { none }, refusal: NoRoom? = none
   for chosen in choices {
-    for sharing in sharings_for(chosen) {
-      rewritten = rewrite.translate(source, traced, chosen, sharing) catch no_room {
-        refusal = no_room
-        continue
-      }
-
-      game = shorten.messages(rewritten.program, rewritten.display_calls)
-      if best is not some(so_far) or game.size() < so_far.size() { best = game }
+    (game, sharing) = smallest_of(source, traced, chosen, sharings_for(chosen)) catch no_room {
+      refusal = no_room
+      continue
     }
+
+    best = smaller(best, game)
+
+    // Words in place only save bytes where there are rolls. They're tried second, so that it's
+    // always the plain rewrite that says whether the stack has room.
+    if not game.code.any(each => each is :roll(_)) { continue }
+    divided = in_place.divide(source.code, traced, chosen) else continue
+
+    // The steps have the same strings, so the way that was best for those still is.
+    steps = divided.steps.values()
+    (in_place_game, _) = smallest_of(source, divided.traced, steps, [sharing]) catch _ { continue }
+    best = smaller(best, in_place_game)
+  }
+
+  best else fail refusal else panic("each way gave a program or a refusal")
+}
+
+fn smaller(take best: Program?, take game: Program) -> Program {
+  if best is some(so_far) and so_far.size() <= game.size() { so_far } else { game }
+}
+
+// Returns the smallest program that any of these ways gives, and that way.
+fn smallest_of(
+  source: Program,
+  traced: Flow,
+  translated: [Translated],
+  sharings: [Sharing],
+) -> (Program, Sharing) fails NoRoom {
+  var best: (Program, Sharing)? = none, refusal: NoRoom? = none
+  for sharing in sharings {
+    rewritten = rewrite.translate(source, traced, translated, sharing) catch no_room {
+      refusal = no_room
+      continue
+    }
+
+    game = shorten.messages(rewritten.program, rewritten.display_calls)
+    if best is not some((so_far, _)) or game.size() < so_far.size() { best = (game, sharing) }
   }
 
   best else fail refusal else panic("each way gave a program or a refusal")

@@ -1,0 +1,207 @@
+// Puts translated words where the original's scraps were, as they would be by hand.
+//
+// A rewrite leaves a message's blanks waiting, and rolls each into place at the end. If they stay
+// in their order, the original's own joins can do that work, whatever code lies between them. So
+// this divides the translation into *steps*, which are rewritten as fragments are: one for each
+// scrap that gets words, and one for each join that still has two values to join.
+import ./catalog { Translated }
+import ./flow { Flow, Value }
+import ./instruction { Instruction }
+import ./messages { Kind, Message, Part }
+import ./phrases
+import ./rewrite
+import ./template { Piece, Translation }
+import ./widths
+
+pub data Divided {
+  // This has each step's value pinned, so that the next step takes it as a blank.
+  traced: Flow,
+  // What to rewrite, by its index. A message or a fragment is its own last step.
+  steps: Map<Size, Translated>,
+  // The indexes of the other steps.
+  inner: Set<Size>,
+}
+
+// This is none if no translation can be divided.
+pub fn divide(code: [Instruction], traced: Flow, translated: [Translated]) -> Divided? {
+  if translated.sum(each => size_of(each.translation)) > phrases.max_total_size { return none }
+  removed = widths.after_translating(translated, code, traced)
+  needed = rewrite.needed_values(translated, code, traced, removed)
+  wordings = wordings_of(translated, traced)
+  if wordings.is_empty() { return none }
+
+  own = Set.of(translated.map(each => each.message.index))
+  inner = Set.of(wordings.keys().filter(index => not own.has(index)))
+  pinned = traced.with_pinned(own.union(inner))
+  var steps = Map<Size, Translated>()
+  for each in translated {
+    (index, kind) = (each.message.index, each.message.kind)
+    steps[index] = if wordings.get(index) is some(pieces) {
+      step(index, kind, pieces, code, pinned)
+    } else {
+      Translated.of(messages.trace(index, kind, code, pinned), each.translation)
+    }
+  }
+
+  for index, pieces in wordings {
+    if own.has(index) { continue }
+    if code[index] is not :text(_) | :plain(:join) or needed.has(:made(index)) {
+      panic("a step only makes a part of a translation")
+    }
+
+    steps[index] = step(index, :fragment, pieces, code, pinned)
+  }
+
+  divided = Divided { traced: pinned, steps, inner }
+  if not translated.all(each => divided.adds_up_to(each)) { panic("dividing changes no words") }
+  divided
+}
+
+fn size_of(translation: Translation) -> Int {
+  translation.pieces.sum(piece => if piece is :words(words) { words.size } else { 0 })
+}
+
+// A step's shared scraps are other steps, so they're blanks to it.
+fn step(index: Size, kind: Kind, pieces: [Piece], code: [Instruction], pinned: Flow) -> Translated {
+  message = messages.trace(index, kind, code, pinned)
+  parts = message.parts.map(part => {
+    if part is :shared_scrap(maker, _) { Part.blank(:made(maker)) } else { part }
+  })
+
+  with_blanks = Message { ..message, parts }
+  translation = Translation.of(pieces, with_blanks.blanks().size) catch _ {
+    panic("a step has a blank for each value that it takes")
+  }
+
+  Translated.of(with_blanks, Frozen.of(translation))
+}
+
+// The scraps between two of a message's blanks, or at one end, and the words that they come to.
+data Gap { words: List<u8> = [], scraps: List<Part> = [] }
+
+// Returns each step's wording by its index.
+fn wordings_of(translated: [Translated], traced: Flow) -> Map<Size, List<Piece>> {
+  var wordings = Map<Size, List<Piece>>()
+  for each in translated {
+    // Words alone take no rolls, and a scrap that other code takes can't be given new words.
+    parts = each.message.parts
+    if parts.all(part => part is :scrap(_, _)) { continue }
+    if parts.any(part => part is :shared_scrap(_, _)) { continue }
+    add_wordings(each.message, gaps_of(each) else continue, traced, edit wordings)
+  }
+
+  wordings
+}
+
+// Returns what lies before, between and after the blanks, if the translation keeps their order.
+fn gaps_of(translated: Translated) -> List<Gap>? {
+  var gaps: List<Gap> = [Gap {}]
+  for piece in translated.translation.pieces {
+    match piece {
+      :words(words) => gaps[gaps.size - 1].words.extend(words)
+      :blank(number) if number == gaps.size => gaps.push(Gap {})
+      :blank(_) => return none
+    }
+  }
+
+  var at: Size = 0
+  for part in translated.message.parts {
+    if part is :blank(_) { at += 1 } else { gaps[at].scraps.push(part) }
+  }
+
+  gaps
+}
+
+// Returns these words, with a blank between each two.
+fn around_blanks(words: [List<u8>]) -> List<Piece> {
+  var pieces = List<Piece>()
+  for at, each in words {
+    if at > 0 { pieces.push(:blank(at)) }
+    template.add_words(edit pieces, each)
+  }
+
+  pieces
+}
+
+// The first of a gap's own scraps takes its words, and the others are removed. If it has none, the
+// words are *loose*, and go to the join that closes the gap, or else to the last step.
+fn add_wordings(
+  message: Message,
+  gaps: [Gap],
+  traced: Flow,
+  edit wordings: Map<Size, List<Piece>>,
+) {
+  // `loose` has the words before each part that's still pushed, and then those after the last.
+  // `counts` says how many of those parts are in each value, where that may not be one.
+  var loose = List<List<u8>>(), counts = Map<Value, Size>()
+  for gap in gaps {
+    var rest = copy gap.words
+    start = loose.size
+    for part in gap.scraps {
+      if part is :scrap(index, _) {
+        if rest.is_empty() {
+          counts[:made(index)] = 0
+          continue
+        }
+
+        wordings[index] = [:words(replace(edit rest, []))]
+      }
+
+      loose.push([])
+    }
+
+    loose.insert(start, rest)
+  }
+
+  for join in reverse message.joins {
+    counts[:made(join)] = traced.operands_of(join).sum(value => counts.get(value) else 1)
+  }
+
+  var firsts = Map<Value, Size>()
+  for index in [message.index] + message.joins {
+    var next = firsts.get(:made(index)) else 0, before = List<List<u8>>()
+    for value in traced.operands_of(index) {
+      count = counts.get(value) else 1
+      if count > 0 { before.push(loose[next]) }
+      firsts[value] = next
+      next += count
+    }
+
+    if index == message.index {
+      wordings[index] = around_blanks(before + [loose[next]])
+    } else if before is [_, between] {
+      // A fragment that's a bare blank takes five bytes to make a string, so it takes this join
+      // over.
+      is_bare = message.kind == :fragment and wordings.get(message.index) is some([:blank(_)])
+      wordings[if is_bare { message.index } else { index }] = around_blanks([[], between, []])
+    }
+  }
+}
+
+// A translation, and the value in each of its blanks, which are numbered as they come.
+data Whole { pieces: List<Piece> = [], values: List<Value> = [] }
+
+// Whether its steps put together just this translation's words and values, in its order.
+pub fn Divided.adds_up_to(self, translated: Translated) -> Bool {
+  last = @steps.get(translated.message.index) else return false
+  var built = Whole {}, wanted = Whole {}
+  @put_together(last, @inner, edit built)
+  @put_together(translated, Set(), edit wanted)
+  last.message.kind == translated.message.kind and built == wanted
+}
+
+// A blank that one of these steps makes is replaced by that step's wording.
+fn Divided.put_together(self, translated: Translated, inner: Set<Size>, edit whole: Whole) {
+  values = translated.message.blanks()
+  for piece in translated.translation.pieces {
+    match piece {
+      :words(words) => template.add_words(edit whole.pieces, words)
+      :blank(number) if values[number - 1] is :made(index) and inner.has(index) =>
+        @put_together(@steps.get(index) else panic("it's a step"), inner, edit whole)
+      :blank(number) => {
+        whole.values.push(values[number - 1])
+        whole.pieces.push(:blank(whole.values.size))
+      }
+    }
+  }
+}

@@ -892,3 +892,15 @@ test "messages that show a value from the stack fit in 5% more than by hand" wit
       == "7 monedas, 0 gemas y 0 llaves.\n".repeat(50)
   })
 }
+
+test "messages that share their opening words fit in 5% more than by hand" with scenarios {
+  (start, line) = each(("", "Abres el cofre.\n"), ("number 1 store 0", "Abres la puerta.\n"))
+  round = `text "You open " load 0 jump_unless a% text "the door." join show jump b% `
+    + `a%: text "the chest." join show b%:`
+  entries = `msgid "You open the door." msgstr "Abres la puerta." `
+    + `msgid "You open the chest." msgstr "Abres el cofre."`
+
+  with_tool(() => {
+    expect played_in(1182, start, round, entries) == line.repeat(50)
+  })
+}

@@ -121,3 +121,37 @@ test "one message whose calculation fills the stack makes no other larger" {
   lines: List<Text> = List.filled(50, "@0 load 0 join @1 join load 2 join @2 join show")
   check(lines + ["{sum} @0 roll 1 join show"], ["Tienes ", " monedas y ", " llaves."])
 }
+
+const shared_scraps: List<Str> = [
+  // A branch or a dup shares the opening words.
+  "A load 0 jump_unless a% B join show jump b% a%: B join show b%:",
+  "A load 0 jump_unless a% B join B join show jump b% a%: B join B join show b%:",
+  "A load 0 jump_unless a% load 1 join B join show jump b% a%: B join show b%:",
+  "A dup B join show B join show",
+  "A dup B join show dup B join load 1 join B join show B join B join store 5 load 5 B join show",
+  // The opening has a blank, or follows one.
+  "A load 1 join A join load 0 jump_unless a% B join show jump b% a%: B join show b%:",
+  "load 1 A load 0 jump_unless a% B join join show jump b% a%: B join join show b%:",
+  // The closing words are shared.
+  "A load 0 jump_unless a% B roll 1 join show jump b% a%: B roll 1 join show b%:",
+]
+
+test "messages that share their opening or their closing words" {
+  set_time_limit(120s)
+  check_each_and_all(shared_scraps)
+}
+
+test "games that mix all those shapes" {
+  for seed in 0..40 { check_shapes(blanks_in_order + shared_scraps, u64(seed)) }
+}
+
+test "five verbs open messages that end in five nouns" {
+  verbs: List<Text> = ["Abres ", "Cierras ", "Miras ", "Rompes ", "Empujas "]
+  nouns: List<Text> = ["la puerta.", "el cofre.", "la caja.", "el cajón.", "la ventana."]
+  lines = List.filled_by(50, at => {
+    (one, other) = (5 + at / 5 % 5, 5 + (at / 5 + 1 + at / 25) % 5)
+    "@{at % 5} load 0 jump_unless a% @{one} join show jump b% a%: @{other} join show b%:"
+  })
+
+  check(lines, verbs + nouns)
+}

@@ -8,6 +8,7 @@ import ./catalog { Translated }
 import ./flow { Flow, Value }
 import ./instruction { Instruction }
 import ./messages { Kind, Message, Part }
+import ./openings { Gap }
 import ./phrases
 import ./rewrite
 import ./template { Piece, Translation }
@@ -20,6 +21,8 @@ pub data Divided {
   steps: Map<Size, Translated>,
   // The indexes of the other steps.
   inner: Set<Size>,
+  // Whether any words may have gone to a scrap that's shared.
+  has_openings: Bool,
 }
 
 // This is none if no translation can be divided.
@@ -27,7 +30,7 @@ pub fn divide(code: [Instruction], traced: Flow, translated: [Translated]) -> Di
   if translated.sum(each => size_of(each.translation)) > phrases.max_total_size { return none }
   removed = widths.after_translating(translated, code, traced)
   needed = rewrite.needed_values(translated, code, traced, removed)
-  wordings = wordings_of(translated, traced)
+  (wordings, has_openings) = wordings_of(translated, needed, traced)
   if wordings.is_empty() { return none }
 
   own = Set.of(translated.map(each => each.message.index))
@@ -52,7 +55,7 @@ pub fn divide(code: [Instruction], traced: Flow, translated: [Translated]) -> Di
     steps[index] = step(index, :fragment, pieces, code, pinned)
   }
 
-  divided = Divided { traced: pinned, steps, inner }
+  divided = Divided { traced: pinned, steps, inner, has_openings }
   if not translated.all(each => divided.adds_up_to(each)) { panic("dividing changes no words") }
   divided
 }
@@ -76,21 +79,32 @@ fn step(index: Size, kind: Kind, pieces: [Piece], code: [Instruction], pinned: F
   Translated.of(with_blanks, Frozen.of(translation))
 }
 
-// The scraps between two of a message's blanks, or at one end, and the words that they come to.
-data Gap { words: List<u8> = [], scraps: List<Part> = [] }
-
-// Returns each step's wording by its index.
-fn wordings_of(translated: [Translated], traced: Flow) -> Map<Size, List<Piece>> {
-  var wordings = Map<Size, List<Piece>>()
+// Returns each step's wording by its index, and whether any is a shared scrap's.
+fn wordings_of(
+  translated: [Translated],
+  needed: Set<Value>,
+  traced: Flow,
+) -> (Map<Size, List<Piece>>, Bool) {
+  var chosen = List<read Message>(), gaps = List<Gap>()
   for each in translated {
-    // Words alone take no rolls, and a scrap that other code takes can't be given new words.
+    // Words alone take no rolls, and a scrap that other code needs can't be given new words.
     parts = each.message.parts
     if parts.all(part => part is :scrap(_, _)) { continue }
-    if parts.any(part => part is :shared_scrap(_, _)) { continue }
-    add_wordings(each.message, gaps_of(each) else continue, traced, edit wordings)
+    if parts.any(part => part is :shared_scrap(index, _) and needed.has(:made(index))) { continue }
+    gaps.append(gaps_of(each) else continue)
+    chosen.push(each.message)
   }
 
-  wordings
+  shared = openings.choose(edit gaps)
+  var wordings = Map.of_pairs(shared.map((index, words) => (index, around_blanks([words]))))
+  var start: Size = 0
+  for message in chosen {
+    end = start + message.blanks().size + 1
+    add_wordings(message, gaps[start..end], traced, edit wordings)
+    start = end
+  }
+
+  (wordings, not shared.is_empty())
 }
 
 // Returns what lies before, between and after the blanks, if the translation keeps their order.
@@ -135,8 +149,8 @@ fn add_wordings(
   // `counts` says how many of those parts are in each value, where that may not be one.
   var loose = List<List<u8>>(), counts = Map<Value, Size>()
   for gap in gaps {
-    var rest = copy gap.words
-    start = loose.size
+    var rest = copy gap.rest()
+    after_openings = loose.size + gap.openings.count
     for part in gap.scraps {
       if part is :scrap(index, _) {
         if rest.is_empty() {
@@ -150,7 +164,7 @@ fn add_wordings(
       loose.push([])
     }
 
-    loose.insert(start, rest)
+    loose.insert(after_openings, rest)
   }
 
   for join in reverse message.joins {

@@ -1,6 +1,7 @@
+import random { Rng }
 import ./assembly
 import ./program
-import ./samples
+import ./samples { pick }
 
 // Returns the translated program's instructions.
 fn translated(code: Str, translations: [Str]) -> Text {
@@ -46,4 +47,86 @@ test "steps only add up to the translation that they came from" {
 
   divided = divide(code, traced, accepted[..1]) else panic("its blanks keep their order")
   expect accepted.map(each => divided.adds_up_to(each)) == [true, false, false, false]
+}
+
+const doors = `text "Open " dup text "door" join show text "box" join show`
+
+test "an opening takes words that all of its messages start with" {
+  expect translated(doors, ["Abres la puerta", "Abres un cofre"])
+    == `text "Abres " dup text "la puerta" join show text "un cofre" join show`
+  expect translated(doors, ["Abres", "Abres un cofre"])
+    == `text "Abres" dup show text " un cofre" join show`
+}
+
+test "each message has its own words, whatever becomes of the opening" {
+  (first, second) = (each("", `{}`, "Abres", "Abres la puerta"), each("", "Abres un cofre", "Nada"))
+  lines = samples.play(samples.translated_with("{doors} halt", [first, second]))
+  expect lines[0] == if first == "" { "Open door" } else { first.replace(`{}`, "") }
+  expect lines[1] == if second == "" { "Open box" } else { second }
+}
+
+test "an opening keeps its words if it's also compared or stored" {
+  (use, rest) = each(("ask equal store 0", ["1"]), ("store 0", ["Open "]))
+  code = `text "Open " dup ` + use + ` dup text "door" join show text "box" join show`
+  wordings = if use == "store 0" {
+    ["", "Abres A", "Abres B", ""][..]
+  } else {
+    ["Abres A", "Abres B", ""][..]
+  }
+
+  game = samples.translated_with("{code} load 0 show halt", wordings)
+  expect samples.play(game, ["Open "]) == ["Abres A", "Abres B", rest[0]]
+}
+
+// Returns code that shows a message, and how many blanks it has. Each blank holds its own number,
+// and any part may be a copy of one of the scraps that are on the stack.
+fn random_message(edit rng: Rng, shared_count: Size) -> (Text, Size) {
+  var code = "roll {rng.below(shared_count)} dup ", blank_count: Size = 0
+  if rng.below(3) == 0 { code = `text "own" ` }
+  for _ in 0..rng.below(4) {
+    match rng.below(3) {
+      0 => code.add("roll {1 + rng.below(shared_count)} dup roll 2 roll 1 join ")
+      1 => code.add(`text "own" join `)
+      else => {
+        blank_count += 1
+        code.add("number {blank_count} join ")
+      }
+    }
+  }
+
+  (code + "show ", blank_count)
+}
+
+// With so few words, translations often start or end alike.
+fn random_translation(edit rng: Rng, blank_count: Size) -> Text {
+  var order = List.filled_by(blank_count, at => "\{{at + 1}}"), translation = ""
+  if rng.below(4) == 0 { rng.shuffle(edit order) }
+  for blank in order + [""] {
+    for _ in 0..rng.below(4) {
+      translation.add(pick(edit rng, ["Abres ", "Abres ", "la puerta "]))
+    }
+
+    translation.add(blank)
+  }
+
+  translation
+}
+
+test "messages that share scraps anywhere have exactly their own words and values" {
+  set_time_limit(120s)
+  for seed in 0..1500 {
+    var rng = random.new(u64(seed))
+    shared_count = rng.between(1, 3)
+    drawn = List.filled_by(rng.between(1, 5), _ => random_message(edit rng, shared_count))
+    code = `text "shared" `.repeat(shared_count) + drawn.map(each => copy each.0).join("") + "halt"
+    translations = drawn.map(each => random_translation(edit rng, each.1))
+
+    var expected = samples.play(samples.load(code).program)
+    for at, translation in translations {
+      if translation != "" { expected[at] = translation.replace(`{`, "").replace(`}`, "") }
+    }
+
+    expect samples.play(samples.translated_with(code, translations.map(each => each[..])))
+      == expected
+  }
 }

@@ -50,6 +50,33 @@ pub fn cut(use_counts: Map<List<u8>, Int>, searches: [Search]) -> List<Phrases> 
   })
 }
 
+// Returns what each string would cost each place that pushes it, if it were cut at each position.
+pub fn costs_of_cuts(use_counts: Map<List<u8>, Int>) -> Map<List<u8>, List<F64>> {
+  (before, after) = (costs_of_ends(mirrored(use_counts)), costs_of_ends(use_counts))
+  var costs = Map<List<u8>, List<F64>>()
+  for at, words in use_counts.keys() {
+    costs[words] =
+      List.filled_by(words.size + 1, cut => before[at][words.size - cut] + after[at][cut])
+  }
+
+  costs
+}
+
+// Returns the cost of each string from each position on, in the order of the strings.
+fn costs_of_ends(use_counts: Map<List<u8>, Int>) -> List<List<F64>> {
+  found = repeats.find(use_counts.keys())
+  prices = prices_of(found.all, found.all.map(repeat => F64(repeat.count)))
+  var costs = List<List<F64>>(), start: Size = 0
+  for words, use_count in use_counts {
+    longest_at = found.longest_at[start..start + words.size]
+    cuts = cheapest_cuts(longest_at, prices, F64(bytes_per_split * use_count), fits_spans: true)
+    costs.push(cuts.map(each => each.cost / F64(use_count)))
+    start += words.size
+  }
+
+  costs
+}
+
 fn mirrored(use_counts: Map<List<u8>, Int>) -> Map<List<u8>, Int> {
   Map.of_pairs(use_counts.map((words, count) => (words.reversed(), count)))
 }

@@ -40,6 +40,10 @@ fn is_reordered(pieces: [Piece]) -> Bool {
   not pieces.filter_map(piece => if piece is :blank(number) { number } else { none }).is_sorted()
 }
 
+fn has_words(pieces: [Piece], wanted: [u8]) -> Bool {
+  pieces.any(piece => piece is :words(words) and words.contains(wanted))
+}
+
 fn as_shown(value: machine.Value) -> List<u8> {
   match value {
     :number(number) => "{number}".into_bytes()
@@ -218,10 +222,12 @@ fn compare(seed: u64, has_fragments: Bool) -> Tally {
       continue
     }
 
-    // Text that only goes to translations has no words left. Any other is compared where it's used.
+    // Text that only goes to translations has some of their words, or none. Any other is compared
+    // where it's used.
     is_spent = step == :plain(:dup)
       and is_text(traced.operands_of(index)[0], source)
-      and after.stack.last() == :string([])
+      and after.stack.last() is some(:string(now))
+      and (now.is_empty() or translations.any((_, each) => has_words(each.1, now)))
     expect is_spent or after.stack.last_items(operands.size) == operands
 
     // A jump may bring a string to where the path that falls through has a number.

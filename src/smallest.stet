@@ -1,7 +1,7 @@
 // Tries each way to write a translated program, and picks the one that takes the least memory.
 import ./catalog { Translated }
 import ./flow { Flow }
-import ./in_place
+import ./in_place { Divided }
 import ./meaning
 import ./phrases { Search }
 import ./pool { max_span_size }
@@ -23,6 +23,15 @@ fn sharings_for(translated: [Translated]) -> List<Sharing> {
   }
 
   [Sharing.as_it_comes] + phrases.cut(use_counts, searches).map(found => Sharing.by_phrases(found))
+}
+
+// The steps have the same strings as their translations, so the way that was best for those still
+// is. But where openings have split them, they're searched once more.
+fn sharings_for_steps(divided: Divided, best: Sharing) -> List<Sharing> {
+  if not divided.has_openings { return [best] }
+  search = if best is :by_phrases(found) { found.search } else { Search {} }
+  [best] + phrases.cut(rewrite.use_counts_of(divided.steps.values()), [search])
+    .map(found => Sharing.by_phrases(found))
 }
 
 pub fn translate(source: Program, traced: Flow, translated: [Translated]) -> Program fails NoRoom {
@@ -70,10 +79,8 @@ pub fn translate(source: Program, traced: Flow, translated: [Translated]) -> Pro
     // always the plain rewrite that says whether the stack has room.
     if not game.code.any(each => each is :roll(_)) { continue }
     divided = in_place.divide(source.code, traced, chosen) else continue
-
-    // The steps have the same strings, so the way that was best for those still is.
-    steps = divided.steps.values()
-    (in_place_game, _) = smallest_of(source, divided.traced, steps, [sharing]) catch _ { continue }
+    (steps, again) = (divided.steps.values(), sharings_for_steps(divided, sharing))
+    (in_place_game, _) = smallest_of(source, divided.traced, steps, again) catch _ { continue }
     best = smaller(best, in_place_game)
   }
 

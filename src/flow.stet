@@ -49,7 +49,20 @@ pub fn Flow.is_shared(self, value: Value) -> Bool {
 
 // A value that's pinned counts as shared, so no message takes it apart or removes it.
 pub fn Flow.with_pinned(self, indexes: Set<Size>) -> Flow {
+  claim result.is_like(self)
+  claim every index in indexes { result.is_shared(:made(index)) }
+
   Flow { ..self, pinned: @pinned.union(indexes) }
+}
+
+// Whether it only differs from the other in having more values pinned.
+pub spec fn Flow.is_like(self, other: Flow) -> Bool {
+  @operands == other.operands
+    and @merges == other.merges
+    and @can_return == other.can_return
+    and every value: Value {
+      if other.is_shared(value) { @is_shared(value) }
+    }
 }
 
 // The values that the instruction at this index uses or copies. A roll only moves its operands.

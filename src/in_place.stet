@@ -4,9 +4,12 @@
 // in their order, the original's own joins can do that work, whatever code lies between them. So
 // this divides the translation into *steps*, which are rewritten as fragments are: one for each
 // scrap that gets words, and one for each join that still has two values to join.
+part proofs/in_place
+
 import ./catalog { Translated }
 import ./flow { Flow, Value }
 import ./instruction { Instruction }
+import ./meaning
 import ./messages { Kind, Message, Part }
 import ./openings { Gap }
 import ./phrases
@@ -27,6 +30,31 @@ pub data Divided {
 
 // This is none if no translation can be divided.
 pub fn divide(code: [Instruction], traced: Flow, translated: [Translated]) -> Divided? {
+  proved require traced.knows_what_is_shared(code), meaning.changes_no_key(translated, code, traced)
+  proved require every each in translated { each.message.is_traced_in(code, traced) }
+  claim if result is some(divided) {
+    divided.traced.is_like(traced) and divided.can_be_rewritten(code)
+  }
+
+  // The steps add up to each translation, with its own value in each blank.
+  claim if result is some(divided) {
+    every each in translated { divided.adds_up_to(each) }
+  }
+
+  // Any other step is text or a join that goes nowhere but to these translations.
+  claim if result is some(divided) {
+    every index, _ in divided.steps {
+      meaning.is_translated(index, translated)
+        or meaning.is_only_dropped(
+          :made(index),
+          widths.after_translating(translated, code, traced).stand_ins,
+          translated,
+          code,
+          traced,
+        )
+    }
+  }
+
   if translated.sum(each => size_of(each.translation)) > phrases.max_total_size { return none }
   removed = widths.after_translating(translated, code, traced)
   needed = rewrite.needed_values(translated, code, traced, removed)
@@ -38,6 +66,9 @@ pub fn divide(code: [Instruction], traced: Flow, translated: [Translated]) -> Di
   pinned = traced.with_pinned(own.union(inner))
   var steps = Map<Size, Translated>()
   for each in translated {
+    invariant are_steps(steps, code, pinned)
+    invariant every index, _ in steps { own.has(index) }
+
     (index, kind) = (each.message.index, each.message.kind)
     steps[index] = if wordings.get(index) is some(pieces) {
       step(index, kind, pieces, code, pinned)
@@ -47,14 +78,19 @@ pub fn divide(code: [Instruction], traced: Flow, translated: [Translated]) -> Di
   }
 
   for index, pieces in wordings {
+    invariant are_steps(steps, code, pinned)
+    invariant every done, _ in steps { own.has(done) or not needed.has(:made(done)) }
+
     if own.has(index) { continue }
     if code[index] is not :text(_) | :plain(:join) or needed.has(:made(index)) {
       panic("a step only makes a part of a translation")
     }
 
+    prove not meaning.is_key(:made(index), code, traced)
     steps[index] = step(index, :fragment, pieces, code, pinned)
   }
 
+  proof steps_can_be_rewritten(steps, code, pinned)
   divided = Divided { traced: pinned, steps, inner, has_openings }
   if not translated.all(each => divided.adds_up_to(each)) { panic("dividing changes no words") }
   divided
@@ -66,6 +102,10 @@ fn size_of(translation: Translation) -> Int {
 
 // A step's shared scraps are other steps, so they're blanks to it.
 fn step(index: Size, kind: Kind, pieces: [Piece], code: [Instruction], pinned: Flow) -> Translated {
+  proved require kind.is_at(index, code, pinned)
+  claim result.message.is_traced_in(code, pinned)
+  claim result.message.index == index and result.message.kind == kind
+
   message = messages.trace(index, kind, code, pinned)
   parts = message.parts.map(part => {
     if part is :shared_scrap(maker, _) { Part.blank(:made(maker)) } else { part }

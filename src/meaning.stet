@@ -179,6 +179,13 @@ pub spec fn is_key(value: Value, code: [Instruction], traced: Flow) -> Bool {
   }
 }
 
+// Whether no comparison or file's instruction takes a fragment that's translated.
+pub spec fn changes_no_key(translated: [Translated], code: [Instruction], traced: Flow) -> Bool {
+  every each in translated {
+    if each.message.kind == :fragment { not is_key(:made(each.message.index), code, traced) }
+  }
+}
+
 // Says which values are on the rewritten program's stack in place of each of the original's. One
 // that isn't removed stands for itself.
 pub spec data StandIns { of_removed: SpecMap<Value, Values> }

@@ -85,7 +85,13 @@ pub spec fn Part.is_right(self, code: [Instruction], traced: Flow) -> Bool {
     :scrap(index, span) => code.get(index) == :text(span) and not traced.is_shared(:made(index))
     :shared_scrap(index, span) => code.get(index) == :text(span) and traced.is_shared(:made(index))
     :blank(value) => not is_removable(value, code, traced)
-      and not (value is :made(maker) and code.get(maker) is some(:text(_)))
+  }
+}
+
+// Whether all the text among its parts is in its template. Only a step has text for a blank.
+pub spec fn Message.hides_no_text(self, code: [Instruction]) -> Bool {
+  every part in @parts {
+    not (part is :blank(:made(maker)) and code.get(maker) is some(:text(_)))
   }
 }
 
@@ -97,11 +103,13 @@ pub spec fn unjoined(values: [Value], joins: [Size], traced: Flow) -> [Value] {
   before[..at] + traced.operands_at(last) + before[at + 1..]
 }
 
-// Whether the instruction at this index is a display call, or makes a fragment.
+// Whether the instruction at this index is a display call, or makes a fragment. One of
+// in_place.stet's steps counts as a fragment, since its value is pinned.
 pub spec fn Kind.is_at(self, index: Size, code: [Instruction], traced: Flow) -> Bool {
   match self {
     :message => code.get(index) == :plain(:show)
     :fragment => fragments.is_made_at(index, code, traced)
+      or (code.get(index) is some(:text(_) | :plain(:join)) and traced.is_shared(:made(index)))
   }
 }
 
@@ -160,7 +168,7 @@ pub fn find(code: [Instruction], traced: Flow) -> List<Message> {
   }
 
   claim every message in result {
-    message.kind == :message and message.has_fair_obstacle(traced)
+    message.kind == :message and message.has_fair_obstacle(traced) and message.hides_no_text(code)
   }
 
   var messages = List<Message>()
@@ -175,6 +183,7 @@ fn message_at(index: Size, code: [Instruction], traced: Flow) -> Message {
   require code[index] == :plain(:show)
   claim result.index == index and result.kind == :message and result.has_fair_obstacle(traced)
   claim result.obstacle == :never_reached or result.is_traced_in(code, traced)
+  claim result.hides_no_text(code)
 
   if traced.operands[index] is none { return Message { index, obstacle: :never_reached } }
   message = trace(index, :message, code, traced)
@@ -193,7 +202,7 @@ fn message_at(index: Size, code: [Instruction], traced: Flow) -> Message {
 pub fn trace(index: Size, kind: Kind, code: [Instruction], traced: Flow) -> Message {
   proved require kind.is_at(index, code, traced)
   claim result.index == index and result.kind == kind and result.obstacle is none
-  claim result.is_traced_in(code, traced)
+  claim result.is_traced_in(code, traced) and result.hides_no_text(code)
 
   // A chain of joins can be thousands long, so this keeps its own stack.
   var pending = traced.operands_of(index).reversed(), parts = List<Part>(), joins = List<Size>()

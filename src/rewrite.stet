@@ -62,7 +62,7 @@ pub fn translate(
 ) -> Rewritten fails NoRoom {
   proved require traced.knows_what_is_shared(source.code), catalog.has_no_message_twice(translated)
   proved require every each in translated { each.message.is_traced_in(source.code, traced) }
-  proved require catalog.are_only_shown(translated, source.code, traced)
+  proved require meaning.changes_no_key(translated, source.code, traced)
   claim if succeeds { result.program.memory == source.memory }
 
   // No calculation, call, jump, input or output is added, lost or moved past another, and each jump

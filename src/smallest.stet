@@ -45,12 +45,18 @@ pub fn translate(source: Program, traced: Flow, translated: [Translated]) -> Pro
     succeeds and result.size() <= source.size()
   }
 
-  // Each rewrite that's tried has all the translations, apart from any that change no words.
+  // Each rewrite that's tried has all the translations, apart from any that change no words. They
+  // may have been divided into steps first.
   claim before rewrite.translate(from, flow, chosen, _) {
     from == source
-      and identical(flow, traced)
-      and (every each in chosen { translated.has(each) })
-      and every each in translated { chosen.has(each) or keeps_its_words(each, source) }
+      and ((identical(flow, traced) and has_all_changes(chosen, translated, source))
+        or any in_place.divide(code, unpinned, whole) returned some(divided) {
+          code == source.code
+            and identical(unpinned, traced)
+            and has_all_changes(whole, translated, source)
+            and identical(flow, divided.traced)
+            and chosen == divided.steps.values()
+        })
   }
 
   // The result does what one of them does, unless it's the original and no words change.
@@ -88,6 +94,9 @@ pub fn translate(source: Program, traced: Flow, translated: [Translated]) -> Pro
 }
 
 fn smaller(take best: Program?, take game: Program) -> Program {
+  claim result == old game or old best == result
+  claim if old best is some(so_far) { result.size() <= so_far.size() }
+
   if best is some(so_far) and so_far.size() <= game.size() { so_far } else { game }
 }
 
@@ -98,6 +107,16 @@ fn smallest_of(
   translated: [Translated],
   sharings: [Sharing],
 ) -> (Program, Sharing) fails NoRoom {
+  proved require traced.knows_what_is_shared(source.code), catalog.has_no_message_twice(translated)
+  proved require every each in translated { each.message.is_traced_in(source.code, traced) }
+  proved require meaning.changes_no_key(translated, source.code, traced)
+  claim if succeeds { result.0.memory == source.memory }
+  claim if succeeds {
+    any rewrite.translate(_, _, _, _) returned rewritten {
+      shorten.does_the_same(result.0, rewritten.program)
+    }
+  }
+
   var best: (Program, Sharing)? = none, refusal: NoRoom? = none
   for sharing in sharings {
     rewritten = rewrite.translate(source, traced, translated, sharing) catch no_room {
@@ -110,6 +129,11 @@ fn smallest_of(
   }
 
   best else fail refusal else panic("each way gave a program or a refusal")
+}
+
+spec fn has_all_changes(chosen: [Translated], translated: [Translated], source: Program) -> Bool {
+  (every each in chosen { translated.has(each) })
+    and every each in translated { chosen.has(each) or keeps_its_words(each, source) }
 }
 
 fn keeps_its_words(translated: Translated, source: Program) -> Bool {

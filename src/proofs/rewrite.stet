@@ -175,7 +175,7 @@ proof fn keys_are_kept(
     each.message.kind.is_at(each.message.index, source.code, traced)
   }
 
-  require catalog.are_only_shown(translated, source.code, traced)
+  require meaning.changes_no_key(translated, source.code, traced)
   claim every index, each in source.code {
     if each is :text(span) and meaning.is_key(:made(index), source.code, traced) {
       meaning.pushes_the_same(changes.at(index, rewritten), span, source, rewritten)

@@ -1,7 +1,7 @@
 # Notes
 
 ## Open questions about the spec
-- Should a general entry be refused if all that have its template are left alone? It is, since it would translate nothing, and an entry at any of their addresses is refused too. The ticket only says to refuse one whose template nothing has.
+None.
 
 ## Rules that must always hold
 1. Each blank appears exactly once in a translation that's accepted.
@@ -17,11 +17,11 @@
 11. Translating fragments changes only what's shown. Every calculation, comparison, branch, file name and saved value is as in the original.
 12. Any of the program's own words that a run can show are in the catalog, in an entry or as left alone.
 13. The program plays just as if a general entry's translation had been written out at each address that it translates.
-14. A catalog without general entries gives the same file as it did before there were any.
+14. Translations made of recurring phrases take at most 5% more memory than by hand, apart from the exceptions that README.md states.
 15. An entry that gettext takes as fuzzy never changes the game.
 
 ## Other rules that a user would notice
-- Where translations are made of recurring phrases, the result takes at most 5% more memory than the plain program that stores each phrase once and pushes it with one `text`. That doesn't cover fragments, or blanks that a branch chooses or that are arguments. Other text never takes more than if each string only reused what it could of those before it.
+- *By hand* is the same source with the translated phrases in place of the original's. Where that can't give the translation, as when blanks change places, it's the plain program that stores each phrase once, pushes it with one `text`, and has a `roll` for each blank that's out of order. Other text never takes more than if each string only reused what it could of those before it.
 - An ordinary game of nearly 64 KB is translated within two seconds. A catalog with megabytes of words takes longer, up to two minutes if they're all one character. One with over 4.2 MB can't fit, and isn't searched for phrases. A general entry's words take time for each place that they go, so the longest string in 13,000 places takes some 15 seconds and 1 GB to be refused.
 - A message or a fragment that's translated to its own words counts as translated, though its code may stay as it was.
 - Each display call has its own entry, even if another has the same words, since the two may need different translations.
@@ -41,12 +41,13 @@
 - An entry without msgctxt is *general*. It translates each message and fragment whose whole template is exactly its msgid, and each of those counts as translated. It's ignored if it's empty or fuzzy, and one with an empty msgid is the catalog's heading, so an empty fragment needs an entry with its address.
 - An entry is *fuzzy* if any line before it that starts with `#,` or `#!` has the flag `fuzzy`. Commas or white space separate the flags. An obsolete (`#~`) entry keeps its flags to itself. A comment ends with its line, even after a backslash.
 - An entry with an address wins over a general one, in either order, unless it's empty or fuzzy.
-- A general entry passes over whatever is left alone, since rules 4, 5 and 11 come first. So a word that's shown in one place and compared in another is only translated in the first.
+- A general entry passes over whatever is left alone, since rules 4, 5 and 11 come first. So a word that's shown in one place and compared in another is only translated in the first, and the places that it passes over aren't named. It's refused if all that it matches is left alone.
+- A catalog with general entries may take a little more or less memory than its written-out form.
 - A general entry is checked as any other is, even if every place has a translation of its own, and a mistake is reported once, at its line. It's refused if nothing has its template, or if an earlier general entry that isn't ignored has the same msgid.
 - An entry is refused if its msgid isn't what the program has at its address, as when the catalog was made for another version.
 - A translation has to be in Latin-1. Combining accents are composed first, and other characters, such as curly quotes, are refused and not replaced.
 - A catalog's escapes are gettext's, so an octal or a hex one is a byte of UTF-8, where in assembly it's a character. gettext's own tools can't keep a message that has the character 0 or 4, so such a catalog has to be edited as plain text.
-- The stack has to have room for all of a translated message's or fragment's blanks at once, and for any of its text that other code takes too. If they'd overfill it, which takes some 60 of them, the catalog is refused with the address.
+- The stack has to have room for all of a translated message's or fragment's blanks at once, and for any of its text that other code takes too. That holds even if the blanks keep their order. If they'd overfill it, which takes some 60 of them, the catalog is refused with the address.
 - A translation changes a message's or a fragment's length, so one that's near the machine's longest string may pass it as the program runs, which stops the program.
 - A program may rely on a call never coming back. A call can come back only if a path leads from its routine's start to a `ret`, going both ways at each branch, and past another call only if that one can come back. No path goes on past a call that can't, and it needs no room on the stack for a result.
 - An entry that translates a message which no path leads to is refused, even if an older catalog listed it.

@@ -36,16 +36,30 @@ An entry without msgctxt is *general*. It translates every message and fragment 
 
 An entry with an address wins there, unless it's empty or fuzzy, so you can add general entries to a catalog just as `list` printed it. A general entry passes over whatever is left alone. It's refused if nothing that can be translated has its template, or if it's the second for its msgid. One with an empty msgid is the catalog's heading, so an empty fragment needs its address.
 
-**`msgmerge` makes general entries obsolete** (`#~`), so that they translate nothing. Keep them in a file of their own, and join it on after each merge:
+**`msgmerge` makes general entries obsolete** (`#~`), so that they translate nothing. Keep them in a file of their own, under a copy of the heading, and join it on after each merge:
 
     msgcat --use-first es.po general.po -o all.po
 
 `translate` reports each faulty entry by its line, or how many bytes too large the program would be, and then writes nothing. `run` plays a program, and `dump` prints its instructions. The exit code is 1 if what a file holds is refused, and 2 for a wrong command line or a file that can't be read or written.
 
 ## How small the result is
-`translate` looks for the phrases that recur in a catalog, in several ways, and keeps the smallest program that it gets. **The search can still miss,** so a catalog may be refused that could be made to fit by hand.
+`translate` looks for the phrases that recur in a catalog, in several ways, and keeps the smallest program that it gets. Where blanks keep their order, it also tries the new words in the places of the original's scraps, and gives a scrap that several messages share the words that they open or close with.
 
-The table gives the result's memory as a share of the plain program's, which stores each phrase once and pushes it with one `text`. Each cell has the mean and the worst of 21 games that src/drawn_phrases.tests draws. A message has two to four phrases of 6 to 40 characters, and up to three blanks.
+Translations made of recurring phrases take at most 5% more memory than *by hand*, which is the same source with the translated phrases in place of the original's. That's tested on drawn games, and has these exceptions. Each cost is the worst of some hundreds of games that had nothing but that shape, so a game with a few such messages pays much less.
+
+| Shape | Example | Against by hand |
+|-|-|-|
+| Blanks change places, and aren't all calculated in the straight code just before the display call. By hand has one `roll` more. | A value that a `dup` keeps, a blank that a branch chooses or that's an argument, a fragment, or two lines built at once | 115% |
+| Blanks change places in a message that shares a scrap | `"You give "`, and then a branch | 130%, or 175% if a `dup` shares it among several messages |
+| A shared scrap is in the middle of a message's words | `" is "` is pushed, and each branch puts words on both sides | 125% |
+| A shared scrap is at both ends of the words, or opens one message and closes another | `text "***" dup`, for a banner | 165% |
+| Two shared scraps come side by side | `text "You " text "open "`, and a branch that joins them | 110%, and within 5% in 19 games of 20 |
+| A shared scrap is needed elsewhere, as it's compared or stored, or goes to an entry that isn't translated | `text "key" dup store 0 text " found!" join show` | 125% where it's stored, and up to 165% if a `dup` shares it among several messages |
+| A message is built on a stack that's all but full, and its new words need one more place there | 63 values wait under a scrap whose translation takes two spans | No message's words then go in place, which costs up to 175% |
+
+**The search can also miss,** so a catalog may be refused that could be made to fit by hand. That's likeliest with a handful of messages made of sentences of over 100 characters. About one such drawn game in 3,000 passes 5%, and the worst took 107%.
+
+The next table gives the result's memory as a share of the plain program's, which stores each phrase once and pushes it with one `text`. Each cell has the mean and the worst of 21 games that src/drawn_phrases.tests draws. A message has two to four phrases of 6 to 40 characters, and up to three blanks.
 
 | Messages | 10 phrases | 60 phrases | 300 phrases |
 |-|-|-|-|
@@ -54,7 +68,6 @@ The table gives the result's memory as a share of the plain program's, which sto
 | 2,000 | 72%, 86.5% | 94%, 99.5% | 97%, 99.9% |
 
 - Phrases that are nearly alike are the hardest. The worst of that file's 1,000 such games takes 100.7%, and the worst of 22,000 from a wider trial took 104.3%.
-- A blank in a fragment, or one that a branch chooses or that's a routine's argument, can cost a byte or two more than by hand. Games that had only blanks which a branch chose took up to 109%.
 - If one `text` is both a translated fragment and the words of an untranslated entry, both wordings are stored, and it takes five or seven bytes to put the original back.
 - Prose takes 1.6% less on the whole than if each string only reused those before it, and never more.
 - A game of nearly 64 KB takes about 0.3 s, or 0.9 s if it's all long phrases and some messages keep their own words.
@@ -79,7 +92,7 @@ Of the files:
 
 Of the translated program:
 
-- It has every translation that changes any words.
+- It has every translation that changes any words. Where words go in the places of the original's scraps, a translation is first divided into *steps*, one for each scrap and join that stays, and the proofs below are about those. That the steps add up to the translation, and that each goes nowhere but to translations, is checked on every call. The check that they add up is itself only tested.
 - It has the original's calculations, calls, jumps, input and output, in the same order, and each jump and call lands between the same two of them.
 - If a catalog changes no words, the program is never larger than the original, and never refused for want of room on the stack. Two steps in that are only tested: recognizing that the words are the same, and that laying out the original's jumps again adds no bytes.
 - A routine is taken to come back if a path leads from its start to a `ret`, and only then. That tracing stops at just the calls that can't come back, and that no run goes past one, is only tested.
@@ -91,7 +104,7 @@ The rest rely on the *tracer*, which works out where each value on the stack com
 - Every string of the program's that may fill a blank is found as a fragment, by the routes in NOTES.md. That `list` then prints it is only tested.
 - A translated message or fragment has the translator's words, byte for byte, with each blank's own value where its number stands. A fragment is always a string, even if it's only a blank that holds a number. Each repeat that the search for shared text proposes is checked before it's used.
 - Text that's compared, is saved or names a file keeps its original bytes there. No fragment is translated if it may get to one of those places, alone or inside another string.
-- Text and joins are only removed or emptied if nothing but translations used them. A message or a fragment that isn't translated keeps its own words, even if they're also a fragment that is. Every other instruction still does the same to the same values.
+- Text and joins are only removed, emptied or made steps if nothing but translations used them. A message or a fragment that isn't translated keeps its own words, even if they're also a fragment that is. Every other instruction still does the same to the same values.
 
 The proofs about translated code take one instruction at a time, and none runs a whole program. src/meaning.stet has their terms. They also stop short of a last pass, which saves bytes by moving words in among the blanks. Each time that pass runs, `translate` checks that every calculation, jump, input and output still gets the same values. That check is itself only tested.
 
@@ -102,7 +115,7 @@ The proofs about translated code take one instruction at a time, and none runs a
 - That the catalog lists all the words that stay, and all that a run shows. Random programs are run with a note of the text that each value was made from.
 - That a good translation isn't refused for want of room in the largest memory, with drawn messages of up to 62 parts, and examples at the limits of the stack and the memory. The rewritten code is checked against the stack's size on every run.
 - Which code is reached, and which programs are refused. That's compared with a slow reading of the rules, and with runs.
-- How much room sharing saves, how long it takes, and that it gives the same file each time. Drawn games are held to 5% more than the plain program.
-- The catalog's format, the assembler and the emulator, that the opcodes are MACHINE.md's, and that `translate` never leaves half a file.
+- How much room sharing saves, how long it takes, and that it gives the same file each time. Drawn games are held to 5% more than the plain program, and those of src/by_hand.tests to 5% more than by hand.
+- The catalog's format, which entries are fuzzy, the assembler and the emulator, that the opcodes are MACHINE.md's, and that `translate` never leaves half a file.
 
 test/largest.sh takes programs of nearly 64 KB through every command, in a few seconds.

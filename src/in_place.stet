@@ -208,11 +208,12 @@ fn add_wordings(
   }
 
   for join in reverse message.joins {
-    counts[:made(join)] = traced.operands_of(join).sum(value => counts.get(value) else 1)
+    counts[:made(join.index)] =
+      traced.operands_of(join.index).sum(value => counts.get(value) else 1)
   }
 
   var firsts = Map<Value, Size>()
-  for index in [message.index] + message.joins {
+  for index in [message.index] + message.joins.map(join => join.index) {
     var next = firsts.get(:made(index)) else 0, before = List<List<u8>>()
     for value in traced.operands_of(index) {
       count = counts.get(value) else 1

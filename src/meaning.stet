@@ -44,7 +44,7 @@ pub spec fn Changes.keep_the_rest(
   translated: [Translated],
   rewritten: Program,
 ) -> Bool {
-  divide(@starts, rewritten.code, source.code.size)
+  are_starts_in(@starts, rewritten.code, source.code.size)
     and leaves_the_rest(@stand_ins, translated, source.code, traced)
     and every index in 0..source.code.size {
       @keep_instruction(index, source, traced, translated, rewritten)
@@ -135,8 +135,8 @@ pub spec fn restores_words(
     }
 }
 
-// Whether the starts divide all of the code into this many stretches.
-pub spec fn divide(starts: [Size], code: [Instruction], count: Int) -> Bool {
+// Whether these are the starts of this many stretches, which cover all of the code.
+pub spec fn are_starts_in(starts: [Size], code: [Instruction], count: Int) -> Bool {
   starts.size == count + 1
     and starts.first() == 0
     and starts.last() is some(last)

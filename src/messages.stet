@@ -14,6 +14,9 @@ pub type Part =
   | shared_scrap(index: Size, Span)
   | blank(Value)
 
+// The `join` at this index puts together a run of a message's parts, which starts at `first_part`.
+pub data Join { index: Size, first_part: Size }
+
 // Why a message or a fragment is left alone.
 pub table Obstacle | message: Str {
   never_reached    | "no path leads to it"
@@ -33,8 +36,8 @@ pub data Message {
   kind: Kind = :message,
   // These are in the order that they're shown. A fragment that one `text` makes has none.
   parts: List<Part> = [],
-  // The indexes of the joins that only serve this message. Each comes before those that feed it.
-  joins: List<Size> = [],
+  // The joins that only serve this message. Each comes before those that feed it.
+  joins: List<Join> = [],
   obstacle: Obstacle? = none,
   // The lowest indexes of the messages and fragments whose blanks a fragment may be. There's one
   // more than the catalog names, if there are others.
@@ -95,12 +98,18 @@ pub spec fn Message.hides_no_text(self, code: [Instruction]) -> Bool {
   }
 }
 
-// Puts the operands of each of these joins, in turn, in place of its value.
-pub spec fn unjoined(values: [Value], joins: [Size], traced: Flow) -> [Value] {
+// Puts the operands of each of these joins, in turn, in place of its value. This is none if a value
+// isn't where its join says.
+pub spec fn unjoined(values: [Value], joins: [Join], traced: Flow) -> [Value]? {
   last = joins.last() else return values
-  before = unjoined(values, joins[..joins.size - 1], traced)
-  at = before.find(:made(last)) else return before
-  before[..at] + traced.operands_at(last) + before[at + 1..]
+  before = try unjoined(values, joins[..joins.size - 1], traced)
+  at = last.first_part
+  if before.get(at) != :made(last.index) { return none }
+  before[..at] + traced.operands_at(last.index) + before[at + 1..]
+}
+
+pub spec fn go_left_to_right(joins: [Join]) -> Bool {
+  every at in 1..joins.size { joins[at - 1].first_part <= joins[at].first_part }
 }
 
 // Whether the instruction at this index is a display call, or makes a fragment. One of
@@ -116,26 +125,28 @@ pub spec fn Kind.is_at(self, index: Size, code: [Instruction], traced: Flow) -> 
 // Whether its instruction takes just these parts, in this order, put together by these joins.
 pub spec fn Message.is_traced_in(self, code: [Instruction], traced: Flow) -> Bool {
   @kind.is_at(@index, code, traced)
-    and @parts.map(part => part.value()) == unjoined(traced.operands_at(@index), @joins, traced)
+    and unjoined(traced.operands_at(@index), @joins, traced) == @parts.map(part => part.value())
     and (every part in @parts { part.is_right(code, traced) })
-    and (every index in @joins {
-      code.get(index) == :plain(:join) and not traced.is_shared(:made(index))
+    and go_left_to_right(@joins)
+    and (every join in @joins {
+      code.get(join.index) == :plain(:join) and not traced.is_shared(:made(join.index))
     })
     and (every part in @parts { is_taken(part.value(), @index, @joins, traced) })
-    and (every index in @joins { is_taken(:made(index), @index, @joins, traced) })
+    and (every join in @joins { is_taken(:made(join.index), @index, @joins, traced) })
     and (every value in traced.operands_at(@index) { is_among(value, @parts, @joins) })
-    and every at, index in @joins {
-      every value in traced.operands_at(index) { is_among(value, @parts, @joins[at + 1..]) }
+    and every at, join in @joins {
+      every value in traced.operands_at(join.index) { is_among(value, @parts, @joins[at + 1..]) }
     }
 }
 
 // Whether the instruction at `last`, or one of these joins, takes the value.
-pub spec fn is_taken(value: Value, last: Size, joins: [Size], traced: Flow) -> Bool {
-  traced.operands_at(last).has(value) or any index in joins { traced.operands_at(index).has(value) }
+pub spec fn is_taken(value: Value, last: Size, joins: [Join], traced: Flow) -> Bool {
+  traced.operands_at(last).has(value)
+    or any join in joins { traced.operands_at(join.index).has(value) }
 }
 
-pub spec fn is_among(value: Value, parts: [Part], joins: [Size]) -> Bool {
-  (any part in parts { part.value() == value }) or (value is :made(index) and joins.has(index))
+pub spec fn is_among(value: Value, parts: [Part], joins: [Join]) -> Bool {
+  (any part in parts { part.value() == value }) or any join in joins { value == :made(join.index) }
 }
 
 // Whether a display call's message is left alone just when NOTES.md says that it is.
@@ -205,24 +216,25 @@ pub fn trace(index: Size, kind: Kind, code: [Instruction], traced: Flow) -> Mess
   claim result.is_traced_in(code, traced) and result.hides_no_text(code)
 
   // A chain of joins can be thousands long, so this keeps its own stack.
-  var pending = traced.operands_of(index).reversed(), parts = List<Part>(), joins = List<Size>()
+  var pending = traced.operands_of(index).reversed(), parts = List<Part>(), joins = List<Join>()
   while pending.pop() is some(value) {
-    invariant parts.map(part => part.value()) + pending.reversed()
-      == unjoined(traced.operands_at(index), joins, traced)
+    invariant unjoined(traced.operands_at(index), joins, traced)
+      == parts.map(part => part.value()) + pending.reversed()
+    invariant go_left_to_right(joins) and every join in joins { join.first_part <= parts.size }
     invariant every part in parts { part.is_right(code, traced) }
     invariant every join in joins {
-      code.get(join) == :plain(:join) and not traced.is_shared(:made(join))
+      code.get(join.index) == :plain(:join) and not traced.is_shared(:made(join.index))
     }
 
     invariant every part in parts { is_taken(part.value(), index, joins, traced) }
-    invariant every join in joins { is_taken(:made(join), index, joins, traced) }
+    invariant every join in joins { is_taken(:made(join.index), index, joins, traced) }
     invariant every next in pending { is_taken(next, index, joins, traced) }
     invariant every shown in traced.operands_at(index) {
       pending.has(shown) or is_among(shown, parts, joins)
     }
 
     invariant every at, join in joins {
-      every operand in traced.operands_at(join) {
+      every operand in traced.operands_at(join.index) {
         pending.has(operand) or is_among(operand, parts, joins[at + 1..])
       }
     }
@@ -237,7 +249,7 @@ pub fn trace(index: Size, kind: Kind, code: [Instruction], traced: Flow) -> Mess
       :text(span) =>
         parts.push(if is_shared { :shared_scrap(maker, span) } else { :scrap(maker, span) })
       :plain(:join) if not is_shared => {
-        joins.push(maker)
+        joins.push(Join { index: maker, first_part: parts.size })
         pending.append(traced.operands_of(maker).reversed())
       }
       else => parts.push(:blank(value))

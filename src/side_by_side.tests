@@ -81,7 +81,7 @@ fn Frame.operands(self, index: Size) -> [Twin] { @taken.get(index) else panic("i
 fn Frame.blanks(self, index: Size, message: Message, traced: Flow) -> List<Twin> {
   var values = List<Twin>()
   for position, operand in traced.operands_of(index) {
-    if operand is :made(maker) and message.joins.has(maker) {
+    if operand is :made(maker) and message.joins.any(join => join.index == maker) {
       values.append(@blanks(maker, message, traced))
     } else if message.parts.has(:blank(operand)) {
       values.push(@operands(index)[position])

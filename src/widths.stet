@@ -107,16 +107,16 @@ fn Widths.remove_all(edit self, message: Message, code: [Instruction], traced: F
     if part is :scrap(index, _) { @remove(index, [], code, traced) }
   }
 
-  for at, index in reverse message.joins {
+  for at, join in reverse message.joins {
     invariant add_up(@stand_ins, code, traced)
     invariant every value: Value {
       @stand_ins.is_removed(value)
         == ((old @stand_ins).is_removed(value)
           or has_scrap(message.parts, value)
-          or (value is :made(maker) and message.joins[at..].has(maker)))
+          or has_join(message.joins[at..], value))
     }
 
-    @remove(index, traced.operands_of(index), code, traced)
+    @remove(join.index, traced.operands_of(join.index), code, traced)
   }
 }
 
@@ -140,8 +140,12 @@ spec fn has_scrap(parts: [messages.Part], value: Value) -> Bool {
   any part in parts { part is :scrap(index, _) and value == :made(index) }
 }
 
+spec fn has_join(joins: [messages.Join], value: Value) -> Bool {
+  any join in joins { value == :made(join.index) }
+}
+
 spec fn removes(message: Message, value: Value) -> Bool {
-  has_scrap(message.parts, value) or (value is :made(index) and message.joins.has(index))
+  has_scrap(message.parts, value) or has_join(message.joins, value)
 }
 
 // Whether none of them could be removed later, which would change what stands in for it.

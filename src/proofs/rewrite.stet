@@ -73,7 +73,7 @@ spec fn Plan.replaces_all(
   code: [Instruction],
   starts: [Size],
 ) -> Bool {
-  meaning.divide(starts, code, original.size) and every index, each in original {
+  meaning.are_starts_in(starts, code, original.size) and every index, each in original {
     @replaces(each, index, code[starts[index]..starts[index + 1]])
   }
 }

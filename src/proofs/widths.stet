@@ -45,7 +45,7 @@ proof fn taken_once(value: Value, message: Message, code: [Instruction], traced:
   claim every merge in traced.merges { merge.0 != value }
   claim every index in 0..code.size {
     if flow.taken_at(index, code, traced.operands).has(value) {
-      index == message.index or message.joins.has(index)
+      index == message.index or has_join(message.joins, :made(index))
     }
   }
 }
@@ -85,22 +85,26 @@ proof fn parts_are_waiting(
 
 proof fn unjoining_changes_nothing(
   values: [Value],
-  joins: [Size],
+  joins: [messages.Join],
   stand_ins: StandIns,
   code: [Instruction],
   traced: Flow,
 ) {
-  require every index in joins {
-    stand_ins.of(:made(index)) == stand_ins.of_all(traced.operands_at(index))
+  require every join in joins {
+    stand_ins.of(:made(join.index)) == stand_ins.of_all(traced.operands_at(join.index))
   }
 
-  claim stand_ins.of_all(messages.unjoined(values, joins, traced)) == stand_ins.of_all(values)
+  claim if messages.unjoined(values, joins, traced) is some(parts) {
+    stand_ins.of_all(parts) == stand_ins.of_all(values)
+  }
 
   last = joins.last() else return
   unjoining_changes_nothing(values, joins[..joins.size - 1], stand_ins, code, traced)
-  before = messages.unjoined(values, joins[..joins.size - 1], traced)
-  at = before.find(:made(last)) else return
-  prove before == before[..at] + [Value.made(last)] + before[at + 1..]
+  before = messages.unjoined(values, joins[..joins.size - 1], traced) else return
+  at = last.first_part
+  if before.get(at) == :made(last.index) {
+    prove before == before[..at] + [Value.made(last.index)] + before[at + 1..]
+  }
 }
 
 proof fn only_scraps_vanish(parts: [messages.Part], stand_ins: StandIns) {

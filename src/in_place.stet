@@ -11,7 +11,7 @@ import ./flow { Flow, Value }
 import ./instruction { Instruction }
 import ./meaning
 import ./messages { Kind, Message, Part }
-import ./openings { Gap }
+import ./shared_scraps { Gap, Share }
 import ./phrases
 import ./rewrite
 import ./template { Piece, Translation }
@@ -25,7 +25,7 @@ pub data Divided {
   // The indexes of the other steps.
   inner: Set<Size>,
   // Whether any words may have gone to a scrap that's shared.
-  has_openings: Bool,
+  has_shared_scraps: Bool,
 }
 
 // This is none if no translation can be divided.
@@ -58,7 +58,7 @@ pub fn divide(code: [Instruction], traced: Flow, translated: [Translated]) -> Di
   if translated.sum(each => size_of(each.translation)) > phrases.max_total_size { return none }
   removed = widths.after_translating(translated, code, traced)
   needed = rewrite.needed_values(translated, code, traced, removed)
-  (wordings, has_openings) = wordings_of(translated, needed, traced)
+  (wordings, has_shared_scraps) = wordings_of(translated, needed, traced)
   if wordings.is_empty() { return none }
 
   own = Set.of(translated.map(each => each.message.index))
@@ -91,7 +91,7 @@ pub fn divide(code: [Instruction], traced: Flow, translated: [Translated]) -> Di
   }
 
   proof steps_can_be_rewritten(steps, code, pinned)
-  divided = Divided { traced: pinned, steps, inner, has_openings }
+  divided = Divided { traced: pinned, steps, inner, has_shared_scraps }
   if not translated.all(each => divided.adds_up_to(each)) { panic("dividing changes no words") }
   divided
 }
@@ -135,34 +135,34 @@ fn wordings_of(
     chosen.push(each.message)
   }
 
-  shared = openings.choose(edit gaps)
-  var wordings = Map.of_pairs(shared.map((index, words) => (index, around_blanks([words]))))
+  shares = shared_scraps.share_out(gaps)
+  var wordings = Map.of_pairs(shares.map((index, share) => (index, around_blanks([share.words]))))
   var start: Size = 0
   for message in chosen {
     end = start + message.blanks().size + 1
-    add_wordings(message, gaps[start..end], traced, edit wordings)
+    add_wordings(message, gaps[start..end], shares, traced, edit wordings)
     start = end
   }
 
-  (wordings, not shared.is_empty())
+  (wordings, not shares.is_empty())
 }
 
 // Returns what lies before, between and after the blanks, if the translation keeps their order.
 fn gaps_of(translated: Translated) -> List<Gap>? {
-  var gaps: List<Gap> = [Gap {}]
+  var gaps = List<Gap>(), words = List<u8>(), rest = translated.message.parts[..]
   for piece in translated.translation.pieces {
     match piece {
-      :words(words) => gaps[gaps.size - 1].words.extend(words)
-      :blank(number) if number == gaps.size => gaps.push(Gap {})
+      :words(more) => words.extend(more)
+      :blank(number) if number == gaps.size + 1 => {
+        at = rest.find_where(part => part is :blank(_)) else panic("the message has each blank")
+        gaps.push(Gap { words: replace(edit words, []), scraps: rest[..at] })
+        rest = rest[at + 1..]
+      }
       :blank(_) => return none
     }
   }
 
-  var at: Size = 0
-  for part in translated.message.parts {
-    if part is :blank(_) { at += 1 } else { gaps[at].scraps.push(part) }
-  }
-
+  gaps.push(Gap { words, scraps: rest })
   gaps
 }
 
@@ -182,6 +182,7 @@ fn around_blanks(words: [List<u8>]) -> List<Piece> {
 fn add_wordings(
   message: Message,
   gaps: [Gap],
+  shares: Map<Size, Share>,
   traced: Flow,
   edit wordings: Map<Size, List<Piece>>,
 ) {
@@ -189,8 +190,9 @@ fn add_wordings(
   // `counts` says how many of those parts are in each value, where that may not be one.
   var loose = List<List<u8>>(), counts = Map<Value, Size>()
   for gap in gaps {
-    var rest = copy gap.rest()
-    after_openings = loose.size + gap.openings.count
+    untaken = gap.rest(shares)
+    var rest = copy untaken.words
+    after_openings = loose.size + untaken.at
     for part in gap.scraps {
       if part is :scrap(index, _) {
         if rest.is_empty() {

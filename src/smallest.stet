@@ -26,9 +26,9 @@ fn sharings_for(translated: [Translated]) -> List<Sharing> {
 }
 
 // The steps have the same strings as their translations, so the way that was best for those still
-// is. But where openings have split them, they're searched once more.
+// is. But where shared scraps have split them, they're searched once more.
 fn sharings_for_steps(divided: Divided, best: Sharing) -> List<Sharing> {
-  if not divided.has_openings { return [best] }
+  if not divided.has_shared_scraps { return [best] }
   search = if best is :by_phrases(found) { found.search } else { Search {} }
   [best] + phrases.cut(rewrite.use_counts_of(divided.steps.values()), [search])
     .map(found => Sharing.by_phrases(found))

@@ -12,10 +12,9 @@ import ./instruction { Instruction }
 import ./meaning
 import ./messages { Kind, Message, Part }
 import ./shared_scraps { Gap, Share }
-import ./phrases
-import ./rewrite
+import ./sharing/phrases
+import ./sharing/old_text
 import ./template { Piece, Translation }
-import ./widths
 
 pub data Divided {
   // This has each step's value pinned, so that the next step takes it as a blank.
@@ -45,20 +44,13 @@ pub fn divide(code: [Instruction], traced: Flow, translated: [Translated]) -> Di
   claim if result is some(divided) {
     every index, _ in divided.steps {
       meaning.is_translated(index, translated)
-        or meaning.is_only_dropped(
-          :made(index),
-          widths.after_translating(translated, code, traced).stand_ins,
-          translated,
-          code,
-          traced,
-        )
+        or meaning.is_only_dropped(:made(index), translated, code, traced)
     }
   }
 
   if translated.sum(each => size_of(each.translation)) > phrases.max_total_size { return none }
-  removed = widths.after_translating(translated, code, traced)
-  needed = rewrite.needed_values(translated, code, traced, removed)
-  (wordings, has_shared_scraps) = wordings_of(translated, needed, traced)
+  spent = old_text.find(translated, code, traced).spent
+  (wordings, has_shared_scraps) = wordings_of(translated, spent, traced)
   if wordings.is_empty() { return none }
 
   own = Set.of(translated.map(each => each.message.index))
@@ -79,10 +71,9 @@ pub fn divide(code: [Instruction], traced: Flow, translated: [Translated]) -> Di
 
   for index, pieces in wordings {
     invariant are_steps(steps, code, pinned)
-    invariant every done, _ in steps { own.has(done) or not needed.has(:made(done)) }
 
     if own.has(index) { continue }
-    if code[index] is not :text(_) | :plain(:join) or needed.has(:made(index)) {
+    if code[index] is not :text(_) | :plain(:join) {
       panic("a step only makes a part of a translation")
     }
 
@@ -122,7 +113,7 @@ fn step(index: Size, kind: Kind, pieces: [Piece], code: [Instruction], pinned: F
 // Returns each step's wording by its index, and whether any is a shared scrap's.
 fn wordings_of(
   translated: [Translated],
-  needed: Set<Value>,
+  spent: Set<Value>,
   traced: Flow,
 ) -> (Map<Size, List<Piece>>, Bool) {
   var chosen = List<read Message>(), gaps = List<Gap>()
@@ -130,7 +121,10 @@ fn wordings_of(
     // Words alone take no rolls, and a scrap that other code needs can't be given new words.
     parts = each.message.parts
     if parts.all(part => part is :scrap(_, _)) { continue }
-    if parts.any(part => part is :shared_scrap(index, _) and needed.has(:made(index))) { continue }
+    if parts.any(part => part is :shared_scrap(index, _) and not spent.has(:made(index))) {
+      continue
+    }
+
     gaps.append(gaps_of(each) else continue)
     chosen.push(each.message)
   }

@@ -70,9 +70,9 @@ pub spec fn Changes.keep_instruction(
 
   match original {
     :text(_) | :plain(:join | :show) if is_translated(index, translated) => true
+    _ if serves(index, translated) => false
     :text(span) => pushes_the_same(code, span, source, rewritten)
-      or (code is [:text(_)]
-        and is_only_dropped(:made(index), @stand_ins, translated, source.code, traced))
+      or (code is [:text(_)] and is_only_dropped(:made(index), translated, source.code, traced))
     :plain(:join | :show) => code.last() == original
       and restores_words(
         code[..code.size - 1],
@@ -90,16 +90,13 @@ pub spec fn Changes.keep_instruction(
 // Whether the value goes nowhere but to translations, which have words of their own in its place.
 pub spec fn is_only_dropped(
   value: Value,
-  stand_ins: StandIns,
   translated: [Translated],
   code: [Instruction],
   traced: Flow,
 ) -> Bool {
   (every merge in traced.merges { merge.0 != value }) and every index in 0..code.size {
     if flow.taken_at(index, code, traced.operands).has(value) {
-      code[index] is :plain(:dup | :drop)
-        or stand_ins.is_removed(:made(index))
-        or is_translated(index, translated)
+      code[index] is :plain(:dup | :drop) or serves(index, translated)
     }
   }
 }
@@ -209,6 +206,13 @@ pub spec fn joined_at(index: Size, code: [Instruction], traced: Flow) -> [Value]
 
 pub spec fn is_translated(index: Int, translated: [Translated]) -> Bool {
   any each in translated { each.message.index == index }
+}
+
+// Whether the instruction at this index is translated, or is a scrap or a join of one that is.
+pub spec fn serves(index: Size, translated: [Translated]) -> Bool {
+  any each in translated {
+    each.message.index == index or each.message.owns(:made(index))
+  }
 }
 
 // Whether a value that's removed only goes to a join that's removed, or to what's translated.

@@ -76,6 +76,19 @@ pub spec fn Part.value(self) -> Value {
   }
 }
 
+// Whether the value is made by one of the scraps or the joins that only serve this message.
+pub spec fn Message.owns(self, value: Value) -> Bool {
+  has_scrap(@parts, value) or has_join(@joins, value)
+}
+
+pub spec fn has_scrap(parts: [Part], value: Value) -> Bool {
+  any part in parts { part is :scrap(index, _) and value == :made(index) }
+}
+
+pub spec fn has_join(joins: [Join], value: Value) -> Bool {
+  any join in joins { value == :made(join.index) }
+}
+
 // Whether it's text or a join that only one place takes, so a message that has it may remove it.
 pub spec fn is_removable(value: Value, code: [Instruction], traced: Flow) -> Bool {
   value is :made(maker)

@@ -10,13 +10,14 @@ part proofs/rewrite
 import ./arrange { Item }
 import ./catalog { Translated }
 import ./flow { Flow, Value }
-import ./instruction { Instruction, Span, max_address }
+import ./instruction { Instruction, Span }
 import ./machine { stack_size }
 import ./meaning { Changes, retargeted }
 import ./messages { Part }
-import ./phrases
-import ./pool { Pool }
 import ./program { Program }
+import ./sharing/old_text { OldText }
+import ./sharing/pool
+import ./sharing/sharing { SharedText, are_spelled }
 import ./widths { Widths, add_up, after_translating }
 
 const empty_text = Span { offset: 0, size: 0 }
@@ -33,23 +34,6 @@ pub fn NoRoom.describe(self, addresses: [Size]) -> Text {
   }
 }
 
-// How to find the text that's stored once. No one way is always the best.
-pub type Sharing =
-  | as_it_comes                  // each string reuses what it can of those before it
-  | by_phrases(phrases.Phrases)  // the phrases that recur are stored first
-
-// Returns the translations' strings, each with the number of places in the code that push it.
-pub fn use_counts_of(translated: [Translated]) -> Map<List<u8>, Int> {
-  var use_counts = Map<List<u8>, Int>()
-  for each in translated {
-    for piece in each.translation.pieces {
-      if piece is :words(words) { use_counts.increment(words) }
-    }
-  }
-
-  use_counts
-}
-
 // `display_calls` has the new index of each one that's translated. `changes` lets claims say what
 // took the place of each of the original's instructions.
 pub data Rewritten { program: Program, display_calls: Set<Size>, changes: ProofOnly<Changes> }
@@ -58,11 +42,13 @@ pub fn translate(
   source: Program,
   traced: Flow,
   translated: [Translated],
-  sharing: Sharing,
+  old_words: OldText,
+  text: SharedText,
 ) -> Rewritten fails NoRoom {
   proved require traced.knows_what_is_shared(source.code), catalog.has_no_message_twice(translated)
   proved require every each in translated { each.message.is_traced_in(source.code, traced) }
   proved require meaning.changes_no_key(translated, source.code, traced)
+  proved require old_words.is_for(translated, source.code, traced), text.is_right(source.text)
   claim if succeeds { result.program.memory == source.memory }
 
   // No calculation, call, jump, input or output is added, lost or moved past another, and each jump
@@ -92,15 +78,8 @@ pub fn translate(
   }
 
   widths = after_translating(translated, source.code, traced)
-  reworded = reworded_text(translated, source.code)
-  spent = spent_text(translated, source.code, traced, widths)
-  var text = Pool()
-  moved =
-    text.keep(source.text, kept_spans(source.code, traced, translated, widths, reworded, spent))
-  spellings = spell_words(translated, sharing, edit text)
-
-  endings = endings_of(translated, spellings, proof_only(text.bytes))
-  plan = Plan { traced, widths, moved, reworded, spent, endings }
+  endings = endings_of(translated, text)
+  plan = Plan { traced, widths, old_words, moved: text.moved, endings }
   (replaced, starts) = plan.replace_all(source.code)
   code = repair_targets(replaced, starts)
   proof outline_is_kept(source.code, replaced, starts, code)
@@ -142,179 +121,23 @@ spec fn count_before(index: Size, code: [Instruction]) -> Int {
   calculations(code[..min(index, code.size)]).size
 }
 
-fn reworded_text(translated: [Translated], code: [Instruction]) -> Map<Value, Span> {
-  claim every value: Value {
-    result.get(value) == meaning.reworded_span(value, translated, code)
-  }
-
-  var reworded = Map<Value, Span>()
-  for each in translated {
-    if code[each.message.index] is :text(span) { reworded[:made(each.message.index)] = span }
-  }
-
-  reworded
-}
-
-fn indexes_of(translated: [Translated]) -> Set<Size> {
-  claim every index: Size {
-    result.has(index) == meaning.is_translated(index, translated)
-  }
-
-  Set.of(translated.map(each => each.message.index))
-}
-
-// Returns the shared scraps that only go to translations, which drop them. They still have to be
-// pushed, but they needn't have any words.
-fn spent_text(
-  translated: [Translated],
-  code: [Instruction],
-  traced: Flow,
-  widths: Widths,
-) -> Set<Value> {
-  claim every value in result {
-    meaning.is_only_dropped(value, widths.stand_ins, translated, code, traced)
-  }
-
-  var spent = Set<Value>()
-  for each in translated {
-    for part in each.message.parts {
-      if part is :shared_scrap(index, _) { spent.add(:made(index)) }
-    }
-  }
-
-  needed = needed_values(translated, code, traced, widths)
-  spent.retain(value => not needed.has(value))
-  spent
-}
-
-// Returns the values whose words may still matter once these are translated.
-pub fn needed_values(
-  translated: [Translated],
-  code: [Instruction],
-  traced: Flow,
-  widths: Widths,
-) -> Set<Value> {
-  claim every value: Value {
-    result.has(value) or meaning.is_only_dropped(value, widths.stand_ins, translated, code, traced)
-  }
-
-  replaced = indexes_of(translated)
-  var needed = Set.of(traced.merges.map(merge => merge.0))
-  for index, each in code {
-    invariant every merge in traced.merges { needed.has(merge.0) }
-    invariant every done in 0..index {
-      every value in flow.taken_at(done, code, traced.operands) {
-        needed.has(value)
-          or code[done] is :plain(:dup | :drop)
-          or widths.stand_ins.is_removed(:made(done))
-          or replaced.has(done)
-      }
-    }
-
-    if each is :roll(_) | :plain(:dup | :drop) or widths.is_removed(index) or replaced.has(index) {
-      continue
-    }
-
-    if traced.operands[index] is some(operands) { needed.extend(operands) }
-  }
-
-  needed
-}
-
-// Returns the spans of the original text that the new code still pushes.
-fn kept_spans(
-  code: [Instruction],
-  traced: Flow,
-  translated: [Translated],
-  widths: Widths,
-  reworded: Map<Value, Span>,
-  spent: Set<Value>,
-) -> List<Span> {
-  replaced = indexes_of(translated)
-  var spans = List<Span>()
-  for index, each in code {
-    if widths.is_removed(index) or replaced.has(index) { continue }
-    if each is :text(span) and not spent.has(:made(index)) { spans.push(span) }
-    if each is :plain(:join | :show) and traced.operands[index] is some(values) {
-      spans.append(values.filter_map(value => reworded.get(value)))
-    }
-  }
-
-  spans
-}
-
-fn spell_words(
-  translated: [Translated],
-  sharing: Sharing,
-  edit text: Pool,
-) -> Map<List<u8>, List<Span>> {
-  claim text.bytes.starts_with(old text.bytes)
-  claim if succeeds { are_spelled(result, text.bytes) }
-
-  var use_counts = use_counts_of(translated)
-  if sharing is :by_phrases(found) {
-    _ = spell_each(found.use_counts, edit text, may_overlap: found.search.fits_spans)
-
-    // All the text is there now, so each string takes the fewest spans, however short they are.
-    use_counts = Map.of(use_counts.keys(), words => (words, 0))
-  }
-
-  spell_each(use_counts, edit text)
-}
-
-// The longest words go first, so that shorter ones can be found inside them.
-fn spell_each(
-  use_counts: Map<List<u8>, Int>,
-  edit text: Pool,
-  may_overlap: Bool = false,
-) -> Map<List<u8>, List<Span>> {
-  claim text.bytes.starts_with(old text.bytes)
-  claim if succeeds { are_spelled(result, text.bytes) }
-
-  var spellings = Map<List<u8>, List<Span>>()
-  for entry in use_counts.entry_list().sorted_by(entry => -entry.key.size) {
-    invariant text.bytes.starts_with(old text.bytes) and are_spelled(spellings, text.bytes)
-
-    spec before = text.bytes
-    spelled = text.spell(entry.key, entry.value, may_overlap)
-    prove every words, spans in spellings { pool.spells(spans, text.bytes, words) } by {
-      pool.more_text_spells_the_same(spans, before, words, text.bytes[before.size..])
-    }
-
-    spellings[entry.key] = spelled
-
-    // A near miss is worth measuring, but the pool's index would grow huge for a huge catalog.
-    if text.bytes.size > 2 * max_address { fail NoRoom.for_text }
-  }
-
-  spellings
-}
-
 // Returns the ending of each translated message or fragment, by its index.
-fn endings_of(
-  translated: [Translated],
-  spellings: Map<List<u8>, List<Span>>,
-  text: ProofOnly<List<u8>>,
-) -> Map<Size, List<Instruction>> {
-  proved require are_spelled(spellings, text), catalog.has_no_message_twice(translated)
-  claim if succeeds { are_endings(result, translated, text) }
+fn endings_of(translated: [Translated], text: SharedText) -> Map<Size, List<Instruction>> {
+  proved require are_spelled(text.spellings, text.bytes), catalog.has_no_message_twice(translated)
+  claim if succeeds { are_endings(result, translated, text.bytes) }
 
   var endings = Map<Size, List<Instruction>>()
-  for each in translated { endings[each.message.index] = ending(each, spellings, text) }
+  for each in translated { endings[each.message.index] = ending(each, text) }
 
   endings
 }
 
 // Returns the code that goes just before a translated message's display call, or that makes a
 // translated fragment.
-fn ending(
-  translated: Translated,
-  spellings: Map<List<u8>, List<Span>>,
-  text: ProofOnly<List<u8>>,
-) -> List<Instruction> {
-  proved require are_spelled(spellings, text)
+fn ending(translated: Translated, text: SharedText) -> List<Instruction> {
+  proved require are_spelled(text.spellings, text.bytes)
   claim fails == (meaning.waiting(translated.message.parts).size > stack_size)
-  claim if succeeds { meaning.joins_translation(result, translated, text) }
+  claim if succeeds { meaning.joins_translation(result, translated, text.bytes) }
   claim if succeeds {
     every each in result { arrange.only_arranges(each) }
   }
@@ -335,14 +158,14 @@ fn ending(
   var items = List<Item>()
   spec stack = meaning.waiting(translated.message.parts)
   for at, piece in translated.translation.pieces {
-    invariant items.flat_map(item => meaning.marks_of_item(item, stack, text))
+    invariant items.flat_map(item => meaning.marks_of_item(item, stack, text.bytes))
       == meaning.marks_of_pieces(translated.translation.pieces[..at])
 
     match piece {
       :blank(number) => items.push(:value(blank_slots[number - 1]))
       :words(words) => {
-        spans = spellings.get(words) else panic("all words are spelled")
-        proof spans_have_the_marks(spans, words, stack, text)
+        spans = text.spellings.get(words) else panic("all words are spelled")
+        proof spans_have_the_marks(spans, words, stack, text.bytes)
         items.append(spans.map(span => Item.text(span)))
       }
     }
@@ -359,11 +182,8 @@ fn ending(
 type Plan {
   traced: read Flow,
   widths: Widths,
-  // Where each span of the original text that's still used has gone.
-  moved: Map<Span, Span>,
-  // The original text of each translated fragment that one `text` makes.
-  reworded: Map<Value, Span>,
-  spent: Set<Value>,
+  old_words: read OldText,
+  moved: read Map<Span, Span>,
   endings: Map<Size, List<Instruction>>,
 }
   claim every _, code in @endings {
@@ -383,7 +203,7 @@ fn Plan.replace(self, original: Instruction, index: Size) -> List<Instruction> {
   match original {
     :text(_) | :plain(:join) if @widths.is_removed(index) => []
     :text(_) | :plain(:join) if @endings.get(index) is some(code) => code
-    :text(_) if @spent.has(:made(index)) => [:text(empty_text)]
+    :text(_) if @old_words.spent.has(:made(index)) => [:text(empty_text)]
     :text(span) => [:text(@kept(span))]
     :roll(_) if @traced.operands[index] is some(values) => {
       (width, passed) = (@widths.of(values[0]), @widths.total(values[1..]))
@@ -395,7 +215,7 @@ fn Plan.replace(self, original: Instruction, index: Size) -> List<Instruction> {
     // A fragment's translation only fills blanks, so whatever has it as its own words gets them
     // back.
     :plain(:join | :show) if @traced.operands[index] is some(values) => {
-      texts = values.map(value => @reworded.get(value).map(span => @kept(span)))
+      texts = values.map(value => @old_words.reworded.get(value).map(span => @kept(span)))
       arrange.code_to_replace(texts) + [original]
     }
     else => [original]

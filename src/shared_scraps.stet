@@ -5,8 +5,8 @@
 part proofs/shared_scraps
 
 import ./messages { Part }
-import ./phrases
-import ./pool { bytes_per_split, max_span_size }
+import ./sharing/phrases
+import ./sharing/pool { bytes_per_split, max_span_size }
 
 // The scraps between two of a message's blanks, or at one end, and the translator's words for them.
 pub data Gap { words: List<u8>, scraps: [Part] }

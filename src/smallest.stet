@@ -3,35 +3,23 @@ import ./catalog { Translated }
 import ./flow { Flow }
 import ./in_place { Divided }
 import ./meaning
-import ./phrases { Search }
-import ./pool { max_span_size }
 import ./program { Program }
-import ./rewrite { NoRoom, Sharing }
+import ./rewrite { NoRoom }
+import ./sharing/old_text
+import ./sharing/sharing { Strings, Way }
 import ./shorten
 
-fn sharings_for(translated: [Translated]) -> List<Sharing> {
-  claim not result.is_empty()
-
-  use_counts = rewrite.use_counts_of(translated)
-  var searches: List<Search> = [
-    Search {},
-    Search { starts_finer: true },
-    Search { is_backward: true },
-  ]
-  if use_counts.any((words, _) => words.size > max_span_size) {
-    searches.push(Search { fits_spans: true })
-  }
-
-  [Sharing.as_it_comes] + phrases.cut(use_counts, searches).map(found => Sharing.by_phrases(found))
+fn strings_of(translated: [Translated]) -> Strings {
+  var strings = Map<List<u8>, Int>()
+  for each in translated { sharing.count_strings(edit strings, each.translation) }
+  strings
 }
 
 // The steps have the same strings as their translations, so the way that was best for those still
 // is. But where shared scraps have split them, they're searched once more.
-fn sharings_for_steps(divided: Divided, best: Sharing) -> List<Sharing> {
+fn ways_for_steps(divided: Divided, best: Way) -> List<Way> {
   if not divided.has_shared_scraps { return [best] }
-  search = if best is :by_phrases(found) { found.search } else { Search {} }
-  [best] + phrases.cut(rewrite.use_counts_of(divided.steps.values()), [search])
-    .map(found => Sharing.by_phrases(found))
+  [best, best.searched_again(strings_of(divided.steps.values()))]
 }
 
 pub fn translate(source: Program, traced: Flow, translated: [Translated]) -> Program fails NoRoom {
@@ -47,7 +35,7 @@ pub fn translate(source: Program, traced: Flow, translated: [Translated]) -> Pro
 
   // Each rewrite that's tried has all the translations, apart from any that change no words. They
   // may have been divided into steps first.
-  claim before rewrite.translate(from, flow, chosen, _) {
+  claim before rewrite.translate(from, flow, chosen, _, _) {
     from == source
       and ((identical(flow, traced) and has_all_changes(chosen, translated, source))
         or any in_place.divide(code, unpinned, whole) returned some(divided) {
@@ -62,7 +50,7 @@ pub fn translate(source: Program, traced: Flow, translated: [Translated]) -> Pro
   // The result does what one of them does, unless it's the original and no words change.
   claim if succeeds {
     (result == source and every each in translated { keeps_its_words(each, source) })
-      or any rewrite.translate(_, _, _, _) returned rewritten {
+      or any rewrite.translate(_, _, _, _, _) returned rewritten {
         shorten.does_the_same(result, rewritten.program)
       }
   }
@@ -74,7 +62,12 @@ pub fn translate(source: Program, traced: Flow, translated: [Translated]) -> Pro
 
   var best: Program? = if changed.is_empty() { source } else { none }, refusal: NoRoom? = none
   for chosen in choices {
-    (game, sharing) = smallest_of(source, traced, chosen, sharings_for(chosen)) catch no_room {
+    (game, way) = smallest_of(
+      source,
+      traced,
+      chosen,
+      sharing.ways_for(strings_of(chosen)),
+    ) catch no_room {
       refusal = no_room
       continue
     }
@@ -85,7 +78,7 @@ pub fn translate(source: Program, traced: Flow, translated: [Translated]) -> Pro
     // always the plain rewrite that says whether the stack has room.
     if not game.code.any(each => each is :roll(_)) { continue }
     divided = in_place.divide(source.code, traced, chosen) else continue
-    (steps, again) = (divided.steps.values(), sharings_for_steps(divided, sharing))
+    (steps, again) = (divided.steps.values(), ways_for_steps(divided, way))
     (in_place_game, _) = smallest_of(source, divided.traced, steps, again) catch _ { continue }
     best = smaller(best, in_place_game)
   }
@@ -105,27 +98,33 @@ fn smallest_of(
   source: Program,
   traced: Flow,
   translated: [Translated],
-  sharings: [Sharing],
-) -> (Program, Sharing) fails NoRoom {
+  ways: [Way],
+) -> (Program, Way) fails NoRoom {
   proved require traced.knows_what_is_shared(source.code), catalog.has_no_message_twice(translated)
   proved require every each in translated { each.message.is_traced_in(source.code, traced) }
   proved require meaning.changes_no_key(translated, source.code, traced)
   claim if succeeds { result.0.memory == source.memory }
   claim if succeeds {
-    any rewrite.translate(_, _, _, _) returned rewritten {
+    any rewrite.translate(_, _, _, _, _) returned rewritten {
       shorten.does_the_same(result.0, rewritten.program)
     }
   }
 
-  var best: (Program, Sharing)? = none, refusal: NoRoom? = none
-  for sharing in sharings {
-    rewritten = rewrite.translate(source, traced, translated, sharing) catch no_room {
+  var best: (Program, Way)? = none, refusal: NoRoom? = none
+  (old_words, strings) = (old_text.find(translated, source.code, traced), strings_of(translated))
+  for way in ways {
+    text = sharing.store(source.text, old_words, strings, way) else {
+      refusal = NoRoom.for_text
+      continue
+    }
+
+    rewritten = rewrite.translate(source, traced, translated, old_words, text) catch no_room {
       refusal = no_room
       continue
     }
 
     game = shorten.messages(rewritten.program, rewritten.display_calls)
-    if best is not some((so_far, _)) or game.size() < so_far.size() { best = (game, sharing) }
+    if best is not some((so_far, _)) or game.size() < so_far.size() { best = (game, way) }
   }
 
   best else fail refusal else panic("each way gave a program or a refusal")

@@ -6,7 +6,7 @@ import ./catalog { Translated }
 import ./flow { Flow, Value }
 import ./instruction { Instruction }
 import ./meaning { StandIns }
-import ./messages { Message }
+import ./messages { Message, has_join, has_scrap }
 import ./places
 
 // Has an entry for the value of each scrap and join that's removed.
@@ -45,7 +45,7 @@ pub fn after_translating(translated: [Translated], code: [Instruction], traced: 
   proved require every each in translated { each.message.is_traced_in(code, traced) }
   claim add_up(result.stand_ins, code, traced)
   claim every value: Value {
-    result.stand_ins.is_removed(value) == any each in translated { removes(each.message, value) }
+    result.stand_ins.is_removed(value) == any each in translated { each.message.owns(value) }
   }
 
   claim every each in translated {
@@ -59,7 +59,7 @@ pub fn after_translating(translated: [Translated], code: [Instruction], traced: 
   for at, each in translated {
     invariant every value: Value {
       widths.stand_ins.is_removed(value)
-        == any done in translated[..at] { removes(done.message, value) }
+        == any done in translated[..at] { done.message.owns(value) }
     }
 
     widths.remove_all(each.message, code, traced)
@@ -76,13 +76,13 @@ pub fn after_translating(translated: [Translated], code: [Instruction], traced: 
       only_serves_a_translation(value, widths.stand_ins, translated, code, traced)
     }
   } by {
-    if translated.first_where(each => removes(each.message, value)) is some(each) {
+    if translated.first_where(each => each.message.owns(value)) is some(each) {
       taken_once(value, each.message, code, traced)
     }
   }
 
   prove every each in translated { not widths.stand_ins.is_removed(:made(each.message.index)) } by {
-    if translated.first_where(other => removes(other.message, :made(each.message.index)))
+    if translated.first_where(other => other.message.owns(:made(each.message.index)))
         is some(other) {
       never_removed(each.message, other.message, code, traced)
     }
@@ -95,7 +95,7 @@ fn Widths.remove_all(edit self, message: Message, code: [Instruction], traced: F
   proved require message.is_traced_in(code, traced), add_up(@stand_ins, code, traced)
   claim add_up(@stand_ins, code, traced)
   claim every value: Value {
-    @stand_ins.is_removed(value) == ((old @stand_ins).is_removed(value) or removes(message, value))
+    @stand_ins.is_removed(value) == ((old @stand_ins).is_removed(value) or message.owns(value))
   }
 
   for at, part in message.parts {
@@ -134,18 +134,6 @@ fn Widths.remove(edit self, index: Size, operands: [Value], code: [Instruction],
   @of_removed[:made(index)] = width
   @stand_ins = proof_only(after_removing(index, operands, @stand_ins))
   proof removing_keeps_the_sums(index, old @stand_ins, code, traced)
-}
-
-spec fn has_scrap(parts: [messages.Part], value: Value) -> Bool {
-  any part in parts { part is :scrap(index, _) and value == :made(index) }
-}
-
-spec fn has_join(joins: [messages.Join], value: Value) -> Bool {
-  any join in joins { value == :made(join.index) }
-}
-
-spec fn removes(message: Message, value: Value) -> Bool {
-  has_scrap(message.parts, value) or has_join(message.joins, value)
 }
 
 // Whether none of them could be removed later, which would change what stands in for it.

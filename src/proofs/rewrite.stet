@@ -1,10 +1,6 @@
 // The terms and lemmas behind the claims on a rewrite.
 part of rewrite
 
-spec fn are_spelled(spellings: Map<List<u8>, List<Span>>, text: [u8]) -> Bool {
-  every words, spans in spellings { pool.spells(spans, text, words) }
-}
-
 spec fn are_endings(
   endings: Map<Size, List<Instruction>>,
   translated: [Translated],
@@ -41,7 +37,7 @@ spec fn Plan.replaces(self, original: Instruction, index: Size, code: [Instructi
   match original {
     :text(_) | :plain(:join) if @widths.stand_ins.is_removed(:made(index)) => code.is_empty()
     :text(_) | :plain(:join) if @endings.get(index) is some(ending) => code == ending
-    :text(_) if @spent.has(:made(index)) => code is [:text(_)]
+    :text(_) if @old_words.spent.has(:made(index)) => code is [:text(_)]
     :text(span) => @moved.get(span) is some(now) and code == [Instruction.text(now)]
     :roll(_) if @traced.operands.get(index) is some(some(values)) => {
       meaning.rolls_stand_ins(code, values, @widths.stand_ins)
@@ -59,7 +55,7 @@ spec fn Plan.restores(self, code: [Instruction], values: [Value]) -> Bool {
     and arrange.after_running(code, arrange.singly(range_list(0, values.size))) is some(stack)
     and stack.size == values.size
     and every slot, value in values {
-      if @reworded.get(value) is some(span) {
+      if @old_words.reworded.get(value) is some(span) {
         @moved.get(span) is some(now) and stack[slot] == [Item.text(now)]
       } else {
         stack[slot] == [Item.value(slot)]
@@ -129,13 +125,7 @@ proof fn plan_is_faithful(
       and meaning.has_its_parts_waiting(each.message, changes.stand_ins, plan.traced)
   }
 
-  require every value: Value {
-    plan.reworded.get(value) == meaning.reworded_span(value, translated, source.code)
-  }
-
-  require every value in plan.spent {
-    meaning.is_only_dropped(value, changes.stand_ins, translated, source.code, plan.traced)
-  }
+  require plan.old_words.is_for(translated, source.code, plan.traced)
 
   claim every index in 0..source.code.size {
     changes.keep_instruction(index, source, plan.traced, translated, rewritten)

@@ -39,9 +39,7 @@ spec fn only_serves_a_translation(
 }
 
 proof fn taken_once(value: Value, message: Message, code: [Instruction], traced: Flow) {
-  require traced.knows_what_is_shared(code),
-    message.is_traced_in(code, traced),
-    removes(message, value)
+  require traced.knows_what_is_shared(code), message.is_traced_in(code, traced), message.owns(value)
   claim every merge in traced.merges { merge.0 != value }
   claim every index in 0..code.size {
     if flow.taken_at(index, code, traced.operands).has(value) {
@@ -55,9 +53,9 @@ proof fn never_removed(message: Message, other: Message, code: [Instruction], tr
   require traced.knows_what_is_shared(code),
     message.kind.is_at(message.index, code, traced),
     other.is_traced_in(code, traced)
-  claim not removes(other, :made(message.index))
+  claim not other.owns(:made(message.index))
 
-  if removes(other, :made(message.index)) { taken_once(:made(message.index), other, code, traced) }
+  if other.owns(:made(message.index)) { taken_once(:made(message.index), other, code, traced) }
 }
 
 proof fn parts_are_waiting(
@@ -68,7 +66,7 @@ proof fn parts_are_waiting(
 ) {
   require message.is_traced_in(code, traced), add_up(stand_ins, code, traced)
   require every value: Value {
-    if removes(message, value) { stand_ins.is_removed(value) }
+    if message.owns(value) { stand_ins.is_removed(value) }
   }
 
   claim meaning.has_its_parts_waiting(message, stand_ins, traced)

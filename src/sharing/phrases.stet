@@ -1,6 +1,6 @@
 // Cuts a catalog's words into the phrases that they seem to be made of. It's only an estimate of
 // what's worth storing, so a poor cut can cost memory, but can't change what a message shows.
-import ./instruction { max_address }
+import ../instruction { max_address }
 import ./pool { bytes_per_split, max_span_size }
 import ./repeats { Repeat, Repeats }
 

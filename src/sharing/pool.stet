@@ -1,5 +1,5 @@
 // Builds the text of a translated program, in which repeated text is stored once.
-import ./instruction { Span }
+import ../instruction { Span }
 import ./substrings { Match }
 
 pub const max_span_size = 255

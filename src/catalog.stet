@@ -16,12 +16,6 @@ import ./template { Piece, Translation }
 pub type Translated { pub readonly message: Message, pub readonly translation: Frozen<Translation> }
   claim @message.obstacle is none and @translation.blank_count == @message.blanks().size
 
-pub fn Translated.of(take message: Message, translation: Frozen<Translation>) -> Translated {
-  require message.obstacle is none, translation.blank_count == message.blanks().size
-
-  Translated { message, translation }
-}
-
 pub data Problem { line: Int, reason: Text }
 
 // This has every entry's problem, so that they can all be mended at once.
@@ -246,8 +240,7 @@ fn check(entry: po.Entry, take message: Message, source: Program) -> Translated 
   if entry.source != msgid_of(message, source) { fail Mismatch.other_source }
 
   pieces = wording_of(entry)
-  size = pieces.sum(piece => if piece is :words(words) { words.size } else { 0 })
-  if size > max_string_size { fail Mismatch.too_long }
+  if template.size_of_words(pieces) > max_string_size { fail Mismatch.too_long }
   Translated { translation: Frozen.of(Translation.of(pieces, message.blanks().size)), message }
 }
 

@@ -27,8 +27,6 @@ pub type Flow {
   // Whether a routine that starts at each instruction can come back.
   pub readonly can_return: List<Bool>,
   use_counts: Map<Value, Int>,
-  // The indexes of the instructions whose values are pinned.
-  pinned: Set<Size> = Set(),
 }
 
 pub fn Flow.operands_of(self, index: Size) -> [Value] {
@@ -40,29 +38,9 @@ pub spec fn Flow.operands_at(self, index: Int) -> [Value] {
   if @operands.get(index) is some(some(values)) { values } else { [] }
 }
 
-// Whether more than one place takes the value, through a `dup` or on different paths, or it's
-// pinned.
+// Whether more than one place takes the value, through a `dup` or on different paths.
 pub fn Flow.is_shared(self, value: Value) -> Bool {
-  (@use_counts.get(value) is some(count) and count > 1)
-    or (value is :made(index) and @pinned.has(index))
-}
-
-// A value that's pinned counts as shared, so no message takes it apart or removes it.
-pub fn Flow.with_pinned(self, indexes: Set<Size>) -> Flow {
-  claim result.is_like(self)
-  claim every index in indexes { result.is_shared(:made(index)) }
-
-  Flow { ..self, pinned: @pinned.union(indexes) }
-}
-
-// Whether it only differs from the other in having more values pinned.
-pub spec fn Flow.is_like(self, other: Flow) -> Bool {
-  @operands == other.operands
-    and @merges == other.merges
-    and @can_return == other.can_return
-    and every value: Value {
-      if other.is_shared(value) { @is_shared(value) }
-    }
+  @use_counts.get(value) is some(count) and count > 1
 }
 
 // The values that the instruction at this index uses or copies. A roll only moves its operands.

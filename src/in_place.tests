@@ -37,16 +37,15 @@ test "a stack that has no room for the words in place still has it for them at t
     == ["x{long}"]
 }
 
-test "steps only add up to the translation that they came from" {
+test "a translation is only divided if its blanks keep their order" {
+  (wording, step_count) =
+    each((`{1} y {2}.`, 6), (`{1} y {2}`, 4), (`{1}{2}`, 2), (`{2} y {1}.`, 0))
   loaded = samples.load("{purse} halt")
   (code, traced) = (loaded.program.code, flow.trace(loaded.program.code))
-  accepted = [`{1} y {2}.`, `{1} o {2}.`, `{2} y {1}.`, `{1}{2} y .`].map(wording => {
-    entry = `msgid "{1} and then {2}." msgstr "` + wording + `"`
-    catalog.accept(entry, loaded, messages.find(code, traced))[0]
-  })
-
-  divided = divide(code, traced, accepted[..1]) else panic("its blanks keep their order")
-  expect accepted.map(each => divided.adds_up_to(each)) == [true, false, false, false]
+  entry = `msgid "{1} and then {2}." msgstr "` + wording + `"`
+  accepted = catalog.accept(entry, loaded, messages.find(code, traced))
+  divided = divide(accepted, code, traced, old_text.find(accepted, code, traced))
+  expect (divided?.steps.by_index.size else 0) == step_count
 }
 
 const doors = `text "Open " dup text "door" join show text "box" join show`

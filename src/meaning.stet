@@ -6,11 +6,17 @@ import ./instruction { Instruction, Span }
 import ./machine { stack_size }
 import ./messages { Message, Part }
 import ./program { Program }
+import ./steps { Step }
 import ./template { Piece }
 
 // The code that took the place of the original's instruction at an index runs from the start with
 // that index to the next.
-pub spec data Changes { starts: List<Size>, stand_ins: StandIns }
+pub spec data Changes {
+  starts: List<Size>,
+  steps: Map<Size, Step>,
+  stand_ins: StandIns,
+  contents: Contents,
+}
 
 pub spec fn Changes.at(self, index: Int, rewritten: Program) -> [Instruction] {
   if not 0 <= index < @starts.size - 1 { return [] }
@@ -18,21 +24,28 @@ pub spec fn Changes.at(self, index: Int, rewritten: Program) -> [Instruction] {
   if start <= end <= rewritten.code.size { rewritten.code[start..end] } else { [] }
 }
 
-// Whether the parts of a message or a fragment are waiting at its instruction, and are joined there
-// as translated. A message is then shown, and a fragment goes wherever the original went.
+// Whether the new code at a message's or a fragment's instruction makes a string of just the
+// translator's words, with each blank's own value where its number stands. Inner steps may have
+// made some of that string already. A message is then shown, and a fragment goes wherever the
+// original went.
 pub spec fn Changes.show_translation(
   self,
   translated: Translated,
   traced: Flow,
   rewritten: Program,
 ) -> Bool {
-  code = @at(translated.message.index, rewritten)
-  has_its_parts_waiting(translated.message, @stand_ins, traced) and match translated.message.kind {
-    :message => code.last() == :plain(:show)
-      and joins_translation(code[..code.size - 1], translated, rewritten.text)
-    :fragment => not @stand_ins.is_removed(:made(translated.message.index))
-      and joins_translation(code, translated, rewritten.text)
-  }
+  index = translated.message.index
+  step = @steps.get(index) else return false
+  code = @at(index, rewritten)
+  has_its_parts_waiting(step, traced.operands_at(index), @stand_ins)
+    and @contents.spell_out(marks_of_step(step)) == marks_of_translation(translated)
+    and not @stand_ins.is_removed(:made(index))
+    and not @contents.is_inner(:made(index))
+    and match translated.message.kind {
+      :message => code.last() == :plain(:show)
+        and joins_wording(code[..code.size - 1], step, is_shown: true, text: rewritten.text)
+      :fragment => joins_wording(code, step, is_shown: false, text: rewritten.text)
+    }
 }
 
 // Whether the new code has nothing but the replacements, and all that aren't translated
@@ -45,7 +58,9 @@ pub spec fn Changes.keep_the_rest(
   rewritten: Program,
 ) -> Bool {
   are_starts_in(@starts, rewritten.code, source.code.size)
-    and leaves_the_rest(@stand_ins, translated, source.code, traced)
+    and (every value: Value {
+      if @stand_ins.is_removed(value) { only_serves(value, translated, source.code, traced) }
+    })
     and every index in 0..source.code.size {
       @keep_instruction(index, source, traced, translated, rewritten)
     }
@@ -66,6 +81,16 @@ pub spec fn Changes.keep_instruction(
     return original is :text(_) | :plain(:join)
       and code.is_empty()
       and @stand_ins.of(:made(index)) == @stand_ins.of_all(joined_at(index, source.code, traced))
+  }
+
+  if @contents.is_inner(:made(index)) {
+    // Its string has new contents, but goes nowhere but to translations, which allow for that.
+    return original is :text(_) | :plain(:join)
+      and is_only_dropped(:made(index), translated, source.code, traced)
+      and @steps.get(index) is some(step)
+      and has_its_parts_waiting(step, joined_at(index, source.code, traced), @stand_ins)
+      and joins_wording(code, step, is_shown: false, text: rewritten.text)
+      and @contents.spell_out(marks_of_step(step)) == @contents.of(:made(index))
   }
 
   match original {
@@ -176,13 +201,6 @@ pub spec fn is_key(value: Value, code: [Instruction], traced: Flow) -> Bool {
   }
 }
 
-// Whether no comparison or file's instruction takes a fragment that's translated.
-pub spec fn changes_no_key(translated: [Translated], code: [Instruction], traced: Flow) -> Bool {
-  every each in translated {
-    if each.message.kind == :fragment { not is_key(:made(each.message.index), code, traced) }
-  }
-}
-
 // Says which values are on the rewritten program's stack in place of each of the original's. One
 // that isn't removed stands for itself.
 pub spec data StandIns { of_removed: SpecMap<Value, Values> }
@@ -215,26 +233,22 @@ pub spec fn serves(index: Size, translated: [Translated]) -> Bool {
   }
 }
 
-// Whether a value that's removed only goes to a join that's removed, or to what's translated.
-// So nothing that's compared, names a file, is stored or is shown by another message is removed.
-pub spec fn leaves_the_rest(
-  stand_ins: StandIns,
+// Whether the value goes nowhere but to translations and their joins. So it isn't compared, a
+// file's name, stored, or shown by another message, and may be removed.
+pub spec fn only_serves(
+  value: Value,
   translated: [Translated],
   code: [Instruction],
   traced: Flow,
 ) -> Bool {
-  (every merge in traced.merges { not stand_ins.is_removed(merge.0) })
-    and every index in 0..code.size {
-      stand_ins.is_removed(:made(index))
-        or is_translated(index, translated)
-        or every value in flow.taken_at(index, code, traced.operands) {
-          not stand_ins.is_removed(value)
-        }
-    }
+  (every merge in traced.merges { merge.0 != value }) and every index in 0..code.size {
+    if flow.taken_at(index, code, traced.operands).has(value) { serves(index, translated) }
+  }
 }
 
-// A message is spelled out one character or blank at a time. Blanks are numbered from 1.
-pub spec type Mark = character(u8) | blank(Int) | stray
+// A message is spelled out one character or blank at a time. A blank is marked by its number, from
+// 1, or by the value that fills it.
+pub spec type Mark = character(u8) | blank(Int) | value(Value) | stray
 
 pub spec fn characters(words: [u8]) -> [Mark] { words.map(byte => Mark.character(byte)) }
 
@@ -271,10 +285,9 @@ pub spec fn marks_of_parts(parts: [Part], text: [u8]) -> [Mark] {
 // The parts that are still pushed once their message is translated, and wait for its display call.
 pub spec fn waiting(parts: [Part]) -> [Part] { parts.filter(part => part is not :scrap(_, _)) }
 
-// Whether those parts are just what's on the stack in place of the string that it used to show.
-pub spec fn has_its_parts_waiting(message: Message, stand_ins: StandIns, traced: Flow) -> Bool {
-  stand_ins.of_all(traced.operands_at(message.index))
-    == waiting(message.parts).map(part => part.value())
+// Whether the step's parts are just what's on the stack in place of these operands.
+pub spec fn has_its_parts_waiting(step: Step, operands: [Value], stand_ins: StandIns) -> Bool {
+  stand_ins.of_all(operands) == step.waiting.map(part => part.value())
 }
 
 // `stack` has the part that's in each slot.
@@ -288,13 +301,50 @@ pub spec fn marks_of_item(item: Item, stack: [Part], text: [u8]) -> [Mark] {
   }
 }
 
-// Whether the code turns a message's waiting parts into one string, which has the translator's
-// words, and each blank's own value where the translator put its number. A fragment is never a bare
+// Whether the code turns a step's waiting parts into one string, which has the step's words, and
+// each blank's own value where its number stands. Only a string that's shown at once may be a bare
 // blank, which might be a number.
-pub spec fn joins_translation(code: [Instruction], translated: Translated, text: [u8]) -> Bool {
-  stack = waiting(translated.message.parts)
-  arrange.after_running(code, arrange.singly(range_list(0, stack.size))) is some([items])
-    and items.flat_map(item => marks_of_item(item, stack, text))
-      == marks_of_pieces(translated.translation.pieces)
-    and (translated.message.kind == :message or items is not [:value(_)])
+pub spec fn joins_wording(code: [Instruction], step: Step, is_shown: Bool, text: [u8]) -> Bool {
+  arrange.after_running(code, arrange.singly(range_list(0, step.waiting.size))) is some([items])
+    and items.flat_map(item => marks_of_item(item, step.waiting, text))
+      == marks_of_pieces(step.wording.pieces)
+    and (is_shown or items is not [:value(_)])
+}
+
+pub spec fn blanks_among(parts: [Part]) -> [Value] {
+  parts.filter(part => part is :blank(_)).map(part => part.value())
+}
+
+// Marks each blank by its value, in place of its number.
+pub spec fn filled_in(pieces: [Piece], blanks: [Value]) -> [Mark] {
+  marks_of_pieces(pieces).map(mark => with_value(mark, blanks))
+}
+
+pub spec fn with_value(mark: Mark, blanks: [Value]) -> Mark {
+  :blank(number) = mark else return mark
+  if blanks.get(number - 1) is some(value) { :value(value) } else { :stray }
+}
+
+pub spec fn marks_of_translation(translated: Translated) -> [Mark] {
+  filled_in(translated.translation.pieces, blanks_among(translated.message.parts))
+}
+
+pub spec fn marks_of_step(step: Step) -> [Mark] {
+  filled_in(step.wording.pieces, blanks_among(step.waiting))
+}
+
+// Says what's in the string that each inner step makes. Any other value is just itself.
+pub spec data Contents { of_inner: SpecMap<Value, Marks> }
+
+pub spec data Marks { list: List<Mark> }
+
+pub spec fn Contents.is_inner(self, value: Value) -> Bool { @of_inner.has(value) }
+
+pub spec fn Contents.of(self, value: Value) -> [Mark] {
+  if @of_inner.get(value) is some(marks) { marks.list } else { [Mark.value(value)] }
+}
+
+// Puts each value's contents in its place.
+pub spec fn Contents.spell_out(self, marks: [Mark]) -> [Mark] {
+  marks.flat_map(mark => if mark is :value(value) { @of(value) } else { [mark] })
 }

@@ -48,6 +48,14 @@ pub fn Message.blanks(self) -> List<Value> {
   @parts.filter_map(part => if part is :blank(value) { value } else { none })
 }
 
+// Returns the indexes of the scraps and then the joins that only serve this message.
+pub fn Message.own_indexes(self) -> List<Size> {
+  claim every index in result { @owns(:made(index)) }
+
+  scraps = @parts.filter_map(part => if part is :scrap(index, _) { index } else { none })
+  scraps + @joins.map(join => join.index)
+}
+
 pub fn Message.template(self, source: Program) -> List<Piece> {
   claim meaning.marks_of_pieces(result) == meaning.marks_of_message(self, source)
 
@@ -69,7 +77,7 @@ pub fn Message.template(self, source: Program) -> List<Piece> {
   pieces
 }
 
-pub spec fn Part.value(self) -> Value {
+pub fn Part.value(self) -> Value {
   match self {
     :scrap(index, _) | :shared_scrap(index, _) => :made(index)
     :blank(value) => value
@@ -96,18 +104,17 @@ pub spec fn is_removable(value: Value, code: [Instruction], traced: Flow) -> Boo
     and not traced.is_shared(value)
 }
 
+// Text is always part of a template, and a join that only one place takes is taken apart.
+pub spec fn may_be_blank(value: Value, code: [Instruction], traced: Flow) -> Bool {
+  not is_removable(value, code, traced)
+    and not (value is :made(maker) and code.get(maker) is some(:text(_)))
+}
+
 pub spec fn Part.is_right(self, code: [Instruction], traced: Flow) -> Bool {
   match self {
     :scrap(index, span) => code.get(index) == :text(span) and not traced.is_shared(:made(index))
     :shared_scrap(index, span) => code.get(index) == :text(span) and traced.is_shared(:made(index))
-    :blank(value) => not is_removable(value, code, traced)
-  }
-}
-
-// Whether all the text among its parts is in its template. Only a step has text for a blank.
-pub spec fn Message.hides_no_text(self, code: [Instruction]) -> Bool {
-  every part in @parts {
-    not (part is :blank(:made(maker)) and code.get(maker) is some(:text(_)))
+    :blank(value) => may_be_blank(value, code, traced)
   }
 }
 
@@ -125,13 +132,11 @@ pub spec fn go_left_to_right(joins: [Join]) -> Bool {
   every at in 1..joins.size { joins[at - 1].first_part <= joins[at].first_part }
 }
 
-// Whether the instruction at this index is a display call, or makes a fragment. One of
-// in_place.stet's steps counts as a fragment, since its value is pinned.
+// Whether the instruction at this index is a display call, or makes a fragment.
 pub spec fn Kind.is_at(self, index: Size, code: [Instruction], traced: Flow) -> Bool {
   match self {
     :message => code.get(index) == :plain(:show)
     :fragment => fragments.is_made_at(index, code, traced)
-      or (code.get(index) is some(:text(_) | :plain(:join)) and traced.is_shared(:made(index)))
   }
 }
 
@@ -192,7 +197,7 @@ pub fn find(code: [Instruction], traced: Flow) -> List<Message> {
   }
 
   claim every message in result {
-    message.kind == :message and message.has_fair_obstacle(traced) and message.hides_no_text(code)
+    message.kind == :message and message.has_fair_obstacle(traced)
   }
 
   var messages = List<Message>()
@@ -207,7 +212,6 @@ fn message_at(index: Size, code: [Instruction], traced: Flow) -> Message {
   require code[index] == :plain(:show)
   claim result.index == index and result.kind == :message and result.has_fair_obstacle(traced)
   claim result.obstacle == :never_reached or result.is_traced_in(code, traced)
-  claim result.hides_no_text(code)
 
   if traced.operands[index] is none { return Message { index, obstacle: :never_reached } }
   message = trace(index, :message, code, traced)
@@ -226,7 +230,7 @@ fn message_at(index: Size, code: [Instruction], traced: Flow) -> Message {
 pub fn trace(index: Size, kind: Kind, code: [Instruction], traced: Flow) -> Message {
   proved require kind.is_at(index, code, traced)
   claim result.index == index and result.kind == kind and result.obstacle is none
-  claim result.is_traced_in(code, traced) and result.hides_no_text(code)
+  claim result.is_traced_in(code, traced)
 
   // A chain of joins can be thousands long, so this keeps its own stack.
   var pending = traced.operands_of(index).reversed(), parts = List<Part>(), joins = List<Join>()

@@ -1,10 +1,9 @@
-// Rewrites a program to show its translations.
+// Rewrites a program's code to take the steps that show its translations.
 //
-// No calculation is moved. A translated message's scraps and joins are removed, which leaves its
-// blanks waiting on the stack, and new code just before the display call joins them with the new
-// words. meaning.stet says what it takes for that to be right, and shorten.stet then saves rolls.
-//
-// A fragment is rewritten in the same way, with the new code in place of its `text` or last `join`.
+// No calculation is moved. The scraps and joins that aren't steps are removed, which leaves their
+// values waiting on the stack. Each step's `text` or `join` is replaced by code that joins those
+// with new words, and a display call gets that code just before it. meaning.stet says what it takes
+// for that to be right.
 part proofs/rewrite
 
 import ./arrange { Item }
@@ -18,7 +17,7 @@ import ./program { Program }
 import ./sharing/old_text { OldText }
 import ./sharing/pool
 import ./sharing/sharing { SharedText, are_spelled }
-import ./widths { Widths, add_up, after_translating }
+import ./steps { Step, Steps }
 
 const empty_text = Span { offset: 0, size: 0 }
 
@@ -38,16 +37,13 @@ pub fn NoRoom.describe(self, addresses: [Size]) -> Text {
 // took the place of each of the original's instructions.
 pub data Rewritten { program: Program, display_calls: Set<Size>, changes: ProofOnly<Changes> }
 
-pub fn translate(
-  source: Program,
-  traced: Flow,
-  translated: [Translated],
-  old_words: OldText,
-  text: SharedText,
-) -> Rewritten fails NoRoom {
-  proved require traced.knows_what_is_shared(source.code), catalog.has_no_message_twice(translated)
-  proved require every each in translated { each.message.is_traced_in(source.code, traced) }
-  proved require meaning.changes_no_key(translated, source.code, traced)
+pub fn translate(source: Program, steps: Steps, old_words: OldText, text: SharedText) -> Rewritten
+    fails NoRoom {
+  spec translated = steps.translated
+  spec traced = steps.traced
+
+  proved require steps.code == source.code, steps.are_complete()
+  proved require catalog.are_only_shown(translated, source.code, traced)
   proved require old_words.is_for(translated, source.code, traced), text.is_right(source.text)
   claim if succeeds { result.program.memory == source.memory }
 
@@ -65,6 +61,9 @@ pub fn translate(
     }
   }
 
+  // The claims below are about the steps that were given.
+  claim if succeeds { result.changes.steps == steps.by_index }
+
   // A translated message or fragment has the translator's words, with its own value in each blank.
   claim if succeeds {
     every each in translated {
@@ -77,9 +76,8 @@ pub fn translate(
     result.changes.keep_the_rest(source, traced, translated, result.program)
   }
 
-  widths = after_translating(translated, source.code, traced)
-  endings = endings_of(translated, text)
-  plan = Plan { traced, widths, old_words, moved: text.moved, endings }
+  endings = endings_of(steps, text)
+  plan = Plan { steps, old_words, moved: text.moved, endings }
   (replaced, starts) = plan.replace_all(source.code)
   code = repair_targets(replaced, starts)
   proof outline_is_kept(source.code, replaced, starts, code)
@@ -91,10 +89,10 @@ pub fn translate(
   }
 
   program = Program { memory: source.memory, code, text: text.bytes }
-  spec changes = Changes { starts, stand_ins: plan.widths.stand_ins }
-  proof plan_is_faithful(plan, translated, source, replaced, starts, program)
+  spec changes = changes_of(steps, starts)
+  proof plan_is_faithful(plan, source, replaced, starts, program)
   proof keys_are_kept(changes, source, traced, translated, program)
-  shown = translated.filter(each => each.message.kind == :message)
+  shown = steps.translated.filter(each => each.message.kind == :message)
   display_calls = Set.of(shown.map(each => Size(starts[each.message.index + 1] - 1)))
   Rewritten { program, display_calls, changes: proof_only(changes) }
 }
@@ -121,67 +119,62 @@ spec fn count_before(index: Size, code: [Instruction]) -> Int {
   calculations(code[..min(index, code.size)]).size
 }
 
-// Returns the ending of each translated message or fragment, by its index.
-fn endings_of(translated: [Translated], text: SharedText) -> Map<Size, List<Instruction>> {
-  proved require are_spelled(text.spellings, text.bytes), catalog.has_no_message_twice(translated)
-  claim if succeeds { are_endings(result, translated, text.bytes) }
+// Returns the ending of each step, by its index.
+fn endings_of(steps: Steps, text: SharedText) -> Map<Size, List<Instruction>> {
+  proved require are_spelled(text.spellings, text.bytes)
+  claim if succeeds { are_endings(result, steps, text.bytes) }
 
   var endings = Map<Size, List<Instruction>>()
-  for each in translated { endings[each.message.index] = ending(each, text) }
+  for index, step in steps.by_index {
+    is_shown = steps.code[index] == :plain(:show)
+    endings[index] = ending(step, is_shown, text) else fail NoRoom.on_stack(index)
+  }
 
   endings
 }
 
-// Returns the code that goes just before a translated message's display call, or that makes a
-// translated fragment.
-fn ending(translated: Translated, text: SharedText) -> List<Instruction> {
+// Returns the code that joins a step's string, or none if its parts wouldn't fit on the stack.
+fn ending(step: Step, is_shown: Bool, text: SharedText) -> List<Instruction>? {
   proved require are_spelled(text.spellings, text.bytes)
-  claim fails == (meaning.waiting(translated.message.parts).size > stack_size)
-  claim if succeeds { meaning.joins_translation(result, translated, text.bytes) }
-  claim if succeeds {
-    every each in result { arrange.only_arranges(each) }
+  claim (result is none) == (step.waiting.size > stack_size)
+  claim if result is some(code) {
+    meaning.joins_wording(code, step, is_shown, text.bytes)
+      and every each in code { arrange.only_arranges(each) }
   }
+
+  if step.waiting.size > stack_size { return none }
 
   // A shared scrap is on the stack among the blanks. No item names it, so it's dropped.
-  var blank_slots = List<Size>(), value_count: Size = 0
-  for at, part in translated.message.parts {
-    spec waiting = meaning.waiting(translated.message.parts[..at])
+  var blank_slots = List<Size>()
+  for slot, part in step.waiting {
+    invariant are_blank_slots(blank_slots, step.waiting[..slot])
 
-    invariant value_count == waiting.size and are_blank_slots(blank_slots, waiting)
-
-    if part is :blank(_) { blank_slots.push(value_count) }
-    if part is not :scrap(_, _) { value_count += 1 }
+    if part is :blank(_) { blank_slots.push(slot) }
   }
 
-  if value_count > stack_size { fail NoRoom.on_stack(translated.message.index) }
-
   var items = List<Item>()
-  spec stack = meaning.waiting(translated.message.parts)
-  for at, piece in translated.translation.pieces {
-    invariant items.flat_map(item => meaning.marks_of_item(item, stack, text.bytes))
-      == meaning.marks_of_pieces(translated.translation.pieces[..at])
+  for at, piece in step.wording.pieces {
+    invariant items.flat_map(item => meaning.marks_of_item(item, step.waiting, text.bytes))
+      == meaning.marks_of_pieces(step.wording.pieces[..at])
 
     match piece {
       :blank(number) => items.push(:value(blank_slots[number - 1]))
       :words(words) => {
         spans = text.spellings.get(words) else panic("all words are spelled")
-        proof spans_have_the_marks(spans, words, stack, text.bytes)
+        proof spans_have_the_marks(spans, words, step.waiting, text.bytes)
         items.append(spans.map(span => Item.text(span)))
       }
     }
   }
 
   // A fragment has to be a string, even if it's only a blank that holds a number.
-  if items.is_empty() or (translated.message.kind == :fragment and items is [:value(_)]) {
-    items.push(:text(empty_text))
-  }
+  if items.is_empty() or (not is_shown and items is [:value(_)]) { items.push(:text(empty_text)) }
 
-  arrange.code_for(items, value_count)
+  arrange.code_for(items, step.waiting.size)
 }
 
 type Plan {
-  traced: read Flow,
-  widths: Widths,
+  steps: read Steps,
   old_words: read OldText,
   moved: read Map<Span, Span>,
   endings: Map<Size, List<Instruction>>,
@@ -197,16 +190,17 @@ fn Plan.replace(self, original: Instruction, index: Size) -> List<Instruction> {
 
   // It only refuses a roll whose values wouldn't fit on the stack.
   claim if fails {
-    original is :roll(_) and @traced.operands_at(index).sum(value => @widths.of(value)) > stack_size
+    original is :roll(_)
+      and @steps.traced.operands_at(index).sum(value => @steps.widths.of(value)) > stack_size
   }
 
   match original {
-    :text(_) | :plain(:join) if @widths.is_removed(index) => []
+    :text(_) | :plain(:join) if @steps.widths.is_removed(index) => []
     :text(_) | :plain(:join) if @endings.get(index) is some(code) => code
     :text(_) if @old_words.spent.has(:made(index)) => [:text(empty_text)]
     :text(span) => [:text(@kept(span))]
-    :roll(_) if @traced.operands[index] is some(values) => {
-      (width, passed) = (@widths.of(values[0]), @widths.total(values[1..]))
+    :roll(_) if @steps.traced.operands[index] is some(values) => {
+      (width, passed) = (@steps.widths.of(values[0]), @steps.widths.total(values[1..]))
       if width + passed > stack_size { fail NoRoom.on_stack(index) }
       arrange.code_to_roll(width, passed)
     }
@@ -214,7 +208,7 @@ fn Plan.replace(self, original: Instruction, index: Size) -> List<Instruction> {
 
     // A fragment's translation only fills blanks, so whatever has it as its own words gets them
     // back.
-    :plain(:join | :show) if @traced.operands[index] is some(values) => {
+    :plain(:join | :show) if @steps.traced.operands[index] is some(values) => {
       texts = values.map(value => @old_words.reworded.get(value).map(span => @kept(span)))
       arrange.code_to_replace(texts) + [original]
     }

@@ -4,12 +4,14 @@
 // what a message shows.
 part proofs/shared_scraps
 
+import ./flow { Value }
 import ./messages { Part }
 import ./sharing/phrases
 import ./sharing/pool { bytes_per_split, max_span_size }
 
 // The scraps between two of a message's blanks, or at one end, and the translator's words for them.
-pub data Gap { words: List<u8>, scraps: [Part] }
+// `blank` is the one that follows it, if any does.
+pub data Gap { words: List<u8>, scraps: [Part], blank: Value? = none }
 
 // The words that a shared scrap takes from each of its gaps. One in the middle takes none.
 pub data Share { side: Side = :middle, words: List<u8> = [] }

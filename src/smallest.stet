@@ -5,9 +5,10 @@ import ./in_place { Divided }
 import ./meaning
 import ./program { Program }
 import ./rewrite { NoRoom }
-import ./sharing/old_text
+import ./sharing/old_text { OldText }
 import ./sharing/sharing { Strings, Way }
 import ./shorten
+import ./steps { Steps }
 
 fn strings_of(translated: [Translated]) -> Strings {
   var strings = Map<List<u8>, Int>()
@@ -19,7 +20,7 @@ fn strings_of(translated: [Translated]) -> Strings {
 // is. But where shared scraps have split them, they're searched once more.
 fn ways_for_steps(divided: Divided, best: Way) -> List<Way> {
   if not divided.has_shared_scraps { return [best] }
-  [best, best.searched_again(strings_of(divided.steps.values()))]
+  [best, best.searched_again(divided.strings)]
 }
 
 pub fn translate(source: Program, traced: Flow, translated: [Translated]) -> Program fails NoRoom {
@@ -33,24 +34,17 @@ pub fn translate(source: Program, traced: Flow, translated: [Translated]) -> Pro
     succeeds and result.size() <= source.size()
   }
 
-  // Each rewrite that's tried has all the translations, apart from any that change no words. They
-  // may have been divided into steps first.
-  claim before rewrite.translate(from, flow, chosen, _, _) {
+  // Each rewrite that's tried has all the translations, apart from any that change no words.
+  claim before rewrite.translate(from, planned, _, _) {
     from == source
-      and ((identical(flow, traced) and has_all_changes(chosen, translated, source))
-        or any in_place.divide(code, unpinned, whole) returned some(divided) {
-          code == source.code
-            and identical(unpinned, traced)
-            and has_all_changes(whole, translated, source)
-            and identical(flow, divided.traced)
-            and chosen == divided.steps.values()
-        })
+      and identical(planned.traced, traced)
+      and has_all_changes(planned.translated, translated, source)
   }
 
   // The result does what one of them does, unless it's the original and no words change.
   claim if succeeds {
     (result == source and every each in translated { keeps_its_words(each, source) })
-      or any rewrite.translate(_, _, _, _, _) returned rewritten {
+      or any rewrite.translate(_, _, _, _) returned rewritten {
         shorten.does_the_same(result, rewritten.program)
       }
   }
@@ -62,11 +56,14 @@ pub fn translate(source: Program, traced: Flow, translated: [Translated]) -> Pro
 
   var best: Program? = if changed.is_empty() { source } else { none }, refusal: NoRoom? = none
   for chosen in choices {
+    (old_words, strings) = (old_text.find(chosen, source.code, traced), strings_of(chosen))
+    whole = steps.whole(chosen, source.code, traced)
     (game, way) = smallest_of(
       source,
-      traced,
-      chosen,
-      sharing.ways_for(strings_of(chosen)),
+      whole,
+      old_words,
+      strings,
+      sharing.ways_for(strings),
     ) catch no_room {
       refusal = no_room
       continue
@@ -77,9 +74,14 @@ pub fn translate(source: Program, traced: Flow, translated: [Translated]) -> Pro
     // Words in place only save bytes where there are rolls. They're tried second, so that it's
     // always the plain rewrite that says whether the stack has room.
     if not game.code.any(each => each is :roll(_)) { continue }
-    divided = in_place.divide(source.code, traced, chosen) else continue
-    (steps, again) = (divided.steps.values(), ways_for_steps(divided, way))
-    (in_place_game, _) = smallest_of(source, divided.traced, steps, again) catch _ { continue }
+    divided = in_place.divide(chosen, source.code, traced, old_words) else continue
+    again = ways_for_steps(divided, way)
+    (in_place_game, _) = smallest_of(
+      source, divided.steps, old_words, divided.strings, again,
+    ) catch _ {
+      continue
+    }
+
     best = smaller(best, in_place_game)
   }
 
@@ -96,29 +98,29 @@ fn smaller(take best: Program?, take game: Program) -> Program {
 // Returns the smallest program that any of these ways gives, and that way.
 fn smallest_of(
   source: Program,
-  traced: Flow,
-  translated: [Translated],
+  planned: Steps,
+  old_words: OldText,
+  strings: Strings,
   ways: [Way],
 ) -> (Program, Way) fails NoRoom {
-  proved require traced.knows_what_is_shared(source.code), catalog.has_no_message_twice(translated)
-  proved require every each in translated { each.message.is_traced_in(source.code, traced) }
-  proved require meaning.changes_no_key(translated, source.code, traced)
+  proved require planned.code == source.code, planned.are_complete()
+  proved require catalog.are_only_shown(planned.translated, source.code, planned.traced)
+  proved require old_words.is_for(planned.translated, source.code, planned.traced)
   claim if succeeds { result.0.memory == source.memory }
   claim if succeeds {
-    any rewrite.translate(_, _, _, _, _) returned rewritten {
+    any rewrite.translate(_, _, _, _) returned rewritten {
       shorten.does_the_same(result.0, rewritten.program)
     }
   }
 
   var best: (Program, Way)? = none, refusal: NoRoom? = none
-  (old_words, strings) = (old_text.find(translated, source.code, traced), strings_of(translated))
   for way in ways {
     text = sharing.store(source.text, old_words, strings, way) else {
       refusal = NoRoom.for_text
       continue
     }
 
-    rewritten = rewrite.translate(source, traced, translated, old_words, text) catch no_room {
+    rewritten = rewrite.translate(source, planned, old_words, text) catch no_room {
       refusal = no_room
       continue
     }

@@ -69,6 +69,10 @@ pub fn add_words(edit pieces: List<Piece>, words: [u8]) {
   }
 }
 
+pub fn size_of_words(pieces: [Piece]) -> Int {
+  pieces.sum(piece => if piece is :words(words) { words.size } else { 0 })
+}
+
 // A brace in the words is doubled, so that it can't be taken for a blank.
 pub fn write(pieces: [Piece]) -> List<u8> {
   pieces.flat_map(piece => match piece {

@@ -50,11 +50,10 @@ pub spec fn has(found: [Message], kind: Kind, index: Size) -> Bool {
 }
 
 spec fn is_right(each: Message, code: [Instruction], traced: Flow) -> Bool {
-  each.hides_no_text(code) and match each.kind {
+  match each.kind {
     :message => each.has_fair_obstacle(traced)
       and (each.obstacle == :never_reached or each.is_traced_in(code, traced))
-    :fragment => is_made_at(each.index, code, traced)
-      and each.is_traced_in(code, traced)
+    :fragment => each.is_traced_in(code, traced)
       and (each.obstacle == :kept or is_only_shown(each.index, code, traced))
   }
 }

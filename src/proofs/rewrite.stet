@@ -1,17 +1,22 @@
 // The terms and lemmas behind the claims on a rewrite.
 part of rewrite
 
-spec fn are_endings(
-  endings: Map<Size, List<Instruction>>,
-  translated: [Translated],
-  text: [u8],
-) -> Bool {
-  (every each in translated {
-    endings.get(each.message.index) is some(code) and meaning.joins_translation(code, each, text)
+spec fn changes_of(steps: Steps, starts: [Size]) -> Changes {
+  Changes {
+    starts,
+    steps: steps.by_index,
+    stand_ins: steps.widths.stand_ins,
+    contents: steps.contents,
+  }
+}
+
+spec fn are_endings(endings: Map<Size, List<Instruction>>, steps: Steps, text: [u8]) -> Bool {
+  (every index, step in steps.by_index {
+    endings.get(index) is some(code)
+      and meaning.joins_wording(code, step, steps.code.get(index) == :plain(:show), text)
   })
     and every index, code in endings {
-      meaning.is_translated(index, translated)
-        and every each in code { arrange.only_arranges(each) }
+      steps.by_index.has(index) and every each in code { arrange.only_arranges(each) }
     }
 }
 
@@ -35,17 +40,17 @@ proof fn spans_have_the_marks(spans: [Span], words: [u8], stack: [Part], text: [
 // Whether the plan allows this code in place of the original's instruction.
 spec fn Plan.replaces(self, original: Instruction, index: Size, code: [Instruction]) -> Bool {
   match original {
-    :text(_) | :plain(:join) if @widths.stand_ins.is_removed(:made(index)) => code.is_empty()
+    :text(_) | :plain(:join) if @steps.widths.stand_ins.is_removed(:made(index)) => code.is_empty()
     :text(_) | :plain(:join) if @endings.get(index) is some(ending) => code == ending
     :text(_) if @old_words.spent.has(:made(index)) => code is [:text(_)]
     :text(span) => @moved.get(span) is some(now) and code == [Instruction.text(now)]
-    :roll(_) if @traced.operands.get(index) is some(some(values)) => {
-      meaning.rolls_stand_ins(code, values, @widths.stand_ins)
+    :roll(_) if @steps.traced.operands.get(index) is some(some(values)) => {
+      meaning.rolls_stand_ins(code, values, @steps.widths.stand_ins)
         and every each in code { arrange.only_arranges(each) }
     }
     :plain(:show) if @endings.get(index) is some(before) => code == before + [original]
     :plain(:join | :show) =>
-      code.last() == original and @restores(code[..code.size - 1], @traced.operands_at(index))
+      code.last() == original and @restores(code[..code.size - 1], @steps.traced.operands_at(index))
     else => code == [original]
   }
 }
@@ -106,42 +111,45 @@ proof fn outline_is_kept(
 
 proof fn plan_is_faithful(
   plan: Plan,
-  translated: [Translated],
   source: Program,
   replaced: [Instruction],
   starts: [Size],
   rewritten: Program,
 ) {
-  spec changes = Changes { starts, stand_ins: plan.widths.stand_ins }
+  spec changes = changes_of(plan.steps, starts)
+  spec translated = plan.steps.translated
+  spec traced = plan.steps.traced
 
   require plan.replaces_all(source.code, replaced, starts)
   require rewritten.code == replaced.map(each => retargeted(each, starts))
   require pool.has_moved(plan.moved, source.text, rewritten.text)
-  require are_endings(plan.endings, translated, rewritten.text)
-  require add_up(changes.stand_ins, source.code, plan.traced)
-  require every each in translated {
-    each.message.kind.is_at(each.message.index, source.code, plan.traced)
-      and not changes.stand_ins.is_removed(:made(each.message.index))
-      and meaning.has_its_parts_waiting(each.message, changes.stand_ins, plan.traced)
-  }
-
-  require plan.old_words.is_for(translated, source.code, plan.traced)
+  require are_endings(plan.endings, plan.steps, rewritten.text)
+  require plan.steps.code == source.code, plan.steps.are_complete()
+  require plan.old_words.is_for(translated, source.code, traced)
 
   claim every index in 0..source.code.size {
-    changes.keep_instruction(index, source, plan.traced, translated, rewritten)
+    changes.keep_instruction(index, source, traced, translated, rewritten)
   }
 
-  claim every each in translated { changes.show_translation(each, plan.traced, rewritten) }
+  claim every value: Value {
+    if changes.stand_ins.is_removed(value) {
+      meaning.only_serves(value, translated, source.code, traced)
+    }
+  } by {
+    steps.only_serves_its_owner(plan.steps, value)
+  }
+
+  claim every each in translated { changes.show_translation(each, traced, rewritten) }
 
   prove every index, each in source.code {
-    changes.keep_instruction(index, source, plan.traced, translated, rewritten)
+    changes.keep_instruction(index, source, traced, translated, rewritten)
   } by {
     planned = replaced[starts[index]..starts[index + 1]]
     prove plan.replaces(each, index, planned)
     prove changes.at(index, rewritten) == planned.map(step => retargeted(step, starts))
   }
 
-  prove every each in translated { changes.show_translation(each, plan.traced, rewritten) } by {
+  prove every each in translated { changes.show_translation(each, traced, rewritten) } by {
     index = each.message.index
     planned = replaced[starts[index]..starts[index + 1]]
     prove plan.replaces(source.code[index], index, planned)
@@ -161,11 +169,9 @@ proof fn keys_are_kept(
   rewritten: Program,
 ) {
   require changes.keep_the_rest(source, traced, translated, rewritten)
-  require every each in translated {
-    each.message.kind.is_at(each.message.index, source.code, traced)
-  }
+  require every each in translated { each.message.is_traced_in(source.code, traced) }
 
-  require meaning.changes_no_key(translated, source.code, traced)
+  require catalog.are_only_shown(translated, source.code, traced)
   claim every index, each in source.code {
     if each is :text(span) and meaning.is_key(:made(index), source.code, traced) {
       meaning.pushes_the_same(changes.at(index, rewritten), span, source, rewritten)

@@ -51,11 +51,7 @@ fn serving_indexes(translated: [Translated]) -> Set<Size> {
   var serving = Set<Size>()
   for each in translated {
     serving.add(each.message.index)
-    for part in each.message.parts {
-      if part is :scrap(index, _) { serving.add(index) }
-    }
-
-    for join in each.message.joins { serving.add(join.index) }
+    serving.extend(each.message.own_indexes())
   }
 
   serving

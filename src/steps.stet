@@ -107,6 +107,7 @@ pub fn Steps.add_whole(edit self, each: Translated) {
       }
     }
 
+    proof operands_are_settled(self, message, at)
     @remove(join.index)
   }
 

@@ -11,13 +11,20 @@ spec fn changes_of(steps: Steps, starts: [Size]) -> Changes {
 }
 
 spec fn are_endings(endings: Map<Size, List<Instruction>>, steps: Steps, text: [u8]) -> Bool {
-  (every index, step in steps.by_index {
-    endings.get(index) is some(code)
-      and meaning.joins_wording(code, step, steps.code.get(index) == :plain(:show), text)
-  })
-    and every index, code in endings {
-      steps.by_index.has(index) and every each in code { arrange.only_arranges(each) }
-    }
+  (every index, _ in steps.by_index { endings.has(index) }) and every index, code in endings {
+    steps.by_index.get(index) is some(step) and is_ending(code, index, step, steps.code, text)
+  }
+}
+
+spec fn is_ending(
+  code: [Instruction],
+  index: Size,
+  step: Step,
+  original: [Instruction],
+  text: [u8],
+) -> Bool {
+  meaning.joins_wording(code, step, original.get(index) == :plain(:show), text)
+    and every each in code { arrange.only_arranges(each) }
 }
 
 spec fn are_blank_slots(slots: [Size], stack: [Part]) -> Bool {
@@ -147,17 +154,93 @@ proof fn plan_is_faithful(
     planned = replaced[starts[index]..starts[index + 1]]
     prove plan.replaces(each, index, planned)
     prove changes.at(index, rewritten) == planned.map(step => retargeted(step, starts))
+    instruction_is_kept(plan, source, index, planned, starts, rewritten)
   }
 
   prove every each in translated { changes.show_translation(each, traced, rewritten) } by {
     index = each.message.index
+    prove each.message.kind.is_at(index, source.code, traced)
     planned = replaced[starts[index]..starts[index + 1]]
     prove plan.replaces(source.code[index], index, planned)
     prove changes.at(index, rewritten) == planned.map(step => retargeted(step, starts))
-    prove changes.at(index, rewritten) == planned
-    prove plan.endings.get(index)
-      == if each.message.kind == :message { planned[..planned.size - 1] } else { planned }
+    translation_is_shown(plan, each, planned, starts, rewritten)
   }
+}
+
+proof fn arranging_has_no_targets(code: [Instruction], starts: [Size]) {
+  require every each in code { arrange.only_arranges(each) or each == :plain(:show) }
+  claim code.map(each => retargeted(each, starts)) == code
+}
+
+proof fn instruction_is_kept(
+  plan: Plan,
+  source: Program,
+  index: Size,
+  planned: [Instruction],
+  starts: [Size],
+  rewritten: Program,
+) {
+  spec changes = changes_of(plan.steps, starts)
+  spec translated = plan.steps.translated
+  spec traced = plan.steps.traced
+
+  require index < source.code.size, plan.replaces(source.code[index], index, planned)
+  require changes.at(index, rewritten) == planned.map(step => retargeted(step, starts))
+  require pool.has_moved(plan.moved, source.text, rewritten.text)
+  require are_endings(plan.endings, plan.steps, rewritten.text)
+  require plan.steps.code == source.code, plan.steps.are_complete()
+  require plan.old_words.is_for(translated, source.code, traced)
+
+  claim changes.keep_instruction(index, source, traced, translated, rewritten)
+
+  value = Value.made(index)
+  if changes.stand_ins.is_removed(value) {
+    prove plan.steps.may_have_removed(value)
+    steps.only_serves_its_owner(plan.steps, value)
+    prove planned.is_empty()
+  } else if plan.steps.by_index.get(index) is some(step) {
+    prove plan.steps.may_have(index, step)
+    prove source.code[index] is :text(_) | :plain(:join | :show)
+    if changes.contents.is_inner(value) {
+      prove plan.endings.get(index) == planned
+      prove is_ending(planned, index, step, source.code, rewritten.text)
+      arranging_has_no_targets(planned, starts)
+    }
+  } else {
+    prove not meaning.serves(index, translated)
+    prove not changes.contents.is_inner(value) and not plan.endings.has(index)
+    if source.code[index] is :plain(:join | :show) {
+      prove planned == planned[..planned.size - 1] + [source.code[index]]
+      arranging_has_no_targets(planned, starts)
+    }
+  }
+}
+
+proof fn translation_is_shown(
+  plan: Plan,
+  each: Translated,
+  planned: [Instruction],
+  starts: [Size],
+  rewritten: Program,
+) {
+  spec changes = changes_of(plan.steps, starts)
+  spec index = each.message.index
+
+  require each.message.kind.is_at(index, plan.steps.code, plan.steps.traced)
+  require plan.replaces(plan.steps.code[index], index, planned)
+  require changes.at(index, rewritten) == planned.map(step => retargeted(step, starts))
+  require are_endings(plan.endings, plan.steps, rewritten.text), plan.steps.carry_out(each)
+
+  claim changes.show_translation(each, plan.steps.traced, rewritten)
+
+  step = plan.steps.by_index.get(index) else return
+  ending = plan.endings.get(index) else return
+  prove plan.steps.may_have(index, step) and not changes.stand_ins.is_removed(:made(index))
+  prove is_ending(ending, index, step, plan.steps.code, rewritten.text)
+  prove planned
+    == if each.message.kind == :message { ending + [Instruction.plain(:show)] } else { ending }
+  arranging_has_no_targets(planned, starts)
+  prove ending == if each.message.kind == :message { planned[..planned.size - 1] } else { planned }
 }
 
 // A comparison or a file's instruction is never removed or translated, so nor is what it takes.

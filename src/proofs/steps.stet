@@ -154,6 +154,14 @@ proof fn taken_once(value: Value, message: Message, code: [Instruction], traced:
       index == message.index or messages.has_join(message.joins, :made(index))
     }
   }
+
+  prove messages.is_taken(value, message.index, message.joins, traced)
+  prove not traced.is_shared(value)
+
+  taker = message.joins.first_where(join => traced.operands_at(join.index).has(value))?.index
+    else message.index
+  prove taker < code.size and flow.taken_at(taker, code, traced.operands).has(value)
+  prove traced.only_goes_to(code, taker, value)
 }
 
 proof fn one_step_is_the_translation(steps: Steps, each: Translated, step: Step) {
@@ -162,7 +170,7 @@ proof fn one_step_is_the_translation(steps: Steps, each: Translated, step: Step)
   claim steps.are_final(meaning.marks_of_step(step))
   claim steps.contents.spell_out(meaning.marks_of_step(step)) == meaning.marks_of_translation(each)
 
-  prove meaning.blanks_among(step.waiting) == meaning.blanks_among(each.message.parts)
+  blanks_all_wait(each.message.parts)
   prove every value in meaning.blanks_among(each.message.parts) {
     messages.may_be_blank(value, steps.code, steps.traced)
   }
@@ -172,6 +180,33 @@ proof fn one_step_is_the_translation(steps: Steps, each: Translated, step: Step)
   }
 
   no_inner_step_no_change(meaning.marks_of_step(step), steps.contents)
+}
+
+proof fn blanks_all_wait(parts: [Part]) {
+  claim meaning.blanks_among(meaning.waiting(parts)) == meaning.blanks_among(parts)
+
+  if not parts.is_empty() { blanks_all_wait(parts[..parts.size - 1]) }
+}
+
+// A join takes parts, and joins that come after it in its message's list.
+proof fn operands_are_settled(steps: Steps, message: Message, at: Size) {
+  require message.is_traced_in(steps.code, steps.traced), at < message.joins.size
+  require every value: Value {
+    if messages.has_scrap(message.parts, value)
+        or messages.has_join(message.joins[at + 1..], value) {
+      steps.widths.stand_ins.is_removed(value)
+    }
+  }
+
+  claim steps.are_settled(meaning.joined_at(message.joins[at].index, steps.code, steps.traced))
+
+  prove every value in steps.traced.operands_at(message.joins[at].index) {
+    messages.is_among(value, message.parts, message.joins[at + 1..])
+  }
+
+  prove every part in message.parts { steps.is_settled(part.value()) } by {
+    prove part.is_right(steps.code, steps.traced)
+  }
 }
 
 proof fn no_inner_step_no_change(marks: [Mark], contents: Contents) {

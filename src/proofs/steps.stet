@@ -182,6 +182,13 @@ proof fn one_step_is_the_translation(steps: Steps, each: Translated, step: Step)
   no_inner_step_no_change(meaning.marks_of_step(step), steps.contents)
 }
 
+pub proof fn blank_is_itself(steps: Steps, value: Value) {
+  require messages.may_be_blank(value, steps.code, steps.traced)
+  claim not steps.widths.stand_ins.is_removed(value) and not steps.contents.is_inner(value)
+
+  if steps.is_owned(value) { only_serves_its_owner(steps, value) }
+}
+
 proof fn blanks_all_wait(parts: [Part]) {
   claim meaning.blanks_among(meaning.waiting(parts)) == meaning.blanks_among(parts)
 

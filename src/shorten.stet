@@ -1,8 +1,8 @@
 // Saves the rolls that a rewrite spends on blanks.
 //
-// A rewrite calculates all of a message's blanks, and then rolls each one into place. Where they
-// are calculated in the straight code that leads to the display call, the words can be pushed
-// between them instead, as they would be by hand.
+// A whole rewrite calculates all of a message's blanks, and then rolls each one into place. Where
+// they are calculated in the straight code that leads to the display call, the words can be pushed
+// between them instead, as they would be by hand. smallest.stet says why steps don't do this job.
 import ./arrange { Item }
 import ./effects { Atom }
 import ./flow

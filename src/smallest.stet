@@ -1,7 +1,21 @@
-// Tries each way to write a translated program, and picks the one that takes the least memory.
+// Tries each way to write a translated program, and picks the one that takes the least memory. In a
+// tie, the first that was tried wins.
+//
+// 1. Each translation is rewritten whole, once for each of sharing.stet's ways to share text: as it
+//    comes, and then by the phrases that each search finds.
+// 2. If the best of those has any rolls, the translations are divided into steps in place, and
+//    rewritten with the way that won. If shared scraps take words, that way's search is also made
+//    again, for the strings that they leave.
+// 3. If some translations keep their own words, both are repeated without those.
+// 4. If they all do, the original itself wins, unless one of those is smaller.
+//
+// Every rewrite then goes through shorten.stet. That and in_place.stet both save rolls, and neither
+// can do the other's job. Steps use the original's own joins, so they work wherever a blank's value
+// comes from, but only if the blanks keep their order. Shortening works in any order, but only for
+// a message whose blanks are all calculated in the straight code before its display call.
 import ./catalog { Translated }
 import ./flow { Flow }
-import ./in_place { Divided }
+import ./in_place
 import ./meaning
 import ./program { Program }
 import ./rewrite { NoRoom }
@@ -10,18 +24,8 @@ import ./sharing/sharing { Strings, Way }
 import ./shorten
 import ./steps { Steps }
 
-fn strings_of(translated: [Translated]) -> Strings {
-  var strings = Map<List<u8>, Int>()
-  for each in translated { sharing.count_strings(edit strings, each.translation) }
-  strings
-}
-
-// The steps have the same strings as their translations, so the way that was best for those still
-// is. But where shared scraps have split them, they're searched once more.
-fn ways_for_steps(divided: Divided, best: Way) -> List<Way> {
-  if not divided.has_shared_scraps { return [best] }
-  [best, best.searched_again(divided.strings)]
-}
+// What came of one attempt, or of the best of several.
+type Outcome = written(Program, Way) | refused(NoRoom)
 
 pub fn translate(source: Program, traced: Flow, translated: [Translated]) -> Program fails NoRoom {
   proved require traced.knows_what_is_shared(source.code), catalog.has_no_message_twice(translated)
@@ -51,85 +55,86 @@ pub fn translate(source: Program, traced: Flow, translated: [Translated]) -> Pro
 
   // A message that keeps its own words may be smaller as it was, or as it's rewritten.
   changed = translated.filter(each => not keeps_its_words(each, source))
-  var choices: List<[Translated]> = [translated]
-  if changed.size < translated.size { choices.push(changed) }
+  var best = best_for(source, traced, translated)
+  if changed.size < translated.size { best = better(best, best_for(source, traced, changed)) }
+  if changed.is_empty() and not best.is_smaller_than(source) { return source }
 
-  var best: Program? = if changed.is_empty() { source } else { none }, refusal: NoRoom? = none
-  for chosen in choices {
-    (old_words, strings) = (old_text.find(chosen, source.code, traced), strings_of(chosen))
-    whole = steps.whole(chosen, source.code, traced)
-    (game, way) = smallest_of(
-      source,
-      whole,
-      old_words,
-      strings,
-      sharing.ways_for(strings),
-    ) catch no_room {
-      refusal = no_room
-      continue
+  match take best {
+    :written(game, _) => game
+    :refused(no_room) => fail no_room
+  }
+}
+
+fn Outcome.is_smaller_than(self, other: Program) -> Bool {
+  self is :written(game, _) and game.size() < other.size()
+}
+
+// Any program is better than a refusal, and of two refusals the later is reported.
+fn better(take earlier: Outcome, take later: Outcome) -> Outcome {
+  claim identical(result, old earlier) or identical(result, old later)
+
+  if earlier is :written(game, _) and not later.is_smaller_than(game) { earlier } else { later }
+}
+
+// Tries these translations whole, and then in place.
+fn best_for(source: Program, traced: Flow, chosen: [Translated]) -> Outcome {
+  proved require traced.knows_what_is_shared(source.code)
+  proved require every each in chosen { each.message.is_traced_in(source.code, traced) }
+  proved require catalog.are_only_shown(chosen, source.code, traced)
+  claim if result is :written(game, _) {
+    game.memory == source.memory and any rewrite.translate(_, _, _, _) returned rewritten {
+      shorten.does_the_same(game, rewritten.program)
     }
-
-    best = smaller(best, game)
-
-    // Words in place only save bytes where there are rolls. They're tried second, so that it's
-    // always the plain rewrite that says whether the stack has room.
-    if not game.code.any(each => each is :roll(_)) { continue }
-    divided = in_place.divide(chosen, source.code, traced, old_words) else continue
-    again = ways_for_steps(divided, way)
-    (in_place_game, _) = smallest_of(
-      source, divided.steps, old_words, divided.strings, again,
-    ) catch _ {
-      continue
-    }
-
-    best = smaller(best, in_place_game)
   }
 
-  best else fail refusal else panic("each way gave a program or a refusal")
+  old_words = old_text.find(chosen, source.code, traced)
+  var strings = Map<List<u8>, Int>()
+  for each in chosen { sharing.count_strings(edit strings, each.translation) }
+  planned = steps.whole(chosen, source.code, traced)
+  whole = best_of(sharing.ways_for(strings), source, planned, old_words, strings)
+
+  // Steps never rescue a refusal, so it's always a whole rewrite that says if the stack has room.
+  :written(whole_game, way) = whole else return whole
+  if not whole_game.code.any(each => each is :roll(_)) { return whole }
+  divided = in_place.divide(chosen, source.code, traced, old_words) else return whole
+
+  // The steps have the same strings as their translations, unless shared scraps have split them.
+  var ways: List<Way> = [way]
+  if divided.has_shared_scraps { ways.push(way.searched_again(divided.strings)) }
+  better(whole, best_of(ways, source, divided.steps, old_words, divided.strings))
 }
 
-fn smaller(take best: Program?, take game: Program) -> Program {
-  claim result == old game or old best == result
-  claim if old best is some(so_far) { result.size() <= so_far.size() }
-
-  if best is some(so_far) and so_far.size() <= game.size() { so_far } else { game }
-}
-
-// Returns the smallest program that any of these ways gives, and that way.
-fn smallest_of(
+// Rewrites the program once for each way to share its text.
+fn best_of(
+  ways: [Way],
   source: Program,
   planned: Steps,
   old_words: OldText,
   strings: Strings,
-  ways: [Way],
-) -> (Program, Way) fails NoRoom {
+) -> Outcome {
   proved require planned.code == source.code, planned.are_complete()
   proved require catalog.are_only_shown(planned.translated, source.code, planned.traced)
   proved require old_words.is_for(planned.translated, source.code, planned.traced)
-  claim if succeeds { result.0.memory == source.memory }
-  claim if succeeds {
-    any rewrite.translate(_, _, _, _) returned rewritten {
-      shorten.does_the_same(result.0, rewritten.program)
+  claim if result is :written(game, _) {
+    game.memory == source.memory and any rewrite.translate(_, _, _, _) returned rewritten {
+      shorten.does_the_same(game, rewritten.program)
     }
   }
 
-  var best: (Program, Way)? = none, refusal: NoRoom? = none
+  var best: Outcome? = none
   for way in ways {
-    text = sharing.store(source.text, old_words, strings, way) else {
-      refusal = NoRoom.for_text
-      continue
+    outcome = {
+      text = sharing.store(source.text, old_words, strings, way) else fail NoRoom.for_text
+      rewritten = rewrite.translate(source, planned, old_words, text)
+      Outcome.written(shorten.messages(rewritten.program, rewritten.display_calls), way)
+    } catch no_room {
+      Outcome.refused(no_room)
     }
 
-    rewritten = rewrite.translate(source, planned, old_words, text) catch no_room {
-      refusal = no_room
-      continue
-    }
-
-    game = shorten.messages(rewritten.program, rewritten.display_calls)
-    if best is not some((so_far, _)) or game.size() < so_far.size() { best = (game, way) }
+    best = if take best is some(so_far) { better(so_far, outcome) } else { outcome }
   }
 
-  best else fail refusal else panic("each way gave a program or a refusal")
+  best else panic("there's always a way to try")
 }
 
 spec fn has_all_changes(chosen: [Translated], translated: [Translated], source: Program) -> Bool {

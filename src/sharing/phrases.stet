@@ -11,8 +11,9 @@ pub data Search {
   // The first round takes a split to cost half as much, so that it doesn't settle on pairs.
   starts_finer: Bool = false,
   // No phrase is longer than a span, so a string that has to be split anyway is split at a repeat.
-  // A phrase may also overlap the one that's stored before it, as the halves of such a string can.
   fits_spans: Bool = false,
+  // A phrase may overlap the one that's stored before it, as the halves of such a string can.
+  may_overlap: Bool = false,
 }
 
 // More rounds than this gain very little.
@@ -65,14 +66,15 @@ pub fn costs_of_cuts(use_counts: Map<List<u8>, Int>) -> Map<List<u8>, List<F64>>
 // Returns the cost of each string from each position on, in the order of the strings.
 fn costs_of_ends(use_counts: Map<List<u8>, Int>) -> List<List<F64>> {
   found = repeats.find(use_counts.keys())
-  prices = prices_of(found.all, found.all.map(repeat => F64(repeat.count)))
-  var costs = List<List<F64>>(), start: Size = 0
-  for words, use_count in use_counts {
-    longest_at = found.longest_at[start..start + words.size]
-    cuts = cheapest_cuts(longest_at, prices, F64(bytes_per_split * use_count), fits_spans: true)
-    costs.push(cuts.map(each => each.cost / F64(use_count)))
-    start += words.size
-  }
+  var costs = List<List<F64>>()
+  cut_each(
+    use_counts,
+    found,
+    all_sharers(found),
+    fits_spans: true,
+    split_cost: (_, use_count) => F64(bytes_per_split * use_count),
+    visit: (_, use_count, cuts) => costs.push(cuts.map(each => each.cost / F64(use_count))),
+  )
 
   costs
 }
@@ -89,31 +91,59 @@ fn cut_forward(
   found: Repeats,
   search: Search,
 ) -> Map<List<u8>, Int> {
-  var sharers = found.all.map(repeat => F64(repeat.count)), phrases = Map<List<u8>, Int>()
+  var sharers = all_sharers(found), phrases = Map<List<u8>, Int>()
   for round in 0..round_count {
-    split_cost = F64(bytes_per_split) / if search.starts_finer and round == 0 { 2.0 } else { 1.0 }
-    var chosen = List.filled(found.all.size, 0), start: Size = 0
-    prices = prices_of(found.all, sharers)
+    per_place = F64(bytes_per_split) / if search.starts_finer and round == 0 { 2.0 } else { 1.0 }
+    var chosen = List.filled(found.all.size, 0)
     phrases.clear()
-    for words, use_count in use_counts {
-      longest_at = found.longest_at[start..start + words.size]
-      is_long = search.fits_spans and words.size > max_span_size
-      places = if is_long { min(use_count, max_places_of_long) } else { use_count }
-      cuts = cheapest_cuts(longest_at, prices, split_cost * F64(places), is_long)
-      var at: Size = 0
-      while at < words.size {
-        phrases.get_or_insert(words[at..cuts[at].end], 0) += use_count
-        if cuts[at].repeat is some(repeat) { chosen[repeat] += 1 }
-        at = cuts[at].end
-      }
-
-      start += words.size
-    }
+    cut_each(
+      use_counts,
+      found,
+      sharers,
+      search.fits_spans,
+      split_cost: (words, use_count) => per_place * F64(search.places_charged(words, use_count)),
+      visit: (words, use_count, cuts) => {
+        var at: Size = 0
+        while at < words.size {
+          phrases.get_or_insert(words[at..cuts[at].end], 0) += use_count
+          if cuts[at].repeat is some(repeat) { chosen[repeat] += 1 }
+          at = cuts[at].end
+        }
+      },
+    )
 
     for repeat, count in chosen { sharers[repeat] = (sharers[repeat] + F64(count)) / 2.0 }
   }
 
   phrases
+}
+
+fn Search.places_charged(self, words: [u8], use_count: Int) -> Int {
+  is_long = @fits_spans and words.size > max_span_size
+  if is_long { min(use_count, max_places_of_long) } else { use_count }
+}
+
+// How many places share each repeat, if all that have it do.
+fn all_sharers(found: Repeats) -> List<F64> { found.all.map(repeat => F64(repeat.count)) }
+
+// Visits each string in turn, with its use count and its cheapest Cuts. `split_cost` says what one
+// more span of a string costs, in all the places that push it.
+fn cut_each(
+  use_counts: Map<List<u8>, Int>,
+  found: Repeats,
+  sharers: [F64],
+  fits_spans: Bool,
+  split_cost: fn([u8], Int) -> F64,
+  visit: fn([u8], Int, [Cut]),
+) {
+  prices = prices_of(found.all, sharers)
+  var start: Size = 0
+  for words, use_count in use_counts {
+    longest_at = found.longest_at[start..start + words.size]
+    cuts = cheapest_cuts(longest_at, prices, split_cost(words, use_count), fits_spans)
+    visit(words, use_count, cuts)
+    start += words.size
+  }
 }
 
 // A repeat, and the share of its bytes that each use is charged. It's small, since reading these is
@@ -132,7 +162,8 @@ fn prices_of(found: [Repeat], sharers: [F64]) -> List<Price> {
 // stored for this string alone.
 type Cut { cost: F64, end: Size, repeat: Size? = none }
 
-// Returns a Cut for each position in a string, which has these longest repeats.
+// Returns a Cut for each position in a string, which has these longest repeats. With `fits_spans`,
+// no Cut is longer than a span.
 fn cheapest_cuts(
   longest_at: [Size],
   prices: [Price],

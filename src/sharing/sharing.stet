@@ -35,7 +35,7 @@ pub fn ways_for(strings: Strings) -> List<Way> {
     Search { is_backward: true },
   ]
   if strings.any((words, _) => words.size > max_span_size) {
-    searches.push(Search { fits_spans: true })
+    searches.push(Search { fits_spans: true, may_overlap: true })
   }
 
   [Way.as_it_comes] + phrases.cut(strings, searches).map(found => Way.by_phrases(found))
@@ -73,7 +73,7 @@ pub fn store(original: [u8], old_words: OldText, strings: Strings, way: Way) -> 
   spellings = match way {
     :as_it_comes => try spell_each(strings, edit text)
     :by_phrases(found) => {
-      _ = try spell_each(found.use_counts, edit text, may_overlap: found.search.fits_spans)
+      _ = try spell_each(found.use_counts, edit text, found.search.may_overlap)
 
       // All the text is there now, so each string takes the fewest spans, however short they are.
       try spell_each(Map.of(strings.keys(), words => (words, 0)), edit text)

@@ -6,7 +6,7 @@ import ./flow { Flow }
 import ./fragments
 import ./instruction { Instruction }
 import ./machine { max_string_size }
-import ./messages { Message }
+import ./messages { Message, Obstacle }
 import ./po
 import ./program { Loaded, Program }
 import ./quoted
@@ -24,8 +24,7 @@ pub data Rejected { problems: List<Problem> }
 type Mismatch =
   | no_message
   | no_template
-  | untraced
-  | kept
+  | left_alone(Obstacle)
   | other_source
   | repeated
   | repeated_general
@@ -36,8 +35,10 @@ Mismatch is Shown {
     match self {
       :no_message => "msgctxt isn't the address of one of the program's messages"
       :no_template => "msgid isn't the whole of any of the program's messages or fragments"
-      :untraced => "this message can't be traced, so it can't be translated"
-      :kept => "this fragment may be compared or saved, or name a file, so it can't be translated"
+      :left_alone(:never_reached | :no_words) =>
+        "this message can't be traced, so it can't be translated"
+      :left_alone(:compared_or_saved) =>
+        "this fragment may be compared or saved, or name a file, so it can't be translated"
       :other_source => "msgid isn't the message that the program has at this address"
       :repeated => "this message has already been translated"
       :repeated_general => "this msgid already has a general translation"
@@ -123,8 +124,8 @@ pub fn accept(text: Str, loaded: Loaded, found: [Message]) -> List<Translated> f
       }
     }
 
-    is_header = entry.context is none and entry.source.is_empty()
-    if is_header or entry.is_fuzzy or entry.translation.is_empty() { continue }
+    is_heading = entry.context is none and entry.source.is_empty()
+    if is_heading or entry.is_fuzzy or entry.translation.is_empty() { continue }
     {
       if entry.context is none {
         example = take_example(entry, edit examples)
@@ -235,8 +236,7 @@ fn translate_the_rest(
 }
 
 fn check(entry: po.Entry, take message: Message, source: Program) -> Translated {
-  if message.obstacle == :kept { fail Mismatch.kept }
-  if message.obstacle is not none { fail Mismatch.untraced }
+  if message.obstacle is some(obstacle) { fail Mismatch.left_alone(obstacle) }
   if entry.source != msgid_of(message, source) { fail Mismatch.other_source }
 
   pieces = wording_of(entry)

@@ -1,7 +1,7 @@
 import ./flow
 import ./samples
 
-// The display calls are at 0006 and 0009, and the second can't be traced.
+// The display calls are at 0006 and 0009, and the second is left alone.
 fn accept_for_sample(text: Str) -> List<Translated> {
   loaded = samples.load(`text "Hi " ask join show  load 0 show  halt`)
   accept(text, loaded, messages.find(loaded.program.code, flow.trace(loaded.program.code)))
@@ -21,7 +21,7 @@ test "an entry is matched to its message, and put in Latin-1" {
   expect accepted[0].translation.pieces == [:words([0xA1]), :blank(1), :words(['!'])]
 }
 
-test "the header, an empty translation and a fuzzy one are passed over" {
+test "the heading, an empty translation and a fuzzy one are passed over" {
   expect accept_for_sample(
     each(
       `msgid "" msgstr "Last-Translator: Łukasz"`,
@@ -48,7 +48,7 @@ test "every entry that doesn't match the program is reported" {
     ]
 }
 
-test "an entry with an address and no msgid isn't taken for the header" {
+test "an entry with an address and no msgid isn't taken for the heading" {
   expect problems_in([`msgctxt "0006" msgid "" msgstr "Hola {1}"`])
     == ["1: msgid isn't the message that the program has at this address"]
 }
@@ -121,7 +121,7 @@ test "a general entry has to match a whole template exactly" {
     == ["1: msgid isn't the whole of any of the program's messages or fragments"]
 }
 
-test "the header doesn't translate an empty fragment, however often it comes" {
+test "the heading doesn't translate an empty fragment, however often it comes" {
   expect outcome_for_keys([`msgid "" msgstr "uno"`, `msgid "" msgstr "dos"`]).is_empty()
 }
 

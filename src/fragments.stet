@@ -62,7 +62,7 @@ fn find_all(routes: Routes, code: [Instruction], traced: Flow) -> List<Message> 
     }
   }
 
-  kept = kept_places(routes, code, traced)
+  left_alone = compared_or_saved_places(routes, code, traced)
   var found = messages.find(code, traced)
   var pending = found.flat_map(message => blank_places(message)), seen = Set<Place>()
   prove every each in found {
@@ -109,7 +109,10 @@ fn find_all(routes: Routes, code: [Instruction], traced: Flow) -> List<Message> 
       }
 
       pending.append(blank_places(fragment))
-      found.push(Message { ..fragment, obstacle: if kept.has(place) { :kept } else { none } })
+      found.push(Message {
+        ..fragment,
+        obstacle: if left_alone.has(place) { :compared_or_saved } else { none },
+      })
     }
   }
 
@@ -138,8 +141,9 @@ fn blank_places(message: Message) -> List<Place> {
   message.blanks().map(value => Place.value(value))
 }
 
-// Returns each place whose string may be compared, be saved or name a file.
-fn kept_places(routes: Routes, code: [Instruction], traced: Flow) -> Set<Place> {
+// Returns each place whose string may be compared, be saved or name a file. A saved value counts,
+// so that saved games pass between languages, though it doesn't in staying_words.stet.
+fn compared_or_saved_places(routes: Routes, code: [Instruction], traced: Flow) -> Set<Place> {
   proved require routes.are_of(code, traced)
   claim every index: Size {
     result.has(:value(:made(index))) or is_only_shown(index, code, traced)
@@ -157,21 +161,21 @@ fn kept_places(routes: Routes, code: [Instruction], traced: Flow) -> Set<Place> 
     if each is :plain(:equal | :read_file | :write_file) { keys.extend(operands) }
   }
 
-  kept = routes.feeding(keys, code, traced)
+  reached = routes.feeding(keys, code, traced)
   prove every index: Size {
     every key: Value {
       every steps: Int {
         if keys.has(key)
             and places.may_reach(:value(:made(index)), :value(key), steps, true, code, traced) {
-          kept.has(:value(:made(index)))
+          reached.has(:value(:made(index)))
         }
       }
     }
   } by {
-    places.no_route_is_missed(kept, :value(:made(index)), :value(key), steps, true, code, traced)
+    places.no_route_is_missed(reached, :value(:made(index)), :value(key), steps, true, code, traced)
   }
 
-  kept
+  reached
 }
 
 // Returns, for each place, the indexes of the first few of these that may have its string as a

@@ -8,7 +8,7 @@ fn listed(code: Str) -> Text {
     .filter(each => each.kind == :fragment)
     .map(fragment => {
       text = Text.from_latin1(template.write(fragment.template(source)))
-      if fragment.obstacle is none { "<{text}>" } else { "kept <{text}>" }
+      if fragment.obstacle is none { "<{text}>" } else { "left alone <{text}>" }
     })
     .join(" ")
 }
@@ -56,12 +56,14 @@ test "a fragment is left alone if any copy may be compared, be saved or name a f
   )
   route =
     each("load 0", `load 0 text "!" join`, "load 0 call f 1", "ask load 0 join store 1 load 1")
-  expect listed("text \"lamp\" store 0  load 0 show  {route} {use} halt  f: ret") == "kept <lamp>"
+  expect listed("text \"lamp\" store 0  load 0 show  {route} {use} halt  f: ret")
+    == "left alone <lamp>"
 }
 
 test "what's saved reaches every read, and the fragments in it are listed too" {
   saves = `text "lamp" store 0  text "a" text "Has " load 0 join write_file`
-  expect listed("{saves}  text \"b\" read_file show halt") == `kept <lamp> kept <Has {1}>`
+  expect listed("{saves}  text \"b\" read_file show halt")
+    == `left alone <lamp> left alone <Has {1}>`
 }
 
 test "a fragment isn't left alone because one of its parts is compared" {

@@ -2,7 +2,7 @@
 // it.
 import ./flow { Flow, Value }
 import ./fragments { max_named }
-import ./kept_words
+import ./staying_words
 import ./messages { Kind, Message }
 import ./po
 import ./program { Loaded }
@@ -33,31 +33,31 @@ pub fn write(loaded: Loaded, traced: Flow, found: [Message]) -> Text {
   }
 
   // gettext's tools keep the comments on the heading, and drop those that close a catalog.
-  var entries = advice + comment_on_kept_words(loaded, traced) + heading, untraced = ""
+  var entries = advice + comment_on_staying_words(loaded, traced) + heading, left_alone = ""
   for at, message in found {
     invariant every done in found[..at] {
       if done.obstacle is none {
         lists(entries, done.kind, loaded.addresses[done.index], true)
       } else {
-        lists(untraced, done.kind, loaded.addresses[done.index], false)
+        lists(left_alone, done.kind, loaded.addresses[done.index], false)
       }
     }
 
     if message.obstacle is some(obstacle) {
-      untraced.add(comment_on(message, obstacle, loaded))
+      left_alone.add(comment_on(message, obstacle, loaded))
     } else {
       entries.add(entry_for(message, loaded))
     }
   }
 
-  entries + untraced
+  entries + left_alone
 }
 
 // Whether the catalog has an entry for the message or the fragment at this address, or else
 // says that it's left alone.
-pub spec fn lists(catalog: [u8], kind: Kind, address: Size, is_traced: Bool) -> Bool {
+pub spec fn lists(catalog: [u8], kind: Kind, address: Size, has_entry: Bool) -> Bool {
   catalog.contains(
-    if is_traced {
+    if has_entry {
       "msgctxt \"{address.hex(4)}\"\nmsgid "
     } else {
       "\n# The {kind.name} at {address.hex(4)} is left alone"
@@ -130,8 +130,8 @@ fn describe(value: Value, loaded: Loaded) -> Text {
   }
 }
 
-fn comment_on_kept_words(loaded: Loaded, traced: Flow) -> Text {
-  spans = kept_words.find(loaded.program.code, traced)
+fn comment_on_staying_words(loaded: Loaded, traced: Flow) -> Text {
+  spans = staying_words.find(loaded.program.code, traced)
   words = Set.of(spans.map(span => po.quote(loaded.program.text_at(span))))
   if words.is_empty() { return "" }
   var comment = "# These stay as they are wherever they're compared or name a file:\n"

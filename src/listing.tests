@@ -8,7 +8,7 @@ fn listing_of(code: Str) -> Text {
   printed.trim_prefix(advice).replace(heading, "")
 }
 
-test "the words that stay come first, then the traced messages, and then the others" {
+test "the words that stay come first, then the entries, and then what's left alone" {
   listing = listing_of("""
     load 3 show
     text "Say \\"" ask join text "\\" to " join call f 0 join show

@@ -18,10 +18,10 @@ pub type Part =
 pub data Join { index: Size, first_part: Size }
 
 // Why a message or a fragment is left alone.
-pub table Obstacle | message: Str {
-  never_reached    | "no path leads to it"
-  no_words         | "it only shows values that come from elsewhere"
-  kept             | "it may be compared or saved, or name a file"
+pub table Obstacle  | message: Str {
+  never_reached     | "no path leads to it"
+  no_words          | "it only shows values that come from elsewhere"
+  compared_or_saved | "it may be compared or saved, or name a file"
 }
 
 pub table Kind | heading: Str {
@@ -175,7 +175,7 @@ pub spec fn Message.has_fair_obstacle(self, traced: Flow) -> Bool {
     none => is_worth_an_entry
     some(:never_reached) => traced.operands.get(@index) is some(none) and @parts.is_empty()
     some(:no_words) => not is_worth_an_entry
-    some(:kept) => false
+    some(:compared_or_saved) => false
   }
 }
 

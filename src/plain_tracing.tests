@@ -61,8 +61,8 @@ test "a message is left alone just when the rules say so" (seed: u64) { _ = chec
 test "3,000 programs agree with the rules, and have every kind of obstacle" {
   obstacles = List.filled_by(3000, seed => u64(seed)).flat_map(seed => check_program(seed))
   for kind in Obstacle.all {
-    // Only a fragment is kept.
-    if kind != :kept { expect obstacles.count(obstacle => obstacle == kind) >= 100 }
+    // Only a fragment is left alone for that.
+    if kind != :compared_or_saved { expect obstacles.count(obstacle => obstacle == kind) >= 100 }
   }
 }
 
@@ -140,7 +140,7 @@ fn Model.blanks(self, index: Size) -> List<Value> {
     .filter(part => @maker(part) is not some(:text(_)))
 }
 
-data Fragment { index: Size, fills: List<Size>, is_kept: Bool }
+data Fragment { index: Size, fills: List<Size>, is_left_alone: Bool }
 
 fn Model.listed_fragments(self) -> List<Fragment> {
   copies = @reached(each => each is :text(_) | :plain(:join))
@@ -160,13 +160,13 @@ fn Model.listed_fragments(self) -> List<Fragment> {
     done += 1
   }
 
-  kept = @reached(each => each is :plain(:equal | :read_file | :write_file))
+  compared_or_saved = @reached(each => each is :plain(:equal | :read_file | :write_file))
     .flat_map(taker => copy @traced.operands_of(taker))
   fills
     .map((index, filled) => Fragment {
       index,
       fills: filled.sorted().first_items(6),
-      is_kept: @copies(index, has_joins: true).has_any(Set.of(kept)),
+      is_left_alone: @copies(index, has_joins: true).has_any(Set.of(compared_or_saved)),
     })
     .sorted_by(fragment => fragment.index)
 }
@@ -183,7 +183,7 @@ fn check_fragments(seed: u64, has_fragments: Bool) -> List<Fragment> {
   expect expected == found.filter(each => each.kind == :fragment).map(each => Fragment {
     index: each.index,
     fills: each.fills,
-    is_kept: each.obstacle is not none,
+    is_left_alone: each.obstacle is not none,
   })
 
   expected
@@ -200,7 +200,8 @@ test "1,500 programs agree with the rules, and have every kind of fragment" {
   set_time_limit(120s)
   found =
     List.filled_by(1500, seed => u64(seed)).flat_map(seed => check_fragments(seed, seed % 3 != 0))
-  expect found.count(each => each.is_kept) >= 100 and found.count(each => not each.is_kept) >= 100
+  expect found.count(each => each.is_left_alone) >= 100
+    and found.count(each => not each.is_left_alone) >= 100
   expect found.count(each => each.fills.size > 5) >= 20
   expect found.count(each => each.fills.has(each.index)) >= 100
 }

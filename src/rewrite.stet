@@ -204,7 +204,7 @@ fn Plan.replace(self, original: Instruction, index: Size) -> List<Instruction> {
     :text(_) | :plain(:join) if @steps.widths.is_removed(index) => []
     :text(_) | :plain(:join) if @endings.get(index) is some(code) => code
     :text(_) if @old_words.spent.has(:made(index)) => [:text(empty_text)]
-    :text(span) => [:text(@kept(span))]
+    :text(span) => [:text(@surviving(span))]
     :roll(_) if @steps.traced.operands[index] is some(values) => {
       (width, passed) = (@steps.widths.of(values[0]), @steps.widths.total(values[1..]))
       if width + passed > stack_size { fail NoRoom.on_stack(index) }
@@ -215,15 +215,15 @@ fn Plan.replace(self, original: Instruction, index: Size) -> List<Instruction> {
     // A fragment's translation only fills blanks, so whatever has it as its own words gets them
     // back.
     :plain(:join | :show) if @steps.traced.operands[index] is some(values) => {
-      texts = values.map(value => @old_words.reworded.get(value).map(span => @kept(span)))
+      texts = values.map(value => @old_words.reworded.get(value).map(span => @surviving(span)))
       arrange.code_to_replace(texts) + [original]
     }
     else => [original]
   }
 }
 
-fn Plan.kept(self, span: Span) -> Span {
-  @moved.get(span) else panic("all text that's still pushed is kept")
+fn Plan.surviving(self, span: Span) -> Span {
+  @moved.get(span) else panic("all text that's still pushed survives")
 }
 
 // Returns the new code, and the index in it at which each of the original's replacements starts,

@@ -159,7 +159,7 @@ fn is_near_a_limit(stack: [machine.Value]) -> Bool {
 }
 
 // How often a run came to each thing that's hard to get right.
-data Tally { reordered: Int = 0, fragments_shown: Int = 0, own_words_kept: Int = 0 }
+data Tally { reordered: Int = 0, fragments_shown: Int = 0, own_words_restored: Int = 0 }
 
 fn compare(seed: u64, has_fragments: Bool) -> Tally {
   var rng = random.new(seed)
@@ -193,7 +193,7 @@ fn compare(seed: u64, has_fragments: Bool) -> Tally {
     frame.watch(step, before, traced)
     operands = frame.translated.split_off(frame.translated.size - pops_and_pushes(step).0)
     if step is :plain(:join | :show) and not translations.has(index) {
-      tally.own_words_kept += traced.operands_of(index).count(value => {
+      tally.own_words_restored += traced.operands_of(index).count(value => {
         value is :made(maker) and source.code[maker] is :text(_) and translations.has(maker)
       })
     }
@@ -283,5 +283,5 @@ test "2,000 programs of fragments agree, and many show them, or keep them as the
   set_time_limit(120s)
   tallies = List.filled_by(2000, seed => compare(u64(seed), has_fragments: true))
   expect tallies.count(tally => tally.fragments_shown != 0) >= 400
-  expect tallies.count(tally => tally.own_words_kept != 0) >= 200
+  expect tallies.count(tally => tally.own_words_restored != 0) >= 200
 }

@@ -1,7 +1,7 @@
 // The terms behind the claims on which entry translates each message or fragment.
 part of catalog
 
-// Whether an entry is neither the header, nor empty, nor fuzzy.
+// Whether an entry is neither the heading, nor empty, nor fuzzy.
 spec fn counts(entry: po.Entry) -> Bool {
   entry.translation != ""
     and not entry.is_fuzzy

@@ -54,7 +54,7 @@ spec fn is_right(each: Message, code: [Instruction], traced: Flow) -> Bool {
     :message => each.has_fair_obstacle(traced)
       and (each.obstacle == :never_reached or each.is_traced_in(code, traced))
     :fragment => each.is_traced_in(code, traced)
-      and (each.obstacle == :kept or is_only_shown(each.index, code, traced))
+      and (each.obstacle == :compared_or_saved or is_only_shown(each.index, code, traced))
   }
 }
 

@@ -67,7 +67,7 @@ fn runs_of(spans: [Span]) -> List<Run> {
 }
 
 // Copies these spans of the original text, and returns where each one is now.
-pub fn Pool.keep(edit self, original: [u8], spans: [Span]) -> Map<Span, Span> {
+pub fn Pool.carry_over(edit self, original: [u8], spans: [Span]) -> Map<Span, Span> {
   claim every span in spans { result.has(span) }
   claim has_moved(result, original, @bytes)
 

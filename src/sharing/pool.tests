@@ -47,21 +47,24 @@ test "a long string takes several spans" {
   expect spans.map(span => span.size) == [255, 255, 90] and spelled(pool, spans) == words
 }
 
-test "text that's kept loses its gaps and its copies, and keeps its overlaps" {
+test "text that's carried over loses its gaps and its copies, and keeps its overlaps" {
   var pool = Pool()
   (lamp, ample, again) =
     (Span { offset: 2, size: 4 }, Span { offset: 3, size: 5 }, Span { offset: 10, size: 4 })
 
-  moved = pool.keep("..lample..lamp", [again, ample, lamp])
+  moved = pool.carry_over("..lample..lamp", [again, ample, lamp])
   expect pool.bytes == "lample".bytes
   expect moved.get(ample) == Span { offset: 1, size: 5 } and moved.get(again) == moved.get(lamp)
 }
 
-test "kept spans have their original bytes, in no more room" (drawn: List<(u8, u8)>, seed: u8) {
+test "spans that are carried over have their original bytes, in no more room" (
+  drawn: List<(u8, u8)>,
+  seed: u8,
+) {
   var rng = random.new(seed), pool = Pool()
   original = List.filled_by(50, _ => u8(rng.below(2)))
   spans = drawn.map(((offset, size)) => Span { offset: offset % 40, size: size % 11 })
-  moved = pool.keep(original, spans)
+  moved = pool.carry_over(original, spans)
   for span in spans {
     expect moved.get(span) is some(now)
       and spelled(pool, [now]) == original[span.offset..span.offset + span.size]
@@ -70,11 +73,11 @@ test "kept spans have their original bytes, in no more room" (drawn: List<(u8, u
   expect pool.bytes.size <= original.size
 }
 
-test "kept spans that overlap in a long run have their original bytes" (seed: u64) {
+test "spans that overlap in a long run are carried over with their bytes" (seed: u64) {
   var rng = random.new(seed), pool = Pool()
   original = List.filled_by(2000, _ => u8(rng.below(256)))
   spans = List.filled_by(40, _ => Span { offset: rng.below(1700), size: u8(rng.below(256)) })
-  moved = pool.keep(original, spans)
+  moved = pool.carry_over(original, spans)
   for span in spans {
     expect moved.get(span) is some(now)
       and spelled(pool, [now]) == original[span.offset..span.offset + span.size]

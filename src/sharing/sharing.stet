@@ -69,7 +69,7 @@ pub fn store(original: [u8], old_words: OldText, strings: Strings, way: Way) -> 
   claim if result is some(text) { text.is_right(original) }
 
   var text = Pool()
-  moved = text.keep(original, old_words.surviving)
+  moved = text.carry_over(original, old_words.surviving)
   spellings = match way {
     :as_it_comes => try spell_each(strings, edit text)
     :by_phrases(found) => {

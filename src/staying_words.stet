@@ -1,5 +1,9 @@
-// Finds the text that a program may compare, or name a file with. The catalog lists it, so that a
-// translator doesn't tell the player to type a word that won't be understood.
+// Finds the *words that stay*: the text that a program may compare, or name a file with. The
+// catalog lists it, so that a translator doesn't tell the player to type a word that won't be
+// understood.
+//
+// The player never has to type a value that's only saved, so that doesn't count here. It does in
+// fragments.stet, which leaves such a fragment alone.
 import ./flow { Flow, Value }
 import ./instruction { Instruction, Span }
 import ./places { Routes }

@@ -90,17 +90,14 @@ pub fn accept(text: Str, loaded: Loaded, found: [Message]) -> List<Translated> f
   }
 
   lines = scan.LineIndex.new(text)
-  var waiting = Map<Int, Message?>(), accepted = List<Translated>(), problems = List<Problem>()
-  for message in found { waiting[loaded.addresses[message.index]] = message }
-  var examples = examples_by_msgid(found, loaded.program)
-  var general = Map<Text, Frozen<Translation>>()
-
+  var waiting = messages_by_target(loaded, found), general = Map<Text, Frozen<Translation>>()
+  var accepted = List<Translated>(), problems = List<Problem>()
   for at, entry in entries {
     invariant are_waiting(waiting, found, loaded) and has_no_message_twice(accepted)
     invariant every each in accepted {
       found.has(each.message)
         and loaded.addresses.get(each.message.index) is some(address)
-        and waiting.get(address) is some(none)
+        and waiting.get(:address(address)) is some(none)
     }
 
     invariant every each in accepted {
@@ -127,11 +124,12 @@ pub fn accept(text: Str, loaded: Loaded, found: [Message]) -> List<Translated> f
     is_heading = entry.context is none and entry.source.is_empty()
     if is_heading or entry.is_fuzzy or entry.translation.is_empty() { continue }
     {
+      message = take_message(entry, edit waiting)
+      translation = check(entry, message, loaded.program)
       if entry.context is none {
-        example = take_example(entry, edit examples)
-        general[entry.source] = check(entry, example, loaded.program).translation
+        general[entry.source] = translation
       } else {
-        accepted.push(check(entry, take_message(entry, edit waiting), loaded.program))
+        accepted.push(Translated { message, translation })
       }
     } catch e {
       problems.push(Problem { line: lines.line_at(entry.offset), reason: "{e}" })
@@ -159,41 +157,49 @@ pub spec fn are_only_shown(translated: [Translated], code: [Instruction], traced
   }
 }
 
-spec fn are_waiting(waiting: Map<Int, Message?>, found: [Message], loaded: Loaded) -> Bool {
-  every address, slot in waiting {
-    if slot is some(message) {
+// What an entry is for. Only one entry may have each.
+type Target = address(Int) | msgid(Text)
+
+spec fn are_waiting(waiting: Map<Target, Message?>, found: [Message], loaded: Loaded) -> Bool {
+  every target, slot in waiting {
+    if target is :address(address) and slot is some(message) {
       found.has(message) and loaded.addresses.get(message.index) is some(own) and own == address
     }
   }
 }
 
-// `waiting` has each message by its address, until an entry takes it.
-fn take_message(entry: po.Entry, edit waiting: Map<Int, Message?>) -> Message {
-  address = entry.context?.parse_digits(16) else fail Mismatch.no_message
-  edit slot = waiting.get(address) else fail Mismatch.no_message
-  slot.take() else fail Mismatch.repeated
+// Returns what to check an entry against. For a msgid that's any message or fragment that has it,
+// and only one that's left alone if all of them are.
+fn messages_by_target(loaded: Loaded, found: [Message]) -> Map<Target, Message?> {
+  claim are_waiting(result, found, loaded)
+
+  var by_target = Map<Target, Message?>()
+  for message in found {
+    invariant are_waiting(by_target, found, loaded)
+
+    by_target[:address(loaded.addresses[message.index])] = message
+    edit example = by_target.get_or_insert(:msgid(msgid_of(message, loaded.program)), none)
+    if example is none or message.obstacle is none { example = message }
+  }
+
+  by_target
+}
+
+// `waiting` has the message for each target, until an entry takes it.
+fn take_message(entry: po.Entry, edit waiting: Map<Target, Message?>) -> Message {
+  (target, unknown, repeated) = if entry.context is some(digits) {
+    address = digits.parse_digits(16) else fail Mismatch.no_message
+    (Target.address(address), Mismatch.no_message, Mismatch.repeated)
+  } else {
+    (Target.msgid(entry.source), Mismatch.no_template, Mismatch.repeated_general)
+  }
+
+  edit slot = waiting.get(target) else fail unknown
+  slot.take() else fail repeated
 }
 
 fn msgid_of(message: Message, source: Program) -> Text {
   Text.from_latin1(template.write(message.template(source)))
-}
-
-// Returns one message or fragment for each msgid, to check a general entry against. It's only one
-// that's left alone if all of them are.
-fn examples_by_msgid(found: [Message], source: Program) -> Map<Text, Message?> {
-  var examples = Map<Text, Message?>()
-  for message in found {
-    edit example = examples.get_or_insert(msgid_of(message, source), none)
-    if example is none or message.obstacle is none { example = message }
-  }
-
-  examples
-}
-
-// `examples` has each msgid's example, until a general entry takes it.
-fn take_example(entry: po.Entry, edit examples: Map<Text, Message?>) -> Message {
-  edit slot = examples.get(entry.source) else fail Mismatch.no_template
-  slot.take() else fail Mismatch.repeated_general
 }
 
 // Gives the general translations to the messages and fragments that have none of their own.
@@ -235,13 +241,14 @@ fn translate_the_rest(
   rest
 }
 
-fn check(entry: po.Entry, take message: Message, source: Program) -> Translated {
+// Returns the entry's translation, if it suits this message.
+fn check(entry: po.Entry, message: Message, source: Program) -> Frozen<Translation> {
   if message.obstacle is some(obstacle) { fail Mismatch.left_alone(obstacle) }
   if entry.source != msgid_of(message, source) { fail Mismatch.other_source }
 
   pieces = wording_of(entry)
   if template.size_of_words(pieces) > max_string_size { fail Mismatch.too_long }
-  Translated { translation: Frozen.of(Translation.of(pieces, message.blanks().size)), message }
+  Frozen.of(Translation.of(pieces, message.blanks().size))
 }
 
 fn wording_of(entry: po.Entry) -> List<Piece> {

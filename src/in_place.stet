@@ -235,16 +235,10 @@ fn Row.add_gap(edit self, gap: Gap, shares: Map<Size, Share>, edit planned: Step
   claim @marks(planned) == (old self).marks(old planned) + marks_of_gap(gap)
 
   rest = gap.rest(shares)
-  prove can_place(gap.scraps, shares, planned)
-  prove gap.scraps == gap.scraps[..rest.at] + gap.scraps[rest.at..]
   @add_scraps(gap.scraps[..rest.at], proof_only(shares), edit planned)
   @loose.extend(rest.words)
-  proof shares_stay(shares, old planned, planned)
   @add_scraps(gap.scraps[rest.at..], proof_only(shares), edit planned)
-  prove @marks(planned) == (old self).marks(old planned) + characters(gap.words)
-  prove originals(@stretches) == originals(old @stretches) + gap.scraps.map(part => part.value())
   if gap.blank is some(value) {
-    prove parts_of_gap(gap).has(:blank(value))
     proof steps.blank_is_itself(planned, value)
     @add_value(value, proof_only(planned))
   }
@@ -292,7 +286,6 @@ fn Row.add_own_scrap(edit self, index: Size, edit planned: Steps) {
   stretch = place(index, tokens, 0, tokens.size, edit planned)
   proof stretches_stay(@stretches, old planned, planned)
   proof stretches_add_up(@stretches, [stretch], planned)
-  prove all_tokens([stretch]) == stretch.tokens
   @stretches.push(stretch)
 }
 
@@ -344,7 +337,6 @@ fn place_joins(
   for at, join in reverse message.joins {
     invariant planned.go_on_from(old planned)
     invariant every done in message.joins[at..] { planned.have_changed(:made(done.index)) }
-    invariant at == 0 or message.joins[at - 1].first_part <= earlier.size
     invariant messages.unjoined(taken, message.joins[..at], planned.traced) is some(values)
       and make_up(earlier + later.reversed(), values, marks, planned)
 
@@ -398,8 +390,6 @@ fn between_values(tokens: [Token]) -> (Size, Size) {
 
   first = tokens.find_where(token => token is :value(_)) else return (0, 0)
   last = tokens.find_last_where(token => token is :value(_)) else return (0, 0)
-  proof no_values_in_words(tokens[..first])
-  proof no_values_in_words(tokens[last + 1..])
   if first < last { (first, last + 1) } else { (0, 0) }
 }
 
@@ -418,13 +408,11 @@ fn place(index: Size, tokens: [Token], start: Size, end: Size, edit planned: Ste
 
   if start == end {
     planned.remove(index)
-    proof steps.final_marks_stay(marks_of(tokens), old planned, planned)
     return Stretch { of: :made(index), tokens }
   }
 
   proof steps.only_serves_its_owner(planned, :made(index))
   proof tokens_in_three(tokens[..start], tokens[start..end], tokens[end..], planned)
-  prove tokens == tokens[..start] + tokens[start..end] + tokens[end..]
   planned.add_inner(index, step_for(tokens[start..end]))
   proof step_takes_their_place(
     tokens[..start],
@@ -454,7 +442,6 @@ fn step_for(tokens: [Token]) -> Step {
       :words(words) => template.add_words(edit pieces, words)
       :value(value) => {
         prove tokens == tokens[..at] + [token] + tokens[at + 1..]
-        prove values_in(tokens) == values_in(tokens[..at]) + [value] + values_in(tokens[at + 1..])
         waiting.push(:blank(value))
         pieces.push(:blank(waiting.size))
       }

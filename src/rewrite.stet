@@ -130,8 +130,6 @@ fn endings_of(steps: Steps, text: SharedText) -> Map<Size, List<Instruction>> {
       steps.by_index.get(done) is some(own) and is_ending(code, done, own, steps.code, text.bytes)
     }
 
-    invariant every done, _ in steps.by_index { _rest.has(done) or endings.has(done) }
-
     is_shown = steps.code[index] == :plain(:show)
     endings[index] = ending(step, is_shown, text) else fail NoRoom.on_stack(index)
   }

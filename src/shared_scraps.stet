@@ -114,8 +114,6 @@ fn gaps_by_scrap(gaps: [Gap]) -> Map<Size, List<Size>> {
 
   var gaps_with = Map<Size, List<Size>>()
   for at, gap in gaps {
-    invariant lists_gaps(gaps_with, gaps[..at])
-
     for done, part in gap.scraps {
       invariant every index: Size {
         (gaps_with.has(index)
@@ -154,10 +152,7 @@ fn Gap.untaken(self, shares: Map<Size, Share>) -> (Size, Size) {
   claim result.1 == @words.size - taken_by(@scraps, :closing, shares).size
 
   var start: Size = 0, end: Size = @words.size
-  for at, part in @scraps {
-    invariant start == taken_by(@scraps[..at], :opening, shares).size
-    invariant end == @words.size - taken_by(@scraps[..at], :closing, shares).size
-
+  for part in @scraps {
     if part is :shared_scrap(index, _) and shares.get(index) is some(share) {
       if share.side == :opening { start += share.words.size }
       if share.side == :closing { end -= share.words.size }

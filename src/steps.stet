@@ -70,7 +70,6 @@ pub fn whole(translated: [Translated], code: [Instruction], traced: Flow) -> Ste
 
   var steps = Steps(translated, code, traced)
   for at, each in translated {
-    invariant steps.are_for(translated, code, traced)
     invariant every done in translated[..at] { steps.carry_out(done) }
 
     spec before = steps
@@ -91,7 +90,6 @@ pub fn Steps.add_whole(edit self, each: Translated) {
 
   message = each.message
   for at, part in message.parts {
-    invariant @go_on_from(old self)
     invariant every value: Value {
       if messages.has_scrap(message.parts[..at], value) { @widths.stand_ins.is_removed(value) }
     }
@@ -100,13 +98,6 @@ pub fn Steps.add_whole(edit self, each: Translated) {
   }
 
   for at, join in reverse message.joins {
-    invariant @go_on_from(old self)
-    invariant every value: Value {
-      if messages.has_scrap(message.parts, value) or messages.has_join(message.joins[at..], value) {
-        @widths.stand_ins.is_removed(value)
-      }
-    }
-
     proof operands_are_settled(self, message, at)
     @remove(join.index)
   }
@@ -119,9 +110,7 @@ pub fn Steps.add_whole(edit self, each: Translated) {
   spec added = step
   proof parts_are_waiting(self, message)
   proof one_step_is_the_translation(self, each, added)
-  spec before = self
   @add_last(message.index, step)
-  proof final_marks_stay(meaning.marks_of_step(added), before, self)
 }
 
 fn Steps.is_changed(self, index: Size) -> Bool { @widths.is_removed(index) or @by_index.has(index) }

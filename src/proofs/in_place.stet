@@ -113,10 +113,7 @@ proof fn first_blank_is_next(parts: [Part], at: Size) {
   claim parts == parts[..at] + [parts[at]] + parts[at + 1..]
   claim meaning.blanks_among(parts) == [parts[at].value()] + meaning.blanks_among(parts[at + 1..])
 
-  prove parts == parts[..at] + [parts[at]] + parts[at + 1..]
   prove parts[..at].filter(part => part is :blank(_)).is_empty()
-  prove parts.filter(part => part is :blank(_))
-    == [parts[at]] + parts[at + 1..].filter(part => part is :blank(_))
 }
 
 // A translation has its message's last blank, so once it's all been read, no blank is left.
@@ -157,8 +154,6 @@ proof fn tokens_add_up(left: [Token], right: [Token], planned: Steps) {
 proof fn stretches_add_up(left: [Stretch], right: [Stretch], planned: Steps) {
   claim spelled(all_tokens(left + right), planned)
     == spelled(all_tokens(left), planned) + spelled(all_tokens(right), planned)
-
-  tokens_add_up(all_tokens(left), all_tokens(right), planned)
 }
 
 proof fn stretches_stand_in(stretches: [Stretch], planned: Steps) {
@@ -200,16 +195,7 @@ proof fn stretches_may_be_joined(
 
   stretches_stay(left, before, after)
   stretches_stay(right, before, after)
-  stretches_add_up(left, operands, before)
   stretches_add_up(left + operands, right, before)
-  stretches_add_up(left, [joined], after)
-  stretches_add_up(left + [joined], right, after)
-  prove all_tokens([joined]) == joined.tokens
-}
-
-proof fn no_values_in_words(tokens: [Token]) {
-  require every token in tokens { token is :words(_) }
-  claim values_in(tokens).is_empty()
 }
 
 // Whether there are no tokens from `start` to `end`, or no values outside them.

@@ -153,16 +153,12 @@ proof fn plan_is_faithful(
   } by {
     planned = replaced[starts[index]..starts[index + 1]]
     prove plan.replaces(each, index, planned)
-    prove changes.at(index, rewritten) == planned.map(step => retargeted(step, starts))
     instruction_is_kept(plan, source, index, planned, starts, rewritten)
   }
 
   prove every each in translated { changes.show_translation(each, traced, rewritten) } by {
     index = each.message.index
-    prove each.message.kind.is_at(index, source.code, traced)
     planned = replaced[starts[index]..starts[index + 1]]
-    prove plan.replaces(source.code[index], index, planned)
-    prove changes.at(index, rewritten) == planned.map(step => retargeted(step, starts))
     translation_is_shown(plan, each, planned, starts, rewritten)
   }
 }
@@ -239,8 +235,6 @@ proof fn translation_is_shown(
   prove is_ending(ending, index, step, plan.steps.code, rewritten.text)
   prove planned
     == if each.message.kind == :message { ending + [Instruction.plain(:show)] } else { ending }
-  arranging_has_no_targets(planned, starts)
-  prove ending == if each.message.kind == :message { planned[..planned.size - 1] } else { planned }
 }
 
 // A comparison or a file's instruction is never removed or translated, so nor is what it takes.

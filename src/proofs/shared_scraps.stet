@@ -89,9 +89,6 @@ proof fn none_take(scraps: [Part], side: Side, shares: Map<Size, Share>) {
 proof fn nothing_is_taken_yet(gap: Gap, shares: Map<Size, Share>) {
   require every _, share in shares { share.side == :middle and share.words.is_empty() }
   claim gap.can_give(shares)
-
-  none_take(gap.scraps, :opening, shares)
-  none_take(gap.scraps, :closing, shares)
 }
 
 proof fn same_shares_take_the_same(
@@ -114,8 +111,6 @@ proof fn taken_around(scraps: [Part], at: Int, side: Side, shares: Map<Size, Sha
     == taken_by(scraps[..at], side, shares)
       + taken_at(scraps[at], side, shares)
       + taken_by(scraps[at + 1..], side, shares)
-
-  prove scraps == scraps[..at] + [scraps[at]] + scraps[at + 1..]
 }
 
 proof fn next_may_take(
@@ -133,7 +128,6 @@ proof fn next_may_take(
 
   scraps = gap.scraps
   at = scraps.find_where(part => is_scrap_at(part, index)) else return
-  prove is_next_at(at, scraps, index, share.side, before)
   prove are_in_order(scraps, after)
   same_shares_take_the_same(scraps[..at], before, after)
   same_shares_take_the_same(scraps[at + 1..], before, after)
@@ -141,12 +135,7 @@ proof fn next_may_take(
   none_take(scraps[at + 1..], :opening, before)
   taken_around(scraps, at, :opening, before)
   taken_around(scraps, at, :opening, after)
-  taken_around(scraps, at, :closing, before)
   taken_around(scraps, at, :closing, after)
-  prove taken_by(scraps, :opening, after)
-    == taken_by(scraps, :opening, before) + if share.side == :opening { share.words } else { [] }
-  prove taken_by(scraps, :closing, after)
-    == (if share.side == :closing { share.words } else { [] }) + taken_by(scraps, :closing, before)
 }
 
 proof fn one_side_takes_all(scraps: [Part], side: Side, shares: Map<Size, Share>) {
@@ -165,5 +154,4 @@ proof fn sides_part_at(scraps: [Part], at: Size, shares: Map<Size, Share>) {
   none_take(scraps[at..], :opening, shares)
   one_side_takes_all(scraps[..at], :opening, shares)
   one_side_takes_all(scraps[at..], :closing, shares)
-  prove scraps == scraps[..at] + scraps[at..]
 }

@@ -129,7 +129,6 @@ pub proof fn translations_stay(before: Steps, after: Steps) {
     if before.carry_out(each) { after.carry_out(each) }
   } by {
     if before.by_index.get(each.message.index) is some(last) {
-      prove before.may_have(each.message.index, last)
       final_marks_stay(meaning.marks_of_step(last), before, after)
     }
   }
@@ -157,11 +156,6 @@ proof fn taken_once(value: Value, message: Message, code: [Instruction], traced:
 
   prove messages.is_taken(value, message.index, message.joins, traced)
   prove not traced.is_shared(value)
-
-  taker = message.joins.first_where(join => traced.operands_at(join.index).has(value))?.index
-    else message.index
-  prove taker < code.size and flow.taken_at(taker, code, traced.operands).has(value)
-  prove traced.only_goes_to(code, taker, value)
 }
 
 proof fn one_step_is_the_translation(steps: Steps, each: Translated, step: Step) {
@@ -185,8 +179,6 @@ proof fn one_step_is_the_translation(steps: Steps, each: Translated, step: Step)
 pub proof fn blank_is_itself(steps: Steps, value: Value) {
   require messages.may_be_blank(value, steps.code, steps.traced)
   claim not steps.widths.stand_ins.is_removed(value) and not steps.contents.is_inner(value)
-
-  if steps.is_owned(value) { only_serves_its_owner(steps, value) }
 }
 
 proof fn blanks_all_wait(parts: [Part]) {
@@ -209,10 +201,6 @@ proof fn operands_are_settled(steps: Steps, message: Message, at: Size) {
 
   prove every value in steps.traced.operands_at(message.joins[at].index) {
     messages.is_among(value, message.parts, message.joins[at + 1..])
-  }
-
-  prove every part in message.parts { steps.is_settled(part.value()) } by {
-    prove part.is_right(steps.code, steps.traced)
   }
 }
 

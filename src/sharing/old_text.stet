@@ -81,13 +81,6 @@ fn needed_values(serving: Set<Size>, code: [Instruction], traced: Flow) -> Set<V
 
   var needed = Set.of(traced.merges.map(merge => merge.0))
   for index, each in code {
-    invariant every merge in traced.merges { needed.has(merge.0) }
-    invariant every done in 0..index {
-      every value in flow.taken_at(done, code, traced.operands) {
-        needed.has(value) or code[done] is :plain(:dup | :drop) or serving.has(done)
-      }
-    }
-
     if each is :roll(_) | :plain(:dup | :drop) or serving.has(index) { continue }
     if traced.operands[index] is some(operands) { needed.extend(operands) }
   }

@@ -59,6 +59,11 @@ pub spec fn Changes.keep_the_rest(
 ) -> Bool {
   are_starts_in(@starts, rewritten.code, source.code.size)
     and (every value: Value {
+      if @stand_ins.is_removed(value) or @contents.is_inner(value) {
+        value is :made(index) and index < source.code.size
+      }
+    })
+    and (every value: Value {
       if @stand_ins.is_removed(value) { only_serves(value, translated, source.code, traced) }
     })
     and every index in 0..source.code.size {

@@ -115,19 +115,7 @@ fn gaps_by_scrap(gaps: [Gap]) -> Map<Size, List<Size>> {
   var gaps_with = Map<Size, List<Size>>()
   for at, gap in gaps {
     for done, part in gap.scraps {
-      invariant every index: Size {
-        (gaps_with.has(index)
-            == ((any other in gaps[..at] { other.has(index) })
-              or has_scrap(gap.scraps[..done], index)))
-          and (if has_scrap(gap.scraps[..done], index) {
-            is_listed(gaps_with, index, at)
-          } else {
-            true
-          })
-          and every earlier in 0..at {
-            if gaps[earlier].has(index) { is_listed(gaps_with, index, earlier) }
-          }
-      }
+      invariant lists_gaps_until(gaps_with, gaps[..at], gap.scraps[..done])
 
       if part is :shared_scrap(index, _) { gaps_with.get_or_insert(index, []).push(at) }
     }

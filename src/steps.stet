@@ -113,6 +113,7 @@ pub fn Steps.add_whole(edit self, each: Translated) {
   @add_last(message.index, step)
 }
 
+// No instruction is changed twice, since only one place takes a message's own scrap or join.
 fn Steps.is_changed(self, index: Size) -> Bool { @widths.is_removed(index) or @by_index.has(index) }
 
 // Removes a scrap or a join. A join's operands stay on the stack in place of its value.

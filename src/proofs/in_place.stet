@@ -43,11 +43,9 @@ spec fn values_in(tokens: [Token]) -> [Value] {
   tokens.flat_map(token => if token is :value(value) { [value] } else { [] })
 }
 
-spec fn all_tokens(stretches: [Stretch]) -> [Token] {
-  stretches.flat_map(stretch => stretch.tokens)
-}
+spec fn all_tokens(segments: [Segment]) -> [Token] { segments.flat_map(segment => segment.tokens) }
 
-spec fn originals(stretches: [Stretch]) -> [Value] { stretches.map(stretch => stretch.of) }
+spec fn originals(segments: [Segment]) -> [Value] { segments.map(segment => segment.of) }
 
 // The words and the original's values that the tokens come to.
 spec fn spelled(tokens: [Token], planned: Steps) -> [Mark] {
@@ -61,25 +59,25 @@ spec fn stand_in_for(tokens: [Token], values: [Value], planned: Steps) -> Bool {
     and planned.are_final(marks_of(tokens))
 }
 
-spec fn Stretch.is_right(self, planned: Steps) -> Bool {
+spec fn Segment.is_right(self, planned: Steps) -> Bool {
   planned.is_settled(@of)
     and planned.widths.stand_ins.of(@of) == values_in(@tokens)
     and planned.are_final(marks_of(@tokens))
 }
 
-// Whether the stretches take the places of these values, and come to these marks.
-spec fn make_up(stretches: [Stretch], values: [Value], marks: [Mark], planned: Steps) -> Bool {
-  originals(stretches) == values
-    and spelled(all_tokens(stretches), planned) == marks
-    and every stretch in stretches { stretch.is_right(planned) }
+// Whether the segments take the places of these values, and come to these marks.
+spec fn make_up(segments: [Segment], values: [Value], marks: [Mark], planned: Steps) -> Bool {
+  originals(segments) == values
+    and spelled(all_tokens(segments), planned) == marks
+    and every segment in segments { segment.is_right(planned) }
 }
 
 spec fn Row.marks(self, planned: Steps) -> [Mark] {
-  spelled(all_tokens(@stretches), planned) + characters(@loose)
+  spelled(all_tokens(@segments), planned) + characters(@loose)
 }
 
 spec fn Row.is_right(self, planned: Steps) -> Bool {
-  every stretch in @stretches { stretch.is_right(planned) }
+  every segment in @segments { segment.is_right(planned) }
 }
 
 // Whether each shared scrap is a step that pushes its share of the words.
@@ -133,6 +131,45 @@ proof fn no_blank_is_left(each: Translated, count: Size, rest: [Part]) {
   prove count == last
 }
 
+spec fn is_spent_scrap(index: Size, planned: Steps) -> Bool {
+  planned.may_be_inner(index) and planned.code.get(index) is some(:text(_))
+}
+
+proof fn scrap_is_spent(index: Size, planned: Steps, old_words: OldText) {
+  require old_words.is_for(planned.translated, planned.code, planned.traced)
+  require old_words.spent.has(:made(index)),
+    any each in planned.translated {
+      any part in each.message.parts { part is :shared_scrap(own, _) and own == index }
+    }
+
+  claim is_spent_scrap(index, planned)
+}
+
+proof fn row_is_whole(row: Row, gaps: [Gap], each: Translated, planned: Steps) {
+  require are_gaps_of(gaps, each), row.is_right(planned), row.marks(planned) == marks_of_gaps(gaps)
+  require originals(row.segments) == parts_of_gaps(gaps).map(part => part.value())
+  claim row.marks(planned) == meaning.marks_of_translation(each)
+  claim originals(row.segments) == each.message.parts.map(part => part.value())
+  claim every part in each.message.parts { planned.is_settled(part.value()) }
+}
+
+proof fn segments_are_last_step(
+  operands: [Segment],
+  loose: [u8],
+  closing: [Token],
+  planned: Steps,
+) {
+  require every segment in operands { segment.is_right(planned) }
+  require marks_of(closing) == characters(loose), values_in(closing).is_empty()
+  claim stand_in_for(all_tokens(operands) + closing, originals(operands), planned)
+  claim spelled(all_tokens(operands) + closing, planned)
+    == spelled(all_tokens(operands), planned) + characters(loose)
+
+  segments_stand_in(operands, planned)
+  words_are_themselves(loose, planned)
+  tokens_add_up(all_tokens(operands), closing, planned)
+}
+
 proof fn shares_stay(shares: Map<Size, Share>, before: Steps, after: Steps) {
   require has_shares(before, shares), after.go_on_from(before)
   claim has_shares(after, shares)
@@ -151,51 +188,51 @@ proof fn tokens_add_up(left: [Token], right: [Token], planned: Steps) {
   claim spelled(left + right, planned) == spelled(left, planned) + spelled(right, planned)
 }
 
-proof fn stretches_add_up(left: [Stretch], right: [Stretch], planned: Steps) {
+proof fn segments_add_up(left: [Segment], right: [Segment], planned: Steps) {
   claim spelled(all_tokens(left + right), planned)
     == spelled(all_tokens(left), planned) + spelled(all_tokens(right), planned)
 }
 
-proof fn stretches_stand_in(stretches: [Stretch], planned: Steps) {
-  require every stretch in stretches { stretch.is_right(planned) }
-  claim stand_in_for(all_tokens(stretches), originals(stretches), planned)
+proof fn segments_stand_in(segments: [Segment], planned: Steps) {
+  require every segment in segments { segment.is_right(planned) }
+  claim stand_in_for(all_tokens(segments), originals(segments), planned)
 
-  last = stretches.last() else return
-  earlier = stretches[..stretches.size - 1]
-  stretches_stand_in(earlier, planned)
-  prove all_tokens(stretches) == all_tokens(earlier) + last.tokens
-  prove originals(stretches) == originals(earlier) + [last.of]
+  last = segments.last() else return
+  earlier = segments[..segments.size - 1]
+  segments_stand_in(earlier, planned)
+  prove all_tokens(segments) == all_tokens(earlier) + last.tokens
+  prove originals(segments) == originals(earlier) + [last.of]
   tokens_add_up(all_tokens(earlier), last.tokens, planned)
 }
 
-proof fn stretches_stay(stretches: [Stretch], before: Steps, after: Steps) {
-  require after.go_on_from(before), every stretch in stretches { stretch.is_right(before) }
-  claim every stretch in stretches { stretch.is_right(after) }
-  claim spelled(all_tokens(stretches), after) == spelled(all_tokens(stretches), before)
+proof fn segments_stay(segments: [Segment], before: Steps, after: Steps) {
+  require after.go_on_from(before), every segment in segments { segment.is_right(before) }
+  claim every segment in segments { segment.is_right(after) }
+  claim spelled(all_tokens(segments), after) == spelled(all_tokens(segments), before)
 
-  stretches_stand_in(stretches, before)
-  steps.final_marks_stay(marks_of(all_tokens(stretches)), before, after)
+  segments_stand_in(segments, before)
+  steps.final_marks_stay(marks_of(all_tokens(segments)), before, after)
 }
 
-// A stretch may take the place of others that came to the same.
-proof fn stretches_may_be_joined(
-  left: [Stretch],
-  operands: [Stretch],
-  right: [Stretch],
-  joined: Stretch,
+// A segment may take the place of others that came to the same.
+proof fn segments_may_be_joined(
+  left: [Segment],
+  operands: [Segment],
+  right: [Segment],
+  joined: Segment,
   before: Steps,
   after: Steps,
 ) {
-  require every stretch in left + operands + right { stretch.is_right(before) }
+  require every segment in left + operands + right { segment.is_right(before) }
   require after.go_on_from(before), joined.is_right(after)
   require spelled(joined.tokens, after) == spelled(all_tokens(operands), before)
-  claim every stretch in left + [joined] + right { stretch.is_right(after) }
+  claim every segment in left + [joined] + right { segment.is_right(after) }
   claim spelled(all_tokens(left + [joined] + right), after)
     == spelled(all_tokens(left + operands + right), before)
 
-  stretches_stay(left, before, after)
-  stretches_stay(right, before, after)
-  stretches_add_up(left + operands, right, before)
+  segments_stay(left, before, after)
+  segments_stay(right, before, after)
+  segments_add_up(left + operands, right, before)
 }
 
 // Whether there are no tokens from `start` to `end`, or no values outside them.

@@ -146,6 +146,14 @@ proof fn plan_is_faithful(
     steps.only_serves_its_owner(plan.steps, value)
   }
 
+  claim every value: Value {
+    if changes.stand_ins.is_removed(value) or changes.contents.is_inner(value) {
+      value is :made(index) and index < source.code.size
+    }
+  } by {
+    if changes.stand_ins.is_removed(value) { steps.only_serves_its_owner(plan.steps, value) }
+  }
+
   claim every each in translated { changes.show_translation(each, traced, rewritten) }
 
   prove every index, each in source.code {

@@ -11,8 +11,8 @@ spec fn has_scrap(scraps: [Part], index: Size) -> Bool {
 
 pub spec fn Gap.has(self, index: Size) -> Bool { has_scrap(@scraps, index) }
 
-spec fn is_listed(gaps_with: Map<Size, List<Size>>, index: Size, at: Size) -> Bool {
-  gaps_with.get(index) is some(places) and places.has(at)
+spec fn is_listed(gaps_with: Map<Size, List<Size>>, index: Size, at: Int) -> Bool {
+  gaps_with.get(index) is some(places) and any place in places { place == at }
 }
 
 spec fn lists_gaps(gaps_with: Map<Size, List<Size>>, gaps: [Gap]) -> Bool {
@@ -20,6 +20,17 @@ spec fn lists_gaps(gaps_with: Map<Size, List<Size>>, gaps: [Gap]) -> Bool {
     (gaps_with.has(index) == any gap in gaps { gap.has(index) }) and every at in 0..gaps.size {
       if gaps[at].has(index) { is_listed(gaps_with, index, at) }
     }
+  }
+}
+
+// The same, partway through the next gap.
+spec fn lists_gaps_until(gaps_with: Map<Size, List<Size>>, gaps: [Gap], scraps: [Part]) -> Bool {
+  every index: Size {
+    (gaps_with.has(index) == (has_scrap(scraps, index) or any gap in gaps { gap.has(index) }))
+      and (not has_scrap(scraps, index) or is_listed(gaps_with, index, gaps.size))
+      and every at in 0..gaps.size {
+        if gaps[at].has(index) { is_listed(gaps_with, index, at) }
+      }
   }
 }
 

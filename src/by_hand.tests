@@ -2,21 +2,7 @@
 // ones in their places. The English game is then translated to the other's messages. It has to play
 // as that does, in at most 5% more memory.
 import random { Rng }
-import ./flow
-import ./fragments
-import ./samples { pick }
-import ./template
-
-// The fewer the words, the harder it is to tell where one phrase ends and the next begins.
-fn random_stock(edit rng: Rng, count: Size, shortest: Int, longest: Int) -> List<Text> {
-  words = samples.random_words(edit rng, pick(edit rng, [6, 20, 100]))
-  List.filled_by(count, _ => {
-    size = rng.between(shortest, longest)
-    var phrase = ""
-    while phrase.size < size { phrase.add(pick(edit rng, words)) }
-    copy phrase.first_bytes(longest)
-  })
-}
+import ./samples { Game, pick, random_stock, random_vocabulary }
 
 // A line has the number of each phrase after an @, and a % in each label of its own.
 fn source_of(lines: [Text], phrases: [Text]) -> Text {
@@ -32,9 +18,8 @@ fn source_of(lines: [Text], phrases: [Text]) -> Text {
 }
 
 fn check(lines: [Text], spanish: [Text]) {
-  by_hand = samples.load(source_of(lines, spanish)).program
-  translations = fragments.with_messages(by_hand.code, flow.trace(by_hand.code))
-    .map(message => Text.from_latin1(template.write(message.template(by_hand))))
+  game = Game(source_of(lines, spanish))
+  (by_hand, translations) = (game.loaded.program, game.found.map(message => game.msgid(message)))
   english = List.filled_by(spanish.size, at => "Phrase {at}. ")
   translated =
     samples.translated_with(source_of(lines, english), translations.map(each => each[..]))
@@ -50,7 +35,7 @@ test "messages of long sentences, each shown in many places" {
     var rng = random.new(u64(seed))
     (shortest, longest) = pick(edit rng, [(120, 140), (2, 255), (100, 255), (60, 200)])
     count = pick(edit rng, [3, 4, 8, 20])
-    stock = random_stock(edit rng, count, shortest, longest)
+    stock = random_stock(edit rng, random_vocabulary(edit rng), count, shortest, longest)
     messages = List.filled_by(pick(edit rng, [2, 3, 6, 20]), _ => {
       rest = List.filled_by(rng.between(1, 3), _ => "@{rng.below(count)} join")
       "@{rng.below(count)} {rest.join(" ")} show"
@@ -62,7 +47,7 @@ test "messages of long sentences, each shown in many places" {
 
 test "a long sentence that's said three times over" {
   var rng = random.new(1)
-  stock = random_stock(edit rng, 1, 160, 160)
+  stock = random_stock(edit rng, random_vocabulary(edit rng), 1, 160, 160)
   check(List.filled(50, "@0 @0 join @0 join show"), stock)
 }
 
@@ -72,7 +57,7 @@ fn check_shapes(shapes: [Str], seed: u64) {
   var rng = random.new(seed)
   (a_count, b_count) = (pick(edit rng, [1, 2, 5, 20, 60]), pick(edit rng, [2, 5, 20, 60]))
   (shortest, longest) = pick(edit rng, [(4, 14), (6, 40), (25, 40)])
-  stock = random_stock(edit rng, a_count + b_count, shortest, longest)
+  stock = random_stock(edit rng, random_vocabulary(edit rng), a_count + b_count, shortest, longest)
   lines = List.filled_by(50, _ => {
     words = pick(edit rng, shapes).words().map(word => match word {
       "A" => "@{rng.below(a_count)}"

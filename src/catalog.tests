@@ -1,10 +1,9 @@
-import ./flow
-import ./samples
+import ./samples { Game }
 
 // The display calls are at 0006 and 0009, and the second is left alone.
 fn accept_for_sample(text: Str) -> List<Translated> {
-  loaded = samples.load(`text "Hi " ask join show  load 0 show  halt`)
-  accept(text, loaded, messages.find(loaded.program.code, flow.trace(loaded.program.code)))
+  game = Game(`text "Hi " ask join show  load 0 show  halt`)
+  accept(text, game.loaded, game.found)
 }
 
 fn problems_in(lines: [Str]) -> List<Text> {
@@ -90,15 +89,14 @@ const keys = """
 
 // Returns each translation by its address, or else each problem by its line.
 fn outcome_for_keys(lines: [Str]) -> List<Text> {
-  loaded = samples.load(keys)
-  found = fragments.with_messages(loaded.program.code, flow.trace(loaded.program.code))
-  accepted = accept(lines.join("\n"), loaded, found) catch Rejected(e) {
+  game = Game(keys)
+  accepted = accept(lines.join("\n"), game.loaded, game.found) catch Rejected(e) {
     return e.problems.map(problem => "{problem.line}: {problem.reason}")
   }
 
   accepted.map(each => {
     wording = Text.from_latin1(template.write(each.translation.pieces))
-    "{loaded.addresses[each.message.index].hex(4)} {wording}"
+    "{game.loaded.addresses[each.message.index].hex(4)} {wording}"
   })
 }
 

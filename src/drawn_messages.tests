@@ -4,15 +4,9 @@
 // The parts are pushed in any order, and rolled together to be joined, with several messages on
 // the stack at once.
 import random { Rng }
-import ./assembly
-import ./catalog
-import ./flow
-import ./listing
 import ./messages
-import ./po
-import ./program
-import ./smallest
-import ./samples { pick }
+import ./po { Entry }
+import ./samples { Game, pick }
 
 // With two more values for a calculation, this many parts just fill the stack.
 const max_parts = 62
@@ -42,7 +36,7 @@ type Writer {
   rng: Rng,
   drawn: List<List<Part>>,
   stack: List<Joined> = [],
-  code: Text = "memory 65535\n",
+  code: Text = "",
   // What the player has to type.
   answers: List<Text> = [],
   // What the routine `next` last returned.
@@ -202,19 +196,20 @@ fn random_translation(edit rng: Rng, parts: [Part]) -> (Text, Text) {
 fn check_program(seed: u64) {
   var writer = random_writer(seed)
   answers = writer.answers.map(answer => answer[..])
-  loaded = program.decode(program.encode(assembly.parse(writer.code)))
-  expect samples.play(loaded.program, answers) == writer.shown.map(parts => original_line(parts))
+  var game = Game(writer.code)
+  expect samples.play(game.loaded.program, answers)
+    == writer.shown.map(parts => original_line(parts))
 
-  traced = flow.trace(loaded.program.code)
-  found = messages.find(loaded.program.code, traced)
-  printed = listing.write(loaded, traced, found)
+  // Only the messages were drawn, so the fragments are left out.
+  game.found = messages.find(game.loaded.program.code, game.traced)
+  printed = game.listed()
   var entries = po.parse(printed).filter(entry => entry.context is not none)
   expect entries.map(entry => copy entry.source)
     == writer.shown.filter(parts => reason_to_leave(parts) is none).map(parts => template_of(parts))
   expect printed.lines().filter_map(line => line.cut_text(" is left alone, as ").1)
     == writer.shown.filter_map(parts => reason_to_leave(parts))
 
-  var filled_in = "", expected = List<Text>()
+  var filled_in = List<Entry>(), expected = List<Text>()
   for parts in writer.shown {
     if reason_to_leave(parts) is not none {
       expected.push(original_line(parts))
@@ -223,13 +218,11 @@ fn check_program(seed: u64) {
 
     entry = entries.remove(0)
     (translation, line) = random_translation(edit writer.rng, parts)
-    filled_in.add("msgctxt \"{entry.context else ""}\" msgid {in_quotes(entry.source)} ")
-    filled_in.add("msgstr {in_quotes(translation)}\n")
+    filled_in.push(Entry { ..entry, translation })
     expected.push(line)
   }
 
-  rewritten = smallest.translate(loaded.program, traced, catalog.accept(filled_in, loaded, found))
-  expect samples.play(program.decode(program.encode(rewritten)).program, answers) == expected
+  expect samples.play(game.translate(filled_in), answers) == expected
 }
 
 test "drawn messages are listed as they were drawn, and shown as they're translated" (seed: u64) {

@@ -5,16 +5,10 @@ import ./samples { pick, random_words, translated_with }
 
 data Shape { message_count: Size, phrase_count: Size, most_blanks: Size }
 
-// The fewer the words, the harder it is to tell where one phrase ends and the next begins.
-fn random_stock(edit rng: Rng, count: Size) -> List<Text> {
-  words = random_words(edit rng, pick(edit rng, [6, 20, 100]))
+fn short_phrases(edit rng: Rng, count: Size) -> List<Text> {
+  words = samples.random_vocabulary(edit rng)
   (shortest, longest) = pick(edit rng, [(6, 40), (6, 40), (6, 14), (25, 40)])
-  List.filled_by(count, _ => {
-    size = rng.between(shortest, longest)
-    var phrase = ""
-    while phrase.size < size { phrase.add(pick(edit rng, words)) }
-    copy phrase.first_bytes(if rng.below(4) == 0 { size } else { longest })
-  })
+  samples.random_stock(edit rng, words, count, shortest, longest, is_ragged: true)
 }
 
 // Low numbers are much the likeliest, as a language's common words are.
@@ -79,7 +73,7 @@ fn filled_in(parts: [Part], values: [Text]) -> Text {
 fn measure(shape: Shape, seed: u64) -> (Int, Int) {
   var rng = random.new(seed), original = "", plain = "", roll_count = 0, count = 0
   var translations = List<Text>(), lines = List<Text>()
-  (scraps, stock) = (random_stock(edit rng, 20), random_stock(edit rng, shape.phrase_count))
+  (scraps, stock) = (short_phrases(edit rng, 20), short_phrases(edit rng, shape.phrase_count))
   (usage, is_reordered) = (pick(edit rng, Usage.all), rng.below(2) == 0)
   for _ in 0..shape.message_count {
     calculations = List.filled_by(rng.below(shape.most_blanks + 1), _ => {

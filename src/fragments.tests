@@ -1,13 +1,12 @@
 import ./samples
-import ./template
 
 // The template of each fragment that's listed, with a mark if it's left alone.
 fn listed(code: Str) -> Text {
-  source = samples.load(code).program
-  with_messages(source.code, flow.trace(source.code))
+  game = samples.Game(code)
+  game.found
     .filter(each => each.kind == :fragment)
     .map(fragment => {
-      text = Text.from_latin1(template.write(fragment.template(source)))
+      text = game.msgid(fragment)
       if fragment.obstacle is none { "<{text}>" } else { "left alone <{text}>" }
     })
     .join(" ")

@@ -1,13 +1,9 @@
 import random { Rng }
-import ./assembly
-import ./program
-import ./samples { pick }
+import ./samples { Game, pick }
 
 // Returns the translated program's instructions.
 fn translated(code: Str, translations: [Str]) -> Text {
-  game = samples.translated_with("{code} halt", translations)
-  dumped = assembly.dump(program.decode(program.encode(game)))
-  dumped.lines().filter_map(line => line.cut_text(": ").1).join(" ").trim_suffix(" halt")
+  samples.code_of(samples.translated_with("{code} halt", translations)).trim_suffix(" halt")
 }
 
 const purse = `ask dup text " and " join text "then " join load 1 join text "." join show`
@@ -40,10 +36,9 @@ test "a stack that has no room for the words in place still has it for them at t
 test "a translation is only divided if its blanks keep their order" {
   (wording, step_count) =
     each((`{1} y {2}.`, 6), (`{1} y {2}`, 4), (`{1}{2}`, 2), (`{2} y {1}.`, 0))
-  loaded = samples.load("{purse} halt")
-  (code, traced) = (loaded.program.code, flow.trace(loaded.program.code))
-  entry = `msgid "{1} and then {2}." msgstr "` + wording + `"`
-  accepted = catalog.accept(entry, loaded, messages.find(code, traced))
+  game = Game("{purse} halt")
+  (code, traced) = (game.loaded.program.code, game.traced)
+  accepted = game.accept([game.entry(game.found[0], wording)])
   divided = divide(accepted, code, traced, old_text.find(accepted, code, traced))
   expect (divided?.steps.by_index.size else 0) == step_count
 }

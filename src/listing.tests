@@ -2,10 +2,7 @@ import ./samples
 
 // Leaves out the lines that every catalog has.
 fn listing_of(code: Str) -> Text {
-  loaded = samples.load(code)
-  traced = flow.trace(loaded.program.code)
-  printed = write(loaded, traced, fragments.with_messages(loaded.program.code, traced))
-  printed.trim_prefix(advice).replace(heading, "")
+  samples.Game(code).listed().trim_prefix(advice).replace(heading, "")
 }
 
 test "the words that stay come first, then the entries, and then what's left alone" {

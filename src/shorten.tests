@@ -1,4 +1,3 @@
-import ./assembly
 import ./samples
 
 // Shortens each message, and returns the instructions.
@@ -6,8 +5,7 @@ fn shortened_code(code: Str) -> Text {
   game = samples.load(code).program
   shows =
     List.filled_by(game.code.size, at => Size(at)).filter(at => game.code[at] == :plain(:show))
-  dumped = assembly.dump(program.decode(program.encode(messages(game, Set.of(shows)))))
-  dumped.lines().filter_map(line => line.cut_text(": ").1).join(" ")
+  samples.code_of(messages(game, Set.of(shows)))
 }
 
 test "words are pushed before a blank's whole calculation" {

@@ -5,17 +5,14 @@
 // words, and that's what the other has to show, store, pass and return. And each operand has to
 // come from where the tracer said that it would.
 import random { Rng }
-import ./catalog
 import ./flow { Flow }
-import ./fragments
 import ./instruction { Instruction }
 import ./machine { Machine }
 import ./messages { Message }
-import ./po
+import ./po { Entry }
 import ./program { Program }
 import ./quoted
-import ./smallest
-import ./samples { pick }
+import ./samples { Game, as_string, pick }
 import ./tangled { apply, pops_and_pushes, random_program }
 import ./template { Piece }
 
@@ -42,13 +39,6 @@ fn is_reordered(pieces: [Piece]) -> Bool {
 
 fn has_words(pieces: [Piece], wanted: [u8]) -> Bool {
   pieces.any(piece => piece is :words(words) and words.contains(wanted))
-}
-
-fn as_shown(value: machine.Value) -> List<u8> {
-  match value {
-    :number(number) => "{number}".into_bytes()
-    :string(bytes) => bytes
-  }
 }
 
 fn filled_in(pieces: [Piece], values: [List<u8>]) -> List<u8> {
@@ -102,16 +92,16 @@ fn Frame.reworded(
   pushed = if source.code[index] is :text(span) { copy source.text_at(span) } else { [] }
   if translations.get(index) is some((message, pieces)) {
     blanks = @blanks(index, message, traced)
-    expect filled_in(message.template(source), blanks.map(blank => as_shown(blank.original)))
-      == pushed + @operands(index).flat_map(operand => as_shown(operand.original))
-    return filled_in(pieces, blanks.map(blank => as_shown(blank.translated)))
+    expect filled_in(message.template(source), blanks.map(blank => as_string(blank.original)))
+      == pushed + @operands(index).flat_map(operand => as_string(operand.original))
+    return filled_in(pieces, blanks.map(blank => as_string(blank.translated)))
   }
 
   // Its own words stay, even if they're a translated fragment too.
   var words = pushed
   for position, operand in @operands(index) {
     is_own = is_text(traced.operands_of(index)[position], source)
-    words.append(as_shown(if is_own { operand.original } else { operand.translated }))
+    words.append(as_string(if is_own { operand.original } else { operand.translated }))
   }
 
   words
@@ -163,24 +153,18 @@ data Tally { reordered: Int = 0, fragments_shown: Int = 0, own_words_restored: I
 
 fn compare(seed: u64, has_fragments: Bool) -> Tally {
   var rng = random.new(seed)
-  loaded = program.decode(program.encode(random_program(edit rng, has_fragments)))
-  source = loaded.program
-  traced = flow.trace(source.code)
-  found = fragments.with_messages(source.code, traced)
+  game = Game.of(random_program(edit rng, has_fragments))
+  (source, traced) = (game.loaded.program, game.traced)
 
-  var translations = Map<Size, (Message, List<Piece>)>(), entries = ""
-  for message in found {
+  var translations = Map<Size, (Message, List<Piece>)>(), entries = List<Entry>()
+  for message in game.found {
     if message.obstacle is not none or rng.below(5) == 0 { continue }
     pieces = random_translation(edit rng, message.blanks().size)
-    wording = if pieces.is_empty() { copy `{}`.bytes } else { template.write(pieces) }
-    entries.add("msgctxt \"{loaded.addresses[message.index].hex(4)}\" ")
-    entries.add("msgid {po.quote(template.write(message.template(source)))} ")
-    entries.add("msgstr {po.quote(wording)}\n")
+    entries.push(game.entry(message, samples.msgstr_of(pieces)))
     translations[message.index] = (message, pieces)
   }
 
-  rewritten = smallest.translate(source, traced, catalog.accept(entries, loaded, found))
-  translated = program.decode(program.encode(rewritten)).program
+  translated = game.translate(entries)
 
   // So few steps can't nest calls too deeply.
   var before = Machine(), after = Machine(), frames: List<Frame> = [Frame {}], tally = Tally {}

@@ -1,32 +1,24 @@
 import random
-import ./fragments
-import ./po
-import ./samples
+import ./po { Entry }
+import ./samples { Game }
 import ./tangled { random_program }
-import ./template
 
 // Returns how many messages and fragments were given their own words.
 fn check_own_words(seed: u64, has_fragments: Bool = false) -> Int {
   var rng = random.new(seed)
-  file = program.encode(random_program(edit rng, has_fragments))
-  loaded = program.decode(file)
-  traced = flow.trace(loaded.program.code)
-  found = fragments.with_messages(loaded.program.code, traced)
+  source = random_program(edit rng, has_fragments)
+  game = Game.of(source)
 
-  var entries = ""
+  var entries = List<Entry>()
   chance = samples.pick(edit rng, [0.0, 0.5, 1.0, 1.0])
-  for message in found {
+  for message in game.found {
     if message.obstacle is none and rng.chance(chance) {
-      words = po.quote(template.write(message.template(loaded.program)))
-      translation: Text = if words == `""` { `"{}"` } else { words }
-      entries.add("msgctxt \"{loaded.addresses[message.index].hex(4)}\" ")
-      entries.add("msgid {words} msgstr {translation}\n")
+      entries.push(game.entry(message, samples.msgstr_of(message.template(source))))
     }
   }
 
-  accepted = catalog.accept(entries, loaded, found)
-  expect program.encode(translate(loaded.program, traced, accepted)).size <= file.size
-  accepted.size
+  expect program.encode(game.translate(entries)).size <= program.encode(source).size
+  game.accept(entries).size
 }
 
 test "a catalog that changes no words never makes a program larger" (

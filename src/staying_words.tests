@@ -1,11 +1,10 @@
 // Runs tangled programs with a note of the text that each value was made from. The catalog has to
 // list all the text that's really compared, or names a file, and all that's really shown.
 import random
-import ./fragments
-import ./listing
 import ./machine { Machine }
 import ./po
 import ./program { Program }
+import ./samples { Game, as_string }
 import ./tangled { pops_and_pushes, random_program }
 
 // Wherever the machine has a value, this has the quoted text that went into it.
@@ -16,13 +15,6 @@ type Shadow {
   files: Map<List<u8>, Set<Text>> = Map(),
   keys: Set<Text> = Set(),
   shown: Set<Text> = Set(),
-}
-
-fn file_name(value: machine.Value) -> List<u8> {
-  match value {
-    :number(number) => "{number}".into_bytes()
-    :string(bytes) => bytes
-  }
 }
 
 // Follows the instruction that the player is about to run.
@@ -40,8 +32,8 @@ fn Shadow.step(edit self, step: Instruction, player: Machine, source: Program) {
     :roll(_) => @stack.append(taken[1..] + taken[..1])
     :load(variable) => @stack.push(@variables[variable])
     :store(variable) => @variables[variable] = taken[0]
-    :plain(:read_file) => @stack.push(@files.get(file_name(operands[0])) else Set())
-    :plain(:write_file) => @files[file_name(operands[0])] = taken[1]
+    :plain(:read_file) => @stack.push(@files.get(as_string(operands[0])) else Set())
+    :plain(:write_file) => @files[as_string(operands[0])] = taken[1]
     :call(_, _) => @callers.push(replace(edit @stack, taken))
     :plain(:ret) => if @callers.pop() is some(caller) { @stack = caller + taken }
     else => @stack.grow_by(pushes, Set())
@@ -51,8 +43,8 @@ fn Shadow.step(edit self, step: Instruction, player: Machine, source: Program) {
 // Returns how many words were compared or named a file.
 fn check_program(seed: u64, has_fragments: Bool = false) -> Int {
   var rng = random.new(seed)
-  loaded = program.decode(program.encode(random_program(edit rng, has_fragments)))
-  source = loaded.program
+  game = Game.of(random_program(edit rng, has_fragments))
+  source = game.loaded.program
   var player = Machine(), shadow = Shadow {}
   for _ in 0..250 {
     shadow.step(source.code[player.next], player, source)
@@ -61,11 +53,8 @@ fn check_program(seed: u64, has_fragments: Bool = false) -> Int {
     if event is some(:asks) { player.answer(['a' + u8(rng.below(2))]) }
   }
 
-  traced = flow.trace(source.code)
-  printed = listing.write(loaded, traced, fragments.with_messages(source.code, traced))
-
   // gettext's tools drop the comments that close a catalog, and keep those on its heading.
-  (on_heading, some(rest)) = printed.cut_text("\nmsgid \"\"\n") else panic("it has a heading")
+  (on_heading, some(rest)) = game.listed().cut_text("\nmsgid \"\"\n") else panic("it has a heading")
   expect on_heading.lines().all(line => line.starts_with("# "))
   listed = (on_heading.cut_text("\n# These stay as they are").1 else "") + "\n"
   for word in shadow.keys { expect listed.contains("\n#   {word}\n") }

@@ -2,13 +2,9 @@
 // the translations that it does once its general entries are written out at their addresses.
 import random { Rng }
 import ./catalog { Translated }
-import ./flow
-import ./fragments
-import ./listing
 import ./po { Entry }
-import ./program
 import ./quoted
-import ./samples { pick }
+import ./samples { Game, pick }
 import ./tangled { random_program }
 import ./template
 
@@ -28,18 +24,6 @@ fn filled_in(edit rng: Rng, entry: Entry) -> Entry {
 
 fn counts(entry: Entry) -> Bool { not entry.is_fuzzy and entry.translation != "" }
 
-fn catalog_of(entries: [Entry]) -> Text {
-  var text = ""
-  for entry in entries {
-    if entry.is_fuzzy { text.add("#, fuzzy\n") }
-    if entry.context is some(address) { text.add("msgctxt \"{address}\"\n") }
-    text.add("msgid {po.quote(quoted.to_latin1(entry.source))}\n")
-    text.add("msgstr {po.quote(quoted.to_latin1(entry.translation))}\n")
-  }
-
-  text
-}
-
 fn written_out(entry: Entry, general: [Entry]) -> Entry {
   if counts(entry) or entry.source == "" { return entry }
   shared =
@@ -57,12 +41,10 @@ data Seen { repeated: Bool, overruled: Bool, passed_over: Bool }
 
 fn compare(seed: u64) -> Seen {
   var rng = random.new(seed)
-  loaded = program.decode(program.encode(random_program(edit rng, has_fragments: true)))
-  traced = flow.trace(loaded.program.code)
-  found = fragments.with_messages(loaded.program.code, traced)
+  game = Game.of(random_program(edit rng, has_fragments: true))
 
   var own = List<Entry>(), general = List<Entry>()
-  for listed in po.parse(listing.write(loaded, traced, found))[1..] {
+  for listed in po.parse(game.listed())[1..] {
     own.push(filled_in(edit rng, listed))
     if not general.any(each => counts(each) and each.source == listed.source) {
       general.push(filled_in(edit rng, Entry { ..listed, context: none }))
@@ -72,17 +54,13 @@ fn compare(seed: u64) -> Seen {
   var mixed = own + general
   rng.shuffle(edit mixed)
   by_hand = own.map(entry => written_out(entry, general))
-  expect by_address(catalog.accept(catalog_of(mixed), loaded, found))
-    == catalog.accept(catalog_of(by_hand), loaded, found)
+  expect by_address(game.accept(mixed)) == game.accept(by_hand)
 
   msgids = general.filter(each => counts(each) and each.source != "").map(each => copy each.source)
   Seen {
     repeated: msgids.any(msgid => own.count(each => each.source == msgid and not counts(each)) > 1),
     overruled: own.any(each => counts(each) and msgids.has(each.source)),
-    passed_over: found.any(each => {
-      each.obstacle is not none
-        and msgids.has(Text.from_latin1(template.write(each.template(loaded.program))))
-    }),
+    passed_over: game.found.any(each => each.obstacle is not none and msgids.has(game.msgid(each))),
   }
 }
 

@@ -1,7 +1,7 @@
 // These tests run the real main on a simulated machine. Those of `list` and `translate` are in
 // commands/, and use the helpers here.
 import server/scenarios { CommandResult, read_file, read_file_bytes, run_command, write_file }
-import ./commands/games { hello }
+import ./commands/games { hello, key }
 
 // Starts with game.tasm, game.tale that's assembled from it, and es.po that has these entries.
 pub fn with_game(source: Str, entries: Str, scene: fn()) {
@@ -35,6 +35,38 @@ test "a program is assembled and dumped" with scenarios {
   with_game(hello, "", () => {
     expect run_command("dump game.tale").stdout
       == "memory 40\n0000: text \"Hello, \"\n0004: ask\n0005: join\n0006: show\n0007: halt\n"
+  })
+}
+
+const key_dump = """
+  memory 80
+  0000: text "key"
+  0004: store 0
+  0006: text "key"
+  000a: store 1
+  000c: text "\{"
+  0010: load 0
+  0012: join
+  0013: text "} for "
+  0017: join
+  0018: ask
+  0019: join
+  001a: show
+  001b: text "Say "
+  001f: load 1
+  0021: join
+  0022: show
+  0023: ask
+  0024: load 1
+  0026: equal
+  0027: jump_unless 000c
+  0029: halt
+
+  """
+
+test "a dump has each instruction's address and operands" with scenarios {
+  with_game(key, "", () => {
+    expect run_command("dump game.tale") == CommandResult { stdout: key_dump }
   })
 }
 

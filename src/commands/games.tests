@@ -59,3 +59,16 @@ pub const door = """
   color:
     text "red "  ret
   """
+
+// "key" is both a thing and a password, and a message has braces of its own.
+pub const key = """
+  memory 80
+  ; Variables: 0 the thing, 1 the password.
+    text "key"  store 0
+    text "key"  store 1
+  again:
+    text "\{"  load 0  join  text "} for "  join  ask  join  show
+    text "Say "  load 1  join  show
+    ask  load 1  equal  jump_unless again
+    halt
+  """

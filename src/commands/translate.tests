@@ -3,7 +3,7 @@ import server/scenarios {
   CommandResult, check_all_or_nothing, read_file, read_file_bytes, run_command, write_file,
 }
 import ../main { played, refused, refused_at, translate_game, with_game }
-import ./games { cellar, cliff, door, hello }
+import ./games { cellar, cliff, door, hello, key }
 
 // Fills in the catalog that `list` prints, as a translator would.
 fn write_catalog(translation: Str) {
@@ -53,6 +53,18 @@ test "nothing is written if the blanks would overfill the stack" with scenarios 
     expect run_command(translate_game)
       == refused("es.po: at 0086, more blanks would wait than the stack holds")
     expect read_file_bytes("es.tale") is none
+  })
+}
+
+test "words that take two spans need two places on the stack" with scenarios {
+  source = "memory 999 {"number 0 ".repeat(63)} text \"x\" show halt"
+  words = List.filled_by(100, at => at.zero_pad(3)).join("")
+  with_game(source, "msgid \"x\" msgstr \"{words}\"", () => {
+    expect run_command(translate_game)
+      == refused("es.po: at 00c1, more blanks would wait than the stack holds")
+    write_file("es.po", "msgid \"x\" msgstr \"{words[..255]}\"")
+    expect run_command(translate_game).exit_code == 0
+    expect played() == "{words[..255]}\n"
   })
 }
 
@@ -195,5 +207,55 @@ test "a game plays with only some of its fragments translated" with scenarios {
       "The door, at knock 2, opens.",
       "Knocks: 2",
     ]
+  })
+}
+
+const key_catalog = """
+  msgid "key"
+  msgstr "llave"
+
+  msgid "\{\{\{1}}} for \{2}"
+  msgstr "\{2}: \{\{\{1}}} pequeña"
+
+  msgid "Say \{1}"
+  msgstr "\\302\\241Di "
+  "\{1}!"
+  """
+
+test "general entries with braces and escapes translate a thing, but not a password"
+    with scenarios {
+  with_game(key, key_catalog, () => {
+    outcome = run_command(translate_game)
+    expect outcome.exit_code == 0 and outcome.stdout == ""
+    expect outcome.stderr.contains("\nFragments: 1 translated, 0 still to do, 1 left alone.\n")
+    expect played("Ana\nllave\nLuis\nkey\n")
+      == "Ana: \{llave} pequeña\n¡Di key!\nLuis: \{llave} pequeña\n¡Di key!\n"
+  })
+}
+
+test "a refused catalog, or a refused output, leaves no game and changes none" with scenarios {
+  (entries, out, outcome) = each(
+    (
+      "msgid \"key\"\nmsgstr \"llave\"\n\nmsgid \"Say \{1}\"\nmsgstr \"Di “\{1}”\"\n",
+      "es.tale",
+      refused_at("4: the machine has no character “ (U+201C)"),
+    ),
+    (
+      "msgid \"Say \{1}\"\nmsgstr \"Pronuncia ya, con voz firme: \{1}\"\n",
+      "es.tale",
+      refused("es.po: the program needs 81 bytes, which is 1 more than the machine has"),
+    ),
+    (
+      key_catalog,
+      "./game.tale",
+      refused("the output would overwrite an input, so nothing was written"),
+    ),
+  )
+  with_game(key, entries, () => {
+    before = read_file_bytes("game.tale")
+    expect run_command("translate game.tale es.po -o {out}") == outcome
+    expect read_file_bytes("game.tale") == before
+    expect run_command("run es.tale")
+      == CommandResult { exit_code: 2, stderr: "reword: \"es.tale\": no such file or folder\n" }
   })
 }

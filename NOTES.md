@@ -45,7 +45,6 @@ None.
 - Where the translated phrases can't simply take the places of the original's, as when blanks change places, *by hand* means the plain program that stores each phrase once, pushes it with one `text`, and has a `roll` for each blank that's out of order.
 - Fragments and messages share text. The original's words are freed once translations have replaced them in every place that they go.
 - An ordinary game of nearly 64 KB is translated within two seconds. A catalog with megabytes of words takes longer, up to two minutes if they're all one character. One with over 4.2 MB can't fit, and isn't searched for phrases. A general entry's words take time for each place that they go, so the longest string in 13,000 places takes some 15 seconds and 1 GB to be refused.
-- The stack has to have room for all of a translated message's or fragment's blanks at once, and for any of its text that other code takes too. That holds even if the blanks keep their order. If they'd overfill it, which takes some 60 of them, the catalog is refused with the address.
 - A translation changes a message's or a fragment's length, so one that's near the machine's longest string may pass it as the program runs, which stops the program.
 
 ### The other commands

@@ -61,6 +61,8 @@ pub fn divide(
   add_shares(shares, edit planned)
   for at, each in translated {
     invariant planned.are_for(translated, code, traced) and has_shares(planned, shares)
+
+    // Later steps never disturb a translation that has all of its own.
     invariant every done in translated[..at] { planned.carry_out(done) }
 
     spec before = planned

@@ -166,8 +166,6 @@ proof fn segments_are_last_step(
     == spelled(all_tokens(operands), planned) + characters(loose)
 
   segments_stand_in(operands, planned)
-  words_are_themselves(loose, planned)
-  tokens_add_up(all_tokens(operands), closing, planned)
 }
 
 proof fn shares_stay(shares: Map<Size, Share>, before: Steps, after: Steps) {
